@@ -1,0 +1,15 @@
+test "a chick opens like one parent, and goes on like the other" {
+  chick = inherit(in_pairs, wing_by_wing, 4)
+  expect chick.sockets[..10] == [6, 13, 5, 12, 0, 1, 2, 3, 4, 14]
+}
+
+test "any cut gives every socket one turn" {
+  chick = inherit(tips_first, in_pairs, each(0..socket_count))
+  expect chick.sockets.sorted() == wing_by_wing.sockets.sorted()
+}
+
+test "a saved order that repeats a socket is refused" {
+  saved = json.encode(in_pairs)
+  expect json.try_decode<MoltOrder>(saved) == in_pairs
+  expect json.try_decode<MoltOrder>(saved.replace("13", "12")) is none
+}
