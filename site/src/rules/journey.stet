@@ -1,0 +1,128 @@
+// How an animal gets from the roost to each perch, and home again. Lengths are in centimeters.
+import json { Json }
+import ./forest { Perches, Tree }
+import ./wings { Glide, Wings }
+
+const fern_height = forest.fern_height * 100
+
+// `belief` is how far an animal thinks that it glides, as a percentage of the truth.
+pub table Nerve | label: Str | belief: Int {
+  wary          | "Wary"     | 90
+  sure          | "Sure"     | 100
+  bold          | "Bold"     | 115
+}
+
+pub Nerve is Json
+
+pub fn estimate(glide: Glide, nerve: Nerve) -> Size { glide * nerve.belief / 100 }
+
+// A perch, or the roost if `tree` is none.
+pub data Stop { tree: Tree?, x: Int, height: Int, top: Int } where fern_height <= height <= top
+
+// A glide leaves one trunk at the height `launch`, and its line meets the next at `arrival`. To
+// climb is to go down one trunk, across the ground and up the other.
+pub type Crossing = glide(launch: Int, arrival: Int) | climb
+
+pub data Leg { from: Stop, to: Stop, crossing: Crossing }
+
+// A glide that arrives below the perch has fallen short, and one below the ferns has crashed.
+pub type Outcome = glided | fell_short | crashed | climbed
+
+pub fn Leg.outcome(self) -> Outcome {
+  match @crossing {
+    :climb => :climbed
+    :glide(_, arrival) if arrival < fern_height => :crashed
+    :glide(_, arrival) if arrival < @to.height => :fell_short
+    :glide(_, _) => :glided
+  }
+}
+
+pub fn Leg.touches_ground(self) -> Bool { @outcome() is :crashed | :climbed }
+
+// Whether a glide of this ratio, from this height, gets all the way to the next stop.
+spec fn carries(ratio: Int, launch: Int, from: Stop, to: Stop) -> Bool {
+  (launch - to.height) * ratio >= (to.x - from.x) * 100
+}
+
+fn plan_leg(from: Stop, to: Stop, glide: Glide, nerve: Nerve) -> Leg {
+  require from.x < to.x
+
+  // An animal attempts only a glide that it estimates it can finish, from a place on its own tree.
+  claim if result.crossing is :glide(launch, _) {
+    from.height <= launch <= from.top and carries(estimate(glide, nerve), launch, from, to)
+  }
+
+  // It climbs exactly when it estimates that even the treetop is too low.
+  claim (result.crossing is :climb) == not carries(estimate(glide, nerve), from.top, from, to)
+
+  // Its real wings, and not its estimate, decide whether it gets there.
+  claim if result.crossing is :glide(launch, _) {
+    (result.outcome() == :glided) == carries(glide, launch, from, to)
+  }
+
+  // Only a bold animal ever comes to grief.
+  claim nerve == :bold or result.outcome() is :glided | :climbed
+
+  believed = estimate(glide, nerve)
+  if believed == 0 { return Leg { from, to, crossing: :climb } }
+  distance = to.x - from.x
+  launch = max(from.height, to.height + height_lost(distance, believed))
+  if launch > from.top { return Leg { from, to, crossing: :climb } }
+
+  // An animal with height to spare dives more steeply, so it never overshoots.
+  arrival = min(to.height, launch - height_lost(distance, glide))
+  Leg { from, to, crossing: :glide(launch, arrival) }
+}
+
+fn height_lost(distance: Int, ratio: Int) -> Int { (distance * 100).ceil_div(ratio) }
+
+fn roost_at(meters: Int) -> Stop {
+  Stop {
+    tree: none,
+    x: meters * 100,
+    height: forest.roost_height * 100,
+    top: forest.roost_top * 100,
+  }
+}
+
+fn stops(perches: Perches) -> List<Stop> {
+  var found: List<Stop> = [roost_at(0)]
+  for perch in perches.all() {
+    tree = perch.tree
+    found.push(Stop { tree, x: tree.x * 100, height: perch.height * 100, top: tree.top * 100 })
+  }
+
+  found.push(roost_at(forest.ring_length))
+  found
+}
+
+// A week's round of the perches. It keeps the wings that it was flown with, and those are the ones
+// that are drawn.
+pub type Journey { pub readonly wings: Wings, nerve: Nerve, pub readonly legs: List<Leg> }
+  claim every leg in @legs {
+    leg.from.x < leg.to.x and leg == plan_leg(leg.from, leg.to, @wings.glide(), @nerve)
+  }
+
+pub fn Journey.new(wings: Wings, nerve: Nerve, perches: Perches) -> Journey {
+  claim identical(result.wings, wings)
+
+  route = stops(perches)
+  glide = wings.glide()
+  var legs = List<Leg>()
+  for i in 1..route.size { legs.push(plan_leg(route[i - 1], route[i], glide, nerve)) }
+
+  Journey { wings, nerve, legs }
+}
+
+pub fn Journey.is_airborne(self) -> Bool { not @legs.any(leg => leg.touches_ground()) }
+
+// The height that's climbed. Crossing the ground counts for half its length.
+fn Leg.effort(self) -> Int {
+  match @crossing {
+    :climb => (@to.x - @from.x) / 2 + @to.height
+    :glide(launch, _) if @touches_ground() => launch - @from.height + @to.height
+    :glide(launch, arrival) => launch - @from.height + @to.height - arrival
+  }
+}
+
+pub fn Journey.effort_in_meters(self) -> Size { @legs.sum(leg => leg.effort()) / 100 }
