@@ -1,0 +1,96 @@
+// One microraptor, and what a week does to it.
+import json { Json }
+import ./calendar { weeks_in_year }
+import ./feather { Feather, Meal, weeks_to_grow }
+import ./forest { Perches }
+import ./genes { Genes }
+import ./journey { Journey }
+import ./plumage { Plumage }
+import ./wings { Glide, Wings }
+
+pub const adult_age = 8
+
+pub type Animal {
+  pub readonly key id: Int,
+  pub readonly name: Text,
+  pub readonly parents: List<Text> = [],
+  pub readonly generation: Size = 1,
+  // In weeks.
+  pub readonly age: Size = 0,
+  pub readonly genes: Genes,
+  pub readonly plumage: Plumage,
+  pub plan: Meal = :enough,
+  pub readonly is_hungry: Bool = false,
+  // Counts the weeks flown since it last touched the ground.
+  pub readonly weeks_aloft: Size = 0,
+}
+  // Its feathers are replaced in the order that it inherited.
+  claim @plumage.order == @genes.order
+
+pub Animal is Json
+
+pub fn Animal.founder(id: Int, name: Str, genes: Genes) -> Animal {
+  Animal {
+    id,
+    name,
+    age: weeks_in_year,
+    genes,
+    plumage: Plumage(genes.order, Feather.grown_on(:enough)),
+  }
+}
+
+pub fn Animal.hatchling(id: Int, name: Str, genes: Genes, one: Animal, other: Animal) -> Animal {
+  Animal {
+    id,
+    name,
+    parents: [one.name, other.name],
+    generation: max(one.generation, other.generation) + 1,
+    genes,
+    plumage: Plumage(genes.order, none),
+    plan: :feast,
+  }
+}
+
+pub fn Animal.wings(self) -> Wings { Wings(@plumage, @genes.reach) }
+
+// A chick stays in the nest while it grows its first feathers, all at once.
+pub fn Animal.is_nestling(self) -> Bool { @age < weeks_to_grow }
+
+pub fn Animal.journey(self, perches: Perches) -> Journey? {
+  claim (result is none) == @is_nestling()
+  claim if result is some(journey) { identical(journey.wings, @wings()) }
+
+  if @is_nestling() { none } else { Journey(@wings(), @genes.nerve, perches) }
+}
+
+// Feathers fall at the end of a week, so that the next one is planned with its gaps in plain view.
+pub fn Animal.live_week(edit self, week: Size, meal: Meal, is_airborne: Bool) {
+  claim @genes == old @genes
+  claim @weeks_aloft == (if is_airborne { old @weeks_aloft + 1 } else { 0 })
+
+  @plumage.grow(meal)
+  @is_hungry = meal == :lean
+  @weeks_aloft = if is_airborne { @weeks_aloft + 1 } else { 0 }
+  @age += 1
+
+  is_molt_due = (week + 1) % weeks_in_year == @genes.molt_week and not @is_nestling()
+  if is_molt_due or @plumage.turn > 0 {
+    for _ in 0..@genes.pace { @plumage.shed_next() }
+  }
+}
+
+pub data Outlook { key week: Size, glide: Glide, is_grounded: Bool, is_growing: Bool }
+
+// This week and the rest of a year, if the animal always gets its planned meal and no perch moves.
+pub fn Animal.year_ahead(self, from_week: Size, perches: Perches) -> List<Outlook> {
+  var future = copy self, weeks = List<Outlook>()
+  for week in from_week..from_week + weeks_in_year {
+    journey = future.journey(perches)
+    is_grounded = journey?.is_airborne() == false
+    glide = journey?.wings.glide() else 0
+    weeks.push(Outlook { week, glide, is_grounded, is_growing: future.plumage.growing_count() > 0 })
+    future.live_week(week, @plan, not is_grounded)
+  }
+
+  weeks
+}

@@ -1,0 +1,40 @@
+import ./forest { Perch, Tree }
+
+fn gaps(animal: Animal) -> List<Int> {
+  var found = List<Int>()
+  for socket, held in animal.plumage.feathers {
+    if held is none { found.push(socket) }
+  }
+
+  found
+}
+
+test "a molt starts in the inherited week, at the inherited pace, and comes back each year" {
+  var animal = Animal.founder(1, "Soot", genes.long_winged), seen = List<List<Int>>()
+  for week in 0..48 {
+    seen.push(gaps(animal))
+    animal.live_week(week, :enough, true)
+  }
+
+  expect seen[1].is_empty() and seen[2] == [0, 1, 2] and seen[4] == [6, 14, 15]
+  expect seen[9] == [21, 22, 23] and seen[10..26].all(week => week.is_empty())
+  expect seen[..24] == seen[24..]
+}
+
+test "a slow molter always has one gap" {
+  var animal = Animal.founder(1, "Fern", genes.slow_molter)
+  for week in 0..60 {
+    animal.live_week(week, :enough, true)
+    expect gaps(animal) == [animal.genes.order.sockets[week % 24]]
+  }
+}
+
+// From the top of the ginkgo, these perches take a glide of 23 m in a drop of 9.
+test "the year ahead dips during the molt" {
+  perches = Perches([Tree.ginkgo, :redwood, :larch].map(tree => Perch { tree, height: 12 }))
+  year = Animal.founder(1, "Soot", genes.long_winged).year_ahead(0, perches)
+  expect year.filter(week => week.is_growing).map(week => week.week)
+    == [2, 3, 4, 5, 6, 7, 8, 9, 10, 11]
+  expect year[3].is_grounded and not year[0].is_grounded
+  expect year[23].glide == year[0].glide
+}

@@ -1,0 +1,80 @@
+// How the week's food is shared out.
+import ./feather { Meal }
+import ./journey { Journey }
+
+const resting_need = 2
+const meters_per_morsel = 12
+const feast_extra = 2
+
+pub data Appetite { need: Size, plan: Meal } where need > 0
+
+// Gliding is free, but the climbing that it takes has to be paid for in food.
+pub fn need_for(journey: Journey?) -> Int {
+  resting_need + (journey?.effort_in_meters() else 0).ceil_div(meters_per_morsel)
+}
+
+pub fn Appetite.cost(self, meal: Meal) -> Int {
+  match meal {
+    :lean => @need / 2
+    :enough => @need
+    :feast => @need + feast_extra
+  }
+}
+
+pub fn Appetite.wanted(self) -> Int { @cost(@plan) }
+
+// What a portion amounts to for this animal.
+pub fn Appetite.meal_from(self, portion: Int) -> Meal {
+  if portion >= @cost(:feast) { :feast } else if portion >= @need { :enough } else { :lean }
+}
+
+// Serves three courses, so that a shortage cuts the feasts before anyone goes hungry.
+pub fn share(appetites: [Appetite], food: Size) -> List<Int> {
+  claim result.size == appetites.size and result.sum() <= food
+  claim every i, appetite in appetites { 0 <= result[i] <= appetite.wanted() }
+
+  // Nobody gets less than was planned while there's food left.
+  claim every i, appetite in appetites { result[i] == appetite.wanted() or result.sum() == food }
+
+  // Nobody has more than it needs while another, which was meant to have enough, goes hungry.
+  claim every i, hungry in appetites {
+    every j, other in appetites {
+      result[i] >= min(hungry.need, hungry.wanted()) or result[j] <= other.need
+    }
+  }
+
+  first = serve(:lean, appetites, food, List.filled(appetites.size, 0))
+  second = serve(:enough, appetites, food, first)
+  serve(:feast, appetites, food, second)
+}
+
+fn Appetite.due_by(self, course: Meal) -> Int { min(@cost(course), @wanted()) }
+
+// Tops up each portion for as long as the food lasts. The youngest is last in the list, and goes
+// first.
+fn serve(course: Meal, appetites: [Appetite], food: Size, served: [Int]) -> List<Int> {
+  proved require served.size == appetites.size and served.sum() <= food
+  proved require every i, appetite in appetites { served[i] <= appetite.due_by(course) }
+  claim result.size == served.size and served.sum() <= result.sum() <= food
+  claim every i, appetite in appetites { served[i] <= result[i] <= appetite.due_by(course) }
+  claim every i, appetite in appetites {
+    result[i] == appetite.due_by(course) or result.sum() == food
+  }
+
+  claim if served.sum() == food { result == served }
+
+  var portions: List<Int> = served
+  for at, appetite in reverse appetites {
+    invariant portions.size == served.size and served.sum() <= portions.sum() <= food
+    invariant every i, other in appetites { served[i] <= portions[i] <= other.due_by(course) }
+    invariant every i, other in appetites {
+      i <= at or portions[i] == other.due_by(course) or portions.sum() == food
+    }
+
+    invariant if served.sum() == food { portions == served }
+
+    portions[at] += min(appetite.due_by(course) - portions[at], food - portions.sum())
+  }
+
+  portions
+}
