@@ -1,0 +1,92 @@
+// The whole game, and the week that moves it on.
+import json { Json }
+import ./animal { Animal }
+import ./calendar { Season }
+import ./feather { Meal }
+import ./forest { Perch, Perches }
+import ./genes
+import ./journey { Journey }
+import ./meals { Appetite }
+
+pub const larder_size = 40
+
+pub type Larder = Int where 0 <= it <= larder_size
+
+// It takes two to breed, and the roost sleeps six. The oldest comes first.
+pub const smallest_flock = 2
+pub const largest_flock = 6
+pub type Flock = List<Animal> where smallest_flock <= it.size <= largest_flock
+
+pub data Game { week: Size = 0, larder: Larder, flock: Flock, perches: Perches }
+pub Game is Json
+
+// One perch is left for the player to hang, and the round can't be flown without it.
+pub fn Game.new() -> Game {
+  Game {
+    larder: 24,
+    flock: [
+      Animal.founder(0, "Soot", genes.long_winged),
+      Animal.founder(1, "Plum", genes.even_molter),
+      Animal.founder(2, "Fern", genes.slow_molter),
+    ],
+    perches: Perches([Perch { tree: :yew, height: 12 }, Perch { tree: :plum_pine, height: 8 }]),
+  }
+}
+
+pub fn Game.season(self) -> Season { calendar.season_of(@week) }
+
+pub fn Game.plan_meal(edit self, id: Int, plan: Meal) {
+  for edit member in @flock {
+    if member.id == id { member.plan = plan }
+  }
+}
+
+// One animal's week. A nestling has no journey.
+pub data Outing { animal: Animal, journey: Journey?, appetite: Appetite, portion: Int }
+
+pub fn Outing.meal(self) -> Meal { @appetite.meal_from(@portion) }
+
+pub fn Outing.is_airborne(self) -> Bool { @journey?.is_airborne() == true }
+
+pub fn Outing.is_grounded(self) -> Bool { @journey?.is_airborne() == false }
+
+pub fn Outing.spoils_feathers(self) -> Bool {
+  @meal() == :lean and @animal.plumage.growing_count() > 0
+}
+
+pub data Forecast { outings: List<Outing>, gathered: Int, eaten: Int, larder: Larder }
+
+// A week has no luck in it, so this is just what `fly_week` will do.
+pub fn Game.forecast(self) -> Forecast {
+  // No food comes from nowhere, and none is lost unless the larder overflows.
+  claim result.larder == min(larder_size, @larder + result.gathered - result.eaten)
+  claim result.eaten <= @larder + result.gathered
+
+  journeys = @flock.map(member => member.journey(@perches))
+  appetites = List.filled_by(@flock.size, i => Appetite {
+    need: meals.need_for(journeys[i]),
+    plan: @flock[i].plan,
+  })
+
+  gathered = @perches.food(@season())
+  portions = meals.share(appetites, @larder + gathered)
+  outings = List.filled_by(@flock.size, i => Outing {
+    animal: @flock[i],
+    journey: journeys[i],
+    appetite: appetites[i],
+    portion: portions[i],
+  })
+
+  eaten = portions.sum()
+  Forecast { outings, gathered, eaten, larder: min(larder_size, @larder + gathered - eaten) }
+}
+
+pub fn Game.fly_week(edit self) {
+  forecast = @forecast()
+  for i, outing in forecast.outings {
+    @flock[i].live_week(@week, outing.meal(), outing.is_airborne())
+  }
+
+  @larder = forecast.larder
+  @week += 1
+}
