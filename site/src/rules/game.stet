@@ -5,6 +5,7 @@ import ./calendar { Season }
 import ./feather { Meal }
 import ./forest { Perch, Perches }
 import ./genes
+import ./goals { Goal }
 import ./journey { Journey }
 import ./meals { Appetite }
 
@@ -17,12 +18,27 @@ pub const smallest_flock = 2
 pub const largest_flock = 6
 pub type Flock = List<Animal> where smallest_flock <= it.size <= largest_flock
 
-pub data Game { week: Size = 0, larder: Larder, flock: Flock, perches: Perches }
+pub data Game {
+  // Eggs are the only luck, and they follow from this, so reloading the page can't change them.
+  seed: u32,
+  week: Size = 0,
+  larder: Larder,
+  flock: Flock,
+  perches: Perches,
+  // The chick that each egg would be. One of them may be hatched.
+  clutch: List<Animal> = [],
+  next_clutch_week: Size = 0,
+  next_id: Size,
+  goals_met: List<Goal> = [],
+}
+
 pub Game is Json
 
 // One perch is left for the player to hang, and the round can't be flown without it.
-pub fn Game.new() -> Game {
+pub fn Game.new(seed: u32) -> Game {
   Game {
+    seed,
+    next_id: 3,
     larder: 24,
     flock: [
       Animal.founder(0, "Soot", genes.long_winged),
@@ -89,4 +105,14 @@ pub fn Game.fly_week(edit self) {
 
   @larder = forecast.larder
   @week += 1
+  @record_goals()
+}
+
+pub fn Game.member(self, id: Int) -> read Animal? { @flock.first_where(member => member.id == id) }
+
+// A goal stays met, whatever happens later.
+pub fn Game.record_goals(edit self) {
+  for goal in Goal.all {
+    if not @goals_met.has(goal) and goal.is_met(@flock) { @goals_met.push(goal) }
+  }
 }

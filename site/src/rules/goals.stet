@@ -1,0 +1,41 @@
+// The steps toward a family that stays airborne all year.
+import json { Json }
+import ./animal { Animal }
+import ./calendar { weeks_in_season, weeks_in_year }
+import ./feather { Feather }
+
+pub const family_size = 4
+
+pub table Goal    | title: Str          | task: Str {
+  week_aloft      | "Off the ground"    | "Fly a week in which nobody touches the ground."
+  perfect_feather | "A perfect feather" | "Serve feasts for all three weeks that a feather grows."
+  chick           | "Something hatched" | "Pair two animals in the nest, and hatch an egg."
+  season_aloft    | "A season aloft"    | "Keep everyone off the ground for 6 weeks."
+  grandchick      | "Third generation"  | "Hatch the chick of one of your chicks."
+  long_glide      | "Five to one"       | "Raise an animal that glides 5 m for each that it drops."
+  year_aloft      | "Airborne all year" | "Keep a family of four or more off the ground for 24 weeks."
+}
+
+pub Goal is Json
+
+pub fn Goal.is_met(self, flock: [Animal]) -> Bool {
+  match self {
+    :week_aloft => weeks_aloft(flock) >= 1
+    :perfect_feather => flock.any(member => member.plumage.feathers.has(Feather.grown_on(:feast)))
+    :chick => flock.any(member => member.generation >= 2)
+    :season_aloft => weeks_aloft(flock) >= weeks_in_season
+    :grandchick => flock.any(member => member.generation >= 3)
+    :long_glide => flock.any(member => member.wings().glide() >= 500)
+    :year_aloft => flier_count(flock) >= family_size and weeks_aloft(flock) >= weeks_in_year
+  }
+}
+
+fn flier_count(flock: [Animal]) -> Int { flock.count(member => not member.is_nestling()) }
+
+// The shortest run of any animal that has left the nest.
+pub fn weeks_aloft(flock: [Animal]) -> Int {
+  flock
+      .filter_map(member => if member.is_nestling() { none } else { some(member.weeks_aloft) })
+      .min()
+    else 0
+}

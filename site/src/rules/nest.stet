@@ -1,0 +1,81 @@
+// Breeding, and letting an animal go.
+import random
+import ./animal { Animal, adult_age }
+import ./calendar { weeks_in_season }
+import ./game { Game, largest_flock, smallest_flock }
+import ./genes
+
+pub const clutch_cost = 12
+const eggs_in_clutch = 3
+
+const names = [
+  "Soot", "Plum", "Fern", "Pip", "Wisp", "Flint", "Moss", "Ember", "Sloe", "Quill", "Jet", "Reed",
+  "Dusk", "Opal", "Burr", "Rill", "Ash", "Sedge", "Mica", "Thorn",
+]
+
+// The names come round again with a number, so that no two animals share one.
+fn name_for(id: Size) -> Text {
+  name = names[id % names.size]
+  if id < names.size { name } else { "{name} {id / names.size + 1}" }
+}
+
+pub type Refusal =
+  | eggs_waiting
+  | roost_full
+  | too_soon(weeks: Int)
+  | no_pair
+  | too_young(Text)
+  | hungry(Text)
+  | too_little_food
+
+pub fn refusal(game: Game, one_id: Int, other_id: Int) -> Refusal? {
+  if not game.clutch.is_empty() { return :eggs_waiting }
+  if game.flock.size == largest_flock { return :roost_full }
+  if game.week < game.next_clutch_week { return :too_soon(game.next_clutch_week - game.week) }
+  if one_id == other_id { return :no_pair }
+  for id in [one_id, other_id] {
+    parent = game.member(id) else return :no_pair
+    if parent.age < adult_age { return :too_young(parent.name) }
+    if parent.is_hungry { return :hungry(parent.name) }
+  }
+
+  if game.larder < clutch_cost { :too_little_food } else { none }
+}
+
+// Does nothing if there's a refusal.
+pub fn lay(edit game: Game, one_id: Int, other_id: Int) {
+  if refusal(game, one_id, other_id) is not none { return }
+  one = game.member(one_id) else panic("a missing parent is refused")
+  other = game.member(other_id) else panic("a missing parent is refused")
+
+  id = game.next_id
+  var rng = random.stream(game.seed, id), eggs = List<Animal>()
+  for _ in 0..eggs_in_clutch {
+    eggs.push(
+      Animal.hatchling(id, name_for(id), genes.cross(one.genes, other.genes, edit rng), one, other)
+    )
+  }
+
+  game.clutch = eggs
+  game.next_id += 1
+  game.larder -= clutch_cost
+  game.next_clutch_week = game.week + weeks_in_season
+}
+
+// The other eggs go to wild foster parents.
+pub fn hatch(edit game: Game, egg: Int) {
+  chick = game.clutch.get(egg) else return
+  if game.flock.size == largest_flock { return }
+  game.flock.push(chick)
+  game.clutch.clear()
+  game.record_goals()
+}
+
+pub fn can_release(game: Game) -> Bool { game.flock.size > smallest_flock }
+
+pub fn release(edit game: Game, id: Int) {
+  at = game.flock.find_where(member => member.id == id) else return
+  if not can_release(game) { return }
+  _ = game.flock.remove(at)
+  game.record_goals()
+}
