@@ -10,7 +10,7 @@ pub const fern_height = 4
 pub const lowest_perch = 5
 pub const most_perches = 3
 
-// `top` is the highest place to leap from. `richness` is the food that a perch at 10 m gathers in a
+// `top` is the highest place to leap from. `richness` is the food that a perch at 8 m gathers in a
 // week of each season. The tall trees make the easiest round, so the short ones have the best food.
 pub table Tree | label: Str  | x: Int | top: Int | prey: Str   | richness: [Int; 4] {
   yew          | "Yew"       | 12     | 17       | "beetles"   | [9, 5, 4, 2]
@@ -32,7 +32,7 @@ pub fn Perch.nearest(tree: Tree, height: Int) -> Perch {
 }
 
 // The higher a perch is, the more it gathers.
-pub fn Perch.food(self, season: Season) -> Size { @tree.richness[Int(season)] * @height / 10 }
+pub fn Perch.food(self, season: Season) -> Size { @tree.richness[Int(season)] * @height / 8 }
 
 pub type Perches { placed: List<Perch> = [] }
   claim @placed.size <= most_perches

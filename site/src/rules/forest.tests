@@ -1,13 +1,13 @@
 fn perch(tree: Tree, height: Int) -> Perch { Perch { tree, height } }
 
-expect perch(:plum_pine, 15).food(:summer) == 16
+expect perch(:plum_pine, 15).food(:summer) == 20
 expect perch(:plum_pine, 5).food(:winter) == 1
 expect Perch.nearest(:yew, 40).height == 17 and Perch.nearest(:yew, -3).height == 5
 
 test "a tree holds one perch" {
   perches = Perches([perch(:larch, 9), perch(:yew, 6), perch(:larch, 12)])
   expect perches.all() == [perch(:yew, 6), perch(:larch, 12)]
-  expect perches.food(:spring) == 5 + 7
+  expect perches.food(:spring) == 6 + 9
 }
 
 test "with none to spare, the nearest perch moves" {

@@ -6,11 +6,11 @@ test "a week gathers food, serves it and stores the rest" {
   var game = Game(1)
   game.perches.place(Perch { tree: :larch, height: 6 })
   forecast = game.forecast()
-  expect forecast.gathered == 10 + 4 + 3
+  expect forecast.gathered == 13 + 6 + 4
   expect forecast.outings.map(outing => outing.portion) == [4, 5, 5]
 
   game.fly_week()
-  expect (game.week, game.larder) == (1, 24 + 17 - 14)
+  expect (game.week, game.larder) == (1, 24 + 23 - 14)
   expect game.flock.all(member => member.weeks_aloft == 1)
 
   game.perches.remove(:larch)

@@ -13,7 +13,7 @@ pub table Goal    | title: Str          | task: Str {
   season_aloft    | "A season aloft"    | "Keep everyone off the ground for 6 weeks."
   grandchick      | "Third generation"  | "Hatch the chick of one of your chicks."
   long_glide      | "Five to one"       | "Raise an animal that glides 5 m for each that it drops."
-  year_aloft      | "Airborne all year" | "Keep a family of four or more off the ground for 24 weeks."
+  year_aloft      | "Airborne all year" | "Have four of your chicks with 24 weeks aloft at once."
 }
 
 pub Goal is Json
@@ -26,14 +26,20 @@ pub fn Goal.is_met(self, flock: [Animal]) -> Bool {
     :season_aloft => weeks_aloft(flock) >= weeks_in_season
     :grandchick => flock.any(member => member.generation >= 3)
     :long_glide => flock.any(member => member.wings().glide() >= 500)
-    :year_aloft => flier_count(flock) >= family_size and weeks_aloft(flock) >= weeks_in_year
+    :year_aloft => family(flock).count(member => member.weeks_aloft >= weeks_in_year) == family_size
   }
 }
 
-fn flier_count(flock: [Animal]) -> Int { flock.count(member => not member.is_nestling()) }
+// The animals hatched here that have been off the ground for longest.
+pub fn family(flock: [Animal]) -> List<Animal> {
+  var hatched = flock.filter(member => member.generation >= 2)
+  hatched.sort_by(member => -Int(member.weeks_aloft))
+  hatched.truncate(family_size)
+  hatched
+}
 
 // The shortest run of any animal that has left the nest.
-pub fn weeks_aloft(flock: [Animal]) -> Int {
+fn weeks_aloft(flock: [Animal]) -> Int {
   flock
       .filter_map(member => if member.is_nestling() { none } else { some(member.weeks_aloft) })
       .min()

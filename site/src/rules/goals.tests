@@ -1,0 +1,97 @@
+// These play whole games, to check that the last goal can be met, and that it takes some care.
+import ./feather { Meal }
+import ./forest { Perch, Perches, Tree }
+import ./game { Game }
+import ./journey { Journey }
+import ./nest
+
+// The highest perches in these trees that leave everyone airborne, if there are any.
+fn highest_perches(game: Game, trees: [Tree]) -> Perches? {
+  fliers = game.flock
+    .filter(member => not member.is_nestling())
+    .map(member => (member.wings(), member.genes.nerve))
+  var heights = trees.map(tree => tree.top)
+  loop {
+    perches = Perches(List.filled_by(3, i => Perch { tree: trees[i], height: heights[i] }))
+    failed_legs = fliers.filter_map(
+      ((wings, nerve)) => Journey(wings, nerve, perches).legs
+        .find_where(leg => leg.touches_ground())
+    )
+    leg = failed_legs.first() else return perches
+    if leg == 3 or heights[leg] == forest.lowest_perch { return none }
+    heights[leg] -= 1
+  }
+}
+
+const routes: List<[Tree; 3]> = [
+  [:ginkgo, :redwood, :larch],
+  [:ginkgo, :redwood, :nutmeg],
+  [:plum_pine, :cypress, :nutmeg],
+  [:ginkgo, :cypress, :nutmeg],
+  [:yew, :plum_pine, :larch],
+  [:plum_pine, :cypress, :larch],
+]
+
+fn tend(edit game: Game) {
+  safe = routes.filter_map(trees => highest_perches(game, trees))
+  if safe.max_by(perches => perches.food(game.season())) is some(best) { game.perches = best }
+  growing_meal: Meal = if game.larder > 15 { :feast } else { :enough }
+  for edit member in game.flock {
+    member.plan = if member.plumage.growing_count() > 0 {
+      growing_meal
+    } else if game.larder < 12 {
+      :lean
+    } else {
+      :enough
+    }
+  }
+}
+
+fn worst_glide(member: Animal, week: Size) -> Int {
+  member.year_ahead(week, Perches([]))[3..].map(outlook => outlook.glide).min() else 0
+}
+
+fn breed(edit game: Game) {
+  ranked = game.flock.sorted_by(member => -worst_glide(member, game.week)).map(member => member.id)
+  nest.lay(edit game, ranked[0], ranked[1])
+  scores = game.clutch.map(chick => worst_glide(chick, game.week))
+  nest.hatch(edit game, scores.find_where(score => score == scores.max()) else return)
+  if game.flock.size > family_size { nest.release(edit game, game.flock[0].id) }
+}
+
+fn play(seed: u32, is_careful: Bool) -> Game {
+  var game = Game(seed)
+  while game.week < 3 * weeks_in_year and not game.goals_met.has(:year_aloft) {
+    if family(game.flock).size < family_size and game.week >= game.next_clutch_week {
+      breed(edit game)
+    }
+
+    if is_careful or game.week == 0 { tend(edit game) }
+    game.fly_week()
+  }
+
+  game
+}
+
+test "a keeper who tends the flock every week wins within three years" {
+  game = play(each(1, 2), true)
+  expect game.goals_met.has(:year_aloft)
+  expect game.flock.all(member => member.generation >= 2)
+  expect game.flock.map(member => member.weeks_aloft).min() == 24
+}
+
+test "one who only makes a plan for the first week doesn't" {
+  expect not play(1, false).goals_met.has(:season_aloft)
+}
+
+test "a flock that has starved for a year can be nursed back into the air" {
+  var game = Game { ..Game(1), larder: 0, perches: Perches([]) }
+  for _ in 0..weeks_in_year { game.fly_week() }
+  expect game.flock[0].plumage.weak_count() == 24 and game.goals_met.is_empty()
+
+  game.perches = Perches(routes[0].map(tree => Perch { tree, height: tree.top }))
+  for _ in 0..weeks_in_year { game.fly_week() }
+  tend(edit game)
+  game.fly_week()
+  expect game.goals_met == [:week_aloft]
+}
