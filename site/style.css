@@ -16,7 +16,8 @@
   --trouble: #b8402a;
 }
 
-body { background: var(--desk) }
+body, .page { background: var(--desk) }
+h1, h2, h3 { font-family: var(--font-heading) }
 h1, h2, h3, p, dl, dd { margin: 0 }
 canvas { display: block; width: 100%; height: auto }
 
@@ -29,3 +30,7 @@ canvas { display: block; width: 100%; height: auto }
 
 .page { max-width: 1600px; margin: auto; padding: 10px 16px 24px; display: grid; gap: 10px }
 .board { display: grid; grid-template-columns: minmax(0, 1fr) minmax(340px, 29%); gap: 12px; align-items: start }
+.board { grid-template-rows: auto 1fr; grid-template-areas: "forest specimen" "desk specimen" }
+.forest { grid-area: forest }
+.desk { grid-area: desk; padding: 2px 14px 12px }
+.specimen { grid-area: specimen }

@@ -17,3 +17,19 @@ pub fn at(meters_across: F64, meters_up: F64) -> Point {
 }
 
 pub fn place_of(perch: Perch) -> Point { at(F64(perch.tree.x), F64(perch.height)) }
+
+// The nearest place to a point where a perch could hang.
+pub fn perch_near(point: Point) -> Perch {
+  tree =
+    Tree.all.min_by(tree => (at(F64(tree.x), 0.0).x - point.x).abs()) else panic("there are trees")
+  Perch.nearest(tree, ((ground - point.y) / meter_up).round().to_int_clamped())
+}
+
+// The same, but only if the point is close enough that it was aimed there.
+pub fn perch_under(point: Point) -> Perch? {
+  perch = perch_near(point)
+  if place_of(perch).distance_to(point) <= 45.0 { perch } else { none }
+}
+
+expect perch_under(at(24.0, 11.8)) == Perch { tree: :ginkgo, height: 12 }
+expect perch_under(at(29.0, 12.0)) is none and perch_under(at(12.0, 25.0)) is none

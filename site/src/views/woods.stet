@@ -1,9 +1,14 @@
 // The forest's canvas.
 import browser
 import ../keeper
+import ../paint/plans
 import ../paint/scenery
-import ../paint/shapes { Pen }
+import ../paint/shapes { Pen, Point }
 import ../paint/stage
+import ../rules/forest { Perch }
+
+// Where a click would hang a perch.
+var aimed: Perch? = none
 
 var sharpness = if window.device_pixel_ratio > 1.0 { 2 } else { 1 }
 live pixels_across = stage.width.to_int_clamped() * @sharpness
@@ -12,6 +17,43 @@ live pixels_down = stage.height.to_int_clamped() * @sharpness
 fn wipe(pen: Pen) {
   pen.reset()
   pen.scale(@sharpness, @sharpness)
+}
+
+fn animate(canvas: HTMLCanvasElement) {
+  pen = canvas.get_context("2d") else return
+  loop {
+    wipe(pen)
+    paint_plans(pen)
+    _ = await Window.next_frame()
+  }
+}
+
+fn paint_plans(pen: Pen) {
+  season = keeper.current.season()
+  for outing in keeper.forecast.outings { plans.paint_path(pen, outing, false) }
+  plans.paint_path(pen, keeper.selected, true)
+  for perch in keeper.current.perches.all() { plans.paint_perch(pen, perch, season) }
+  if @aimed is some(perch) and not keeper.is_dragging {
+    pen.global_alpha = 0.6
+    plans.paint_perch(pen, perch, season)
+    pen.global_alpha = 1
+  }
+}
+
+fn point_of(event: PointerEvent) -> Point {
+  scale = stage.width / event.width
+  Point(event.x * scale, event.y * scale)
+}
+
+fn press(event: PointerEvent) {
+  if event.button == 0 and stage.perch_under(point_of(event)) is some(perch) {
+    keeper.start_drag(event.id, perch)
+  }
+}
+
+fn follow(event: PointerEvent) {
+  @aimed = stage.perch_under(point_of(event))
+  keeper.drag_to(event.id, stage.perch_near(point_of(event)))
 }
 
 pub view Woods() {
@@ -28,5 +70,20 @@ pub view Woods() {
 
   <div class="woods">
     <canvas id="scenery" width={@pixels_across} height={@pixels_down} aria-hidden="true"></canvas>
+    <canvas
+      id="forest"
+      class.aimed={@aimed is not none}
+      class.held={keeper.is_dragging}
+      width={@pixels_across}
+      height={@pixels_down}
+      role="img"
+      aria-label="The forest, with the perches and each animal's path"
+      on.pointerdown={press(event)}
+      on.pointermove={follow(event)}
+      on.pointerup={keeper.finish_drag(event.id)}
+      on.pointercancel={keeper.cancel_drag()}
+      on.pointerleave={@aimed = none}
+      on.mount={await animate(element)}
+    ></canvas>
   </div>
 }

@@ -1,0 +1,36 @@
+// Steps that the page tests share.
+import json
+import test_tabs { BrowserTab, css, open_tab }
+import ./rules/forest { Perch, Perches, Tree }
+import ./rules/game { Game }
+
+pub fn open_game(game: Game) -> BrowserTab {
+  tab = open_tab("/")
+  tab.store(:local, "game", json.encode(game))
+  tab.set_frame_rate(4)
+  tab
+}
+
+// A new game with perches in the three tall trees.
+pub fn easy_round(height: Int) -> Game {
+  Game {
+    ..Game(1),
+    perches: Perches([Tree.ginkgo, :redwood, :larch].map(tree => Perch { tree, height })),
+  }
+}
+
+// The canvas's pixel for a place in the forest, which is given in meters.
+pub fn pixel_of(tab: BrowserTab, across: F64, up: F64) -> (F64, F64) {
+  scale = tab.bounding_box(css("#forest")).width / 1200.0
+  ((48.0 + across * 12.0) * scale, (480.0 - up * 16.0) * scale)
+}
+
+pub fn point(tab: BrowserTab, across: F64, up: F64) {
+  (x, y) = pixel_of(tab, across, up)
+  tab.point_at(css("#forest"), x, y)
+}
+
+pub fn press_at(tab: BrowserTab, across: F64, up: F64) {
+  point(tab, across, up)
+  tab.pointer_down()
+}
