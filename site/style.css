@@ -16,7 +16,7 @@
   --trouble: #b8402a;
 }
 
-body, .page { background: var(--desk) }
+html, body, .page { background: var(--desk) }
 h1, h2, h3 { font-family: var(--font-heading) }
 h1, h2, h3, p, dl, dd { margin: 0 }
 canvas { display: block; width: 100%; height: auto }
@@ -34,3 +34,7 @@ canvas { display: block; width: 100%; height: auto }
 .forest { grid-area: forest }
 .desk { grid-area: desk; padding: 2px 14px 12px }
 .specimen { grid-area: specimen }
+.desk fieldset { display: block; border: 0; margin: 0; padding: 0; min-width: 0 }
+
+.masthead { display: flex; flex-wrap: wrap; align-items: center; gap: 4px 16px }
+.masthead h1 { margin-right: auto }

@@ -1,5 +1,8 @@
 // The game that's being played, which is saved in the browser after every change.
 import storage
+import ./advice
+import ./paint/motion
+import ./rules/calendar { weeks_in_season }
 import ./rules/forest { Perch, Perches, Tree }
 import ./rules/game { Game }
 
@@ -10,16 +13,24 @@ var first_seed = new_seed()
 var drag: Drag? = none
 var selected_id = 0
 
-live saved = storage.slot("game", Game(@first_seed), on.outside_change: cancel_drag())
+// While a flight is shown, this is the game as it was at takeoff.
+var replayed: Game? = none
+pub var flown_seconds = 0.0
+pub var is_flying_season = false
+
+live saved = storage.slot("game", Game(@first_seed), on.outside_change: settle())
 
 // The page shows what a drag would do, but nothing is saved until the perch is let go.
 pub live current = if @drag is some(drag) {
   Game { ..@saved.value, perches: drag.perches() }
 } else {
-  @saved.value
+  @replayed else @saved.value
 }
 
 pub live forecast = @current.forecast()
+pub live notes = advice.about(@current, @forecast)
+live week_seconds = motion.week_seconds(@forecast.outings)
+pub live is_flying = @replayed is not none
 pub live is_dragging = @drag is not none
 
 // If the selected animal has gone, the oldest stands in.
@@ -31,7 +42,7 @@ fn new_seed() -> u32 { u32(Random.below(1_000_000_000)) }
 fn Drag.perches(self) -> Perches { Perches(@others.all() + [@held]) }
 
 pub fn start_drag(pointer: Int, held: Perch) {
-  if @is_dragging { return }
+  if @is_dragging or @is_flying { return }
   var others = @current.perches
   others.place(held)
   others.remove(held.tree)
@@ -60,3 +71,54 @@ pub fn cancel_drag() { @drag = none }
 pub fn place_perch(perch: Perch) { @saved.change(it => it.perches.place(perch)) }
 
 pub fn remove_perch(tree: Tree) { @saved.change(it => it.perches.remove(tree)) }
+
+// The week is settled and saved at once, so skipping or reloading can't change how it turns out.
+fn take_off() {
+  cancel_drag()
+  @replayed = @saved.value
+  @saved.change(it => it.fly_week())
+}
+
+fn land() {
+  @replayed = none
+  @flown_seconds = 0.0
+}
+
+// Drops whatever is half done, so that the page shows the saved game.
+fn settle() {
+  cancel_drag()
+  land()
+  @is_flying_season = false
+}
+
+pub fn fly_or_skip() {
+  if @is_flying { settle() } else { take_off() }
+}
+
+// Flies week after week, until the season turns or there's something to decide.
+pub fn toggle_season() {
+  if @is_flying_season { return settle() }
+  @is_flying_season = true
+  if not @is_flying { take_off() }
+}
+
+task play_flight {
+  run while @is_flying
+
+  var last_frame = await Window.next_frame()
+  loop {
+    now = await Window.next_frame()
+
+    // A hidden tab gets no frames, so a long gap counts as a short one.
+    seconds = min(now - last_frame, 250.0) / 1000.0
+    last_frame = now
+    @flown_seconds += seconds * (if @is_flying_season { 3.0 } else { 1.0 })
+    if @flown_seconds > @week_seconds { finish_week() }
+  }
+}
+
+fn finish_week() {
+  land()
+  is_routine = @notes.is_empty() and @current.week % weeks_in_season != 0
+  if @is_flying_season and is_routine { take_off() } else { settle() }
+}

@@ -34,3 +34,12 @@ pub fn press_at(tab: BrowserTab, across: F64, up: F64) {
   point(tab, across, up)
   tab.pointer_down()
 }
+
+pub fn fly_weeks(tab: BrowserTab, weeks: Int) {
+  for _ in 0..weeks {
+    tab.click("Fly the week")
+    tab.click("Skip")
+  }
+}
+
+pub fn date(tab: BrowserTab) -> Text { tab.texts(css(".date"))[0] }

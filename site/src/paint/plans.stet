@@ -12,13 +12,14 @@ const morsel_colors = ["#d9622b", "#f0c04a", "#9c3d54"]
 pub fn paint_path(pen: Pen, outing: Outing, is_selected: Bool) {
   journey = outing.journey else return
   pen.save()
-  pen.global_alpha = if is_selected { 1.0 } else { 0.5 }
   for move in motion.moves(journey) {
+    is_bold = is_selected or move.is_trouble
+    pen.global_alpha = if is_bold { 1.0 } else { 0.6 }
     color = if move.is_trouble { "#e0381f" } else { "hsl({outing.animal.genes.hue} 60% 34%)" }
     points = List.filled_by(17, step => move.point_at(F64(step) / 16.0))
     pen.set_line_dash([7, if move.is_trouble { 8 } else { 0 }])
-    if is_selected { line(pen, "rgb(255 255 255 / 0.6)", 6.0, points) }
-    line(pen, color, if is_selected { 3.0 } else { 2.0 }, points)
+    if is_bold { line(pen, "rgb(255 255 255 / 0.6)", 6.0, points) }
+    line(pen, color, if is_bold { 3.0 } else { 2.0 }, points)
   }
 
   pen.restore()

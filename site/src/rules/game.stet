@@ -34,7 +34,7 @@ pub data Game {
 
 pub Game is Json
 
-// One perch is left for the player to hang, and the round can't be flown without it.
+// One perch is left for the player to hang, and Fern can't fly the round without it.
 pub fn Game.new(seed: u32) -> Game {
   Game {
     seed,
@@ -45,7 +45,7 @@ pub fn Game.new(seed: u32) -> Game {
       Animal.founder(1, "Plum", genes.even_molter),
       Animal.founder(2, "Fern", genes.slow_molter),
     ],
-    perches: Perches([Perch { tree: :yew, height: 12 }, Perch { tree: :plum_pine, height: 8 }]),
+    perches: Perches([Perch { tree: :ginkgo, height: 12 }, Perch { tree: :redwood, height: 10 }]),
   }
 }
 

@@ -1,6 +1,7 @@
 // The forest's canvas.
 import browser
 import ../keeper
+import ../paint/fliers
 import ../paint/plans
 import ../paint/scenery
 import ../paint/shapes { Pen, Point }
@@ -21,10 +22,17 @@ fn wipe(pen: Pen) {
 
 fn animate(canvas: HTMLCanvasElement) {
   pen = canvas.get_context("2d") else return
+  is_calm = Window.matches_media("(prefers-reduced-motion: reduce)")
+  var clock = 0.0
   loop {
     wipe(pen)
     paint_plans(pen)
-    _ = await Window.next_frame()
+    for rank, outing in keeper.forecast.outings {
+      fliers.paint(pen, outing, rank, keeper.flown_seconds, clock)
+    }
+
+    now = await Window.next_frame()
+    if not is_calm { clock = now / 1000.0 }
   }
 }
 
@@ -33,6 +41,9 @@ fn paint_plans(pen: Pen) {
   for outing in keeper.forecast.outings { plans.paint_path(pen, outing, false) }
   plans.paint_path(pen, keeper.selected, true)
   for perch in keeper.current.perches.all() { plans.paint_perch(pen, perch, season) }
+  if keeper.is_flying { return }
+
+  fliers.paint_preview(pen, keeper.selected)
   if @aimed is some(perch) and not keeper.is_dragging {
     pen.global_alpha = 0.6
     plans.paint_perch(pen, perch, season)
@@ -72,7 +83,7 @@ pub view Woods() {
     <canvas id="scenery" width={@pixels_across} height={@pixels_down} aria-hidden="true"></canvas>
     <canvas
       id="forest"
-      class.aimed={@aimed is not none}
+      class.aimed={@aimed is not none and not keeper.is_flying}
       class.held={keeper.is_dragging}
       width={@pixels_across}
       height={@pixels_down}

@@ -1,0 +1,7 @@
+.date { font: 700 1.2rem var(--font-heading) }
+.larder { display: grid; line-height: 1.25; min-width: 13.5rem; padding-left: 16px; border-left: 1px solid #bfb397 }
+
+.flight-bar { display: flex; flex-wrap: wrap; align-items: center; gap: 8px; padding: 6px 14px; min-height: 56px }
+.advice { flex: 1 1 18rem; line-height: 1.3; font-size: 0.84rem }
+.trouble { color: var(--trouble) }
+button { min-width: 8.6rem }

@@ -1,0 +1,62 @@
+import test_tabs { css, wait }
+import ../playing { date, easy_round, fly_weeks, open_game, press_at }
+import ../rules/game { Game }
+
+with test_tabs
+
+test "the first screen says what to do, and doing it clears the warning" {
+  tab = open_game(Game(1))
+  expect tab.texts(css(".advice p"))
+    == ["Fern will touch the ground. Click a trunk to hang a perch in the widest gap."]
+  press_at(tab, 69.0, 12.0)
+  tab.pointer_up()
+  expect tab.has_text(css(".advice"), "All clear")
+}
+
+// The trees give 5, 5 and 6. Soot climbs under 24 m and needs 4, and the others climb more and
+// need 5.
+test "a week plays out, and leaves the larder as forecast" {
+  tab = open_game(easy_round(8))
+  expect tab.texts(css(".larder > *")) == ["Larder 24 of 40", "+16 gathered, −14 eaten, 26 left"]
+  tab.click("Fly the week")
+  wait(2s)
+  expect date(tab) == "Year 1 · Spring 1"
+  wait(10s)
+  expect date(tab) == "Year 1 · Spring 2" and tab.is_visible("Larder 26 of 40")
+}
+
+test "a reload in mid-flight counts the week once" {
+  tab = open_game(easy_round(8))
+  tab.click("Fly the week")
+  tab.reload()
+  expect date(tab) == "Year 1 · Spring 2" and tab.is_visible("Fly the week")
+}
+
+test "perches can't be moved in mid-flight" {
+  tab = open_game(easy_round(8))
+  tab.click("Fly the week")
+  press_at(tab, 46.0, 20.0)
+  tab.pointer_up()
+  tab.click("Skip")
+  expect tab.has_text(css(".larder"), "+16 gathered")
+}
+
+test "flying the season stops for a molt, and at the season's end" {
+  tab = open_game(easy_round(8))
+  tab.click("Fly the season")
+  wait(15s)
+  expect date(tab) == "Year 1 · Spring 2"
+    and tab.has_text(css(".advice"), "A molt has begun for Fern.")
+  fly_weeks(tab, 1)
+  tab.click("Fly the season")
+  wait(25s)
+  expect date(tab) == "Year 1 · Summer 1" and tab.is_visible("Fly the season")
+}
+
+test "a saved game that can't be read gives way to a new one" {
+  tab = open_game(Game { ..Game(1), week: 30 })
+  expect date(tab) == "Year 2 · Summer 1"
+  tab.store(:local, "game", `{"week": -1}`)
+  tab.reload()
+  expect date(tab) == "Year 1 · Spring 1"
+}
