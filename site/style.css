@@ -38,3 +38,6 @@ canvas { display: block; width: 100%; height: auto }
 
 .masthead { display: flex; flex-wrap: wrap; align-items: center; gap: 4px 16px }
 .masthead h1 { margin-right: auto }
+
+.desk [role="tabpanel"] { margin: 0; padding: 8px 0 0 }
+.flock td { padding-block: 3px }

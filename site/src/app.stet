@@ -1,5 +1,6 @@
+import widgets/tooltips
 import ./keeper
-import ./views/perches { PerchList }
+import ./views/desk { Desk }
 import ./views/specimen { Specimen }
 import ./views/week { Almanac, FlightBar }
 import ./views/woods { Woods }
@@ -9,10 +10,9 @@ view Page() {
     <header class="masthead"><h1>"Four Wings to Feather"</h1><Almanac/></header>
     <main class="board">
       <section class="sheet forest" aria-label="Forest"><Woods/><FlightBar/></section>
-      <section class="sheet desk" aria-label="Plans">
-        <fieldset disabled={keeper.is_flying}><PerchList/></fieldset>
-      </section>
-      <Specimen animal={keeper.selected.animal}/>
+      <Desk/>
+      <Specimen key={keeper.selected.animal.id} animal={keeper.selected.animal}/>
     </main>
+    <tooltips.Tooltips/>
   </div>
 }

@@ -3,6 +3,7 @@ import storage
 import ./advice
 import ./paint/motion
 import ./rules/calendar { weeks_in_season }
+import ./rules/feather { Meal }
 import ./rules/forest { Perch, Perches, Tree }
 import ./rules/game { Game }
 
@@ -67,6 +68,10 @@ pub fn finish_drag(pointer: Int) {
 }
 
 pub fn cancel_drag() { @drag = none }
+
+pub fn select(id: Int) { @selected_id = id }
+
+pub fn plan_meal(id: Int, meal: Meal) { @saved.change(it => it.plan_meal(id, meal)) }
 
 pub fn place_perch(perch: Perch) { @saved.change(it => it.perches.place(perch)) }
 

@@ -1,6 +1,7 @@
 // Steps that the page tests share.
 import json
 import test_tabs { BrowserTab, css, open_tab }
+import ./rules/feather { Meal }
 import ./rules/forest { Perch, Perches, Tree }
 import ./rules/game { Game }
 
@@ -43,3 +44,7 @@ pub fn fly_weeks(tab: BrowserTab, weeks: Int) {
 }
 
 pub fn date(tab: BrowserTab) -> Text { tab.texts(css(".date"))[0] }
+
+pub fn serve(tab: BrowserTab, name: Str, meal: Meal) {
+  tab.click(css("[aria-label=\"{name}'s meal\"] button:nth-child({Int(meal) + 1})"))
+}

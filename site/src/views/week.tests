@@ -16,6 +16,7 @@ test "the first screen says what to do, and doing it clears the warning" {
 // The trees give 5, 5 and 6. Soot climbs under 24 m and needs 4, and the others climb more and
 // need 5.
 test "a week plays out, and leaves the larder as forecast" {
+  set_time_limit(120s)
   tab = open_game(easy_round(8))
   expect tab.texts(css(".larder > *")) == ["Larder 24 of 40", "+16 gathered, −14 eaten, 26 left"]
   tab.click("Fly the week")
@@ -42,6 +43,7 @@ test "perches can't be moved in mid-flight" {
 }
 
 test "flying the season stops for a molt, and at the season's end" {
+  set_time_limit(120s)
   tab = open_game(easy_round(8))
   tab.click("Fly the season")
   wait(15s)

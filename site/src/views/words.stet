@@ -3,8 +3,9 @@ import ../rules/anatomy { Socket }
 import ../rules/animal { Animal }
 import ../rules/calendar
 import ../rules/feather { Feather, weeks_to_grow }
+import ../rules/game { Outing }
 import ../rules/genes { Genes }
-import ../rules/journey { Nerve }
+import ../rules/journey { Journey, Nerve }
 import ../rules/wings { Wings }
 
 pub fn ratio(glide: Int) -> Text { "{glide / 100}.{glide % 100 / 10}" }
@@ -45,4 +46,17 @@ pub table judgment(nerve: Nerve) -> Str {
   :wary => "Wary: underrates its glide"
   :sure => "Sure: knows its glide"
   :bold => "Bold: overrates its glide"
+}
+
+pub fn week_of(outing: Outing) -> Text {
+  travel(outing.journey) + (if outing.meal() == :lean { ", hungry" } else { "" })
+}
+
+fn travel(planned: Journey?) -> Text {
+  trip = planned else return "In the nest"
+  outcomes = trip.legs.map(leg => leg.outcome())
+  climbs = outcomes.count(outcome => outcome == :climbed)
+  if climbs > 0 { return "Climbs down at {climbs.with_noun("gap", "gaps")}" }
+  if outcomes.has(:crashed) { return "Crashes in the ferns" }
+  if outcomes.has(:fell_short) { "Glides, but lands low" } else { "Glides all the way" }
 }

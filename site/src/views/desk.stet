@@ -1,0 +1,32 @@
+// The tabs under the forest.
+import widgets/tabs
+import ../keeper
+import ./flock { FlockTable }
+import ./perches { PerchList }
+
+table Topic | label: Str {
+  flock     | "Flock"
+  perches   | "Perches"
+}
+
+pub view Desk() {
+  var topic = Topic.flock
+
+  <section class="sheet desk" aria-label="Plans">
+    <tabs.Tabs
+      id="desk"
+      aria-label="Plans"
+      items={Topic.all}
+      selected={@topic}
+      on.select={@topic = value}
+    >
+      view label(item) { {item.label} }
+    </tabs.Tabs>
+    <tabs.Panel id="desk">
+      match @topic {
+        :flock => <FlockTable/>
+        :perches => <fieldset disabled={keeper.is_flying}><PerchList/></fieldset>
+      }
+    </tabs.Panel>
+  </section>
+}

@@ -1,0 +1,49 @@
+import test_tabs { css }
+import ../playing { easy_round, fly_weeks, open_game, serve }
+import ../rules/game { Game }
+
+with test_tabs
+
+test "the table gives each animal's week, and counts the weeks that it stays aloft" {
+  tab = open_game(Game(1))
+  expect tab.texts(css(".name small"))
+    == ["Glides, but lands low", "Glides all the way", "Climbs down at 1 gap"]
+  expect tab.texts(css(".glide")) == ["4.0", "3.6", "3.3"]
+  expect tab.texts(css(".segmented button"))[6..] == ["Lean 3", "Enough 6", "Feast 8"]
+  fly_weeks(tab, 1)
+  expect tab.texts(css(".aloft")) == ["1 wk", "1 wk", "0 wk"]
+  expect tab.texts(css(".glide")) == ["4.0", "3.6", "2.9"]
+}
+
+test "a lean week is warned of, and marks the feather that grew in it" {
+  tab = open_game(easy_round(8))
+  serve(tab, "Fern", :lean)
+  expect tab.has_text(css(".larder"), "−11 eaten") and tab.has_text(css(".advice"), "All clear")
+  fly_weeks(tab, 1)
+  expect tab.is_visible("Fern will go hungry, and grow weak feathers.")
+  fly_weeks(tab, 1)
+  serve(tab, "Fern", :feast)
+  fly_weeks(tab, 2)
+  tab.click("Look at Fern")
+  tab.click("Right arm 7")
+  expect tab.is_visible("Right arm 7: weak, 92% long. Meals: lean, feast, feast.")
+  tab.click("Right arm 6")
+  expect tab.is_visible("Right arm 6: sound, 2 of 3 weeks grown. Meals: feast, feast.")
+}
+
+// These perches take 2.09 to 1, and Plum's molt has three weeks at 2.06, 1.87 and 2.08.
+test "the year ahead marks the weeks on the ground, and follows the meal" {
+  tab = open_game(easy_round(10))
+  year = "tbody tr:nth-child(2) .year"
+  expect tab.count(css("{year} .grounded")) == 3 and tab.count(css("{year} .growing")) == 10
+  expect tab.attribute(css("{year} .grounded:nth-child(12)"), "data-tip") == "Summer 6: 1.8 to 1"
+  expect tab.attribute(css("{year} :nth-child(12)"), "style")?.contains("100% 32%") == true
+  serve(tab, "Plum", :feast)
+  expect tab.count(css("{year} .grounded")) == 1
+}
+
+test "an empty larder is warned of" {
+  tab = open_game(Game { ..easy_round(5), larder: 0 })
+  expect tab.has_text(css(".advice"), "The larder can't cover these meals.")
+  expect tab.has_text(css(".larder"), "+9 gathered, −9 eaten, 0 left")
+}
