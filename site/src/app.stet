@@ -1,3 +1,4 @@
+import widgets/dialog
 import widgets/tooltips
 import ./keeper
 import ./views/desk { Desk }
@@ -13,6 +14,7 @@ view Page() {
       <Desk/>
       <Specimen key={keeper.selected.animal.id} animal={keeper.selected.animal}/>
     </main>
+    <dialog.ConfirmDialog/>
     <tooltips.Tooltips/>
   </div>
 }

@@ -6,6 +6,7 @@ import ./rules/calendar { weeks_in_season }
 import ./rules/feather { Meal }
 import ./rules/forest { Perch, Perches, Tree }
 import ./rules/game { Game }
+import ./rules/nest
 
 // A perch in the player's hand, and the others that stay where they are.
 data Drag { pointer: Int, held: Perch, others: Perches }
@@ -76,6 +77,15 @@ pub fn plan_meal(id: Int, meal: Meal) { @saved.change(it => it.plan_meal(id, mea
 pub fn place_perch(perch: Perch) { @saved.change(it => it.perches.place(perch)) }
 
 pub fn remove_perch(tree: Tree) { @saved.change(it => it.perches.remove(tree)) }
+
+pub fn lay(one_id: Int, other_id: Int) { @saved.change(it => nest.lay(edit it, one_id, other_id)) }
+
+pub fn hatch(egg: Int) {
+  select(@current.clutch.get(egg)?.id else return)
+  @saved.change(it => nest.hatch(edit it, egg))
+}
+
+pub fn release(id: Int) { @saved.change(it => nest.release(edit it, id)) }
 
 // The week is settled and saved at once, so skipping or reloading can't change how it turns out.
 fn take_off() {

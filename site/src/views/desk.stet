@@ -2,11 +2,13 @@
 import widgets/tabs
 import ../keeper
 import ./flock { FlockTable }
+import ./nursery { Nursery }
 import ./perches { PerchList }
 
 table Topic | label: Str {
   flock     | "Flock"
   perches   | "Perches"
+  nest      | "Nest"
 }
 
 pub view Desk() {
@@ -26,6 +28,7 @@ pub view Desk() {
       match @topic {
         :flock => <FlockTable/>
         :perches => <fieldset disabled={keeper.is_flying}><PerchList/></fieldset>
+        :nest => <fieldset disabled={keeper.is_flying}><Nursery/></fieldset>
       }
     </tabs.Panel>
   </section>

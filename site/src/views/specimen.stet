@@ -1,11 +1,14 @@
 // The selected animal, close up.
 import browser
+import widgets/dialog
+import ../keeper
 import ../paint/plate
 import ../paint/shapes { Point }
 import ../rules/anatomy { Socket }
 import ../rules/animal { Animal }
 import ../rules/genes { Genes }
 import ../rules/journey
+import ../rules/nest
 import ../rules/plumage { Plumage }
 import ./words
 
@@ -34,12 +37,34 @@ pub view Specimen(animal: Animal) {
       role="img"
       aria-label="{animal.name}'s four wings"
       on.pointermove={pick(event)}
-      on.click={pick(event)}
+      on.pointerdown={pick(event)}
     ></canvas>
     <Figures animal={animal}/>
     <MoltStrip plumage={animal.plumage} picked={edit @picked}/>
     <Traits genes={animal.genes}/>
+    <button
+      class="small ghost"
+      disabled={keeper.is_flying or not nest.can_release(keeper.current)}
+      on.click={ask_to_release(animal.id, animal.name)}
+    >
+      "Release {animal.name}"
+    </button>
   </aside>
+}
+
+action ask_to_release(id: Int, name: Text) {
+  skip if running
+
+  detail = "It will live wild, and won't come back. That's one mouth fewer to feed."
+  if await dialog.confirm(
+    "Release {name}?",
+    detail: detail,
+    accept: "Release",
+    decline: "Keep",
+    is_destructive: true,
+  ) {
+    keeper.release(id)
+  }
 }
 
 view Figures(animal: Animal) {

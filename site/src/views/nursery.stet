@@ -1,0 +1,81 @@
+// Pairing two animals, and choosing which egg to hatch.
+import ../keeper
+import ../rules/animal { Animal, adult_age }
+import ../rules/nest { Refusal, clutch_cost }
+import ./outlook { Legend, YearAhead }
+import ./specimen { Traits }
+
+pub view Nursery() {
+  clutch = keeper.current.clutch
+
+  if clutch.first() is some(chick) {
+    <p>
+      "{chick.parents.join(" and ")} have three eggs. Choose the one that will be {chick.name}, and wild pairs will foster the others."
+    </p>
+    <div class="cards">
+      for egg, future in clutch key egg { <Egg egg={egg} chick={future}/> }
+    </div>
+    <Legend/>
+  } else {
+    // The choice starts over if one of the flock is released.
+    <Pairing key={keeper.current.flock.size}/>
+  }
+}
+
+view Egg(egg: Int, chick: Animal) {
+  <section class="choice" aria-label="Egg {egg + 1}">
+    <header>
+      <i class="egg" style.background-color="hsl({chick.genes.hue} 42% 72%)"></i>
+      <button on.click={keeper.hatch(egg)}>"Hatch egg {egg + 1}"</button>
+    </header>
+    <Traits genes={chick.genes}/>
+    <YearAhead animal={chick}/>
+  </section>
+}
+
+view Pairing() {
+  var one = keeper.current.flock[0].id
+  var other = keeper.current.flock[1].id
+  live refusal = nest.refusal(keeper.current, @one, @other)
+
+  <p class="muted">
+    "A chick takes each trait from one parent, give or take. Its molt order starts like one's, and goes on like the other's."
+  </p>
+  <div class="cards">
+    <Parent label="First parent" id={edit @one}/>
+    <Parent label="Second parent" id={edit @other}/>
+    <div class="laying">
+      <button disabled={@refusal is not none} on.click={keeper.lay(@one, @other)}>
+        "Lay a clutch for {clutch_cost} food"
+      </button>
+      <p class="muted" role="status">
+        if @refusal is some(refusal) {
+          {explain(refusal)}
+        } else {
+          "Long feathers and a slow, even molt keep an animal in the air."
+        }
+      </p>
+    </div>
+  </div>
+}
+
+view Parent(label: Str, edit id: Int) {
+  <div class="choice">
+    <select aria-label={label} value={edit @id}>
+      for member in keeper.current.flock { <option value="{member.id}">{member.name}</option> }
+    </select>
+    if keeper.current.member(@id) is some(parent) { <Traits genes={parent.genes}/> }
+  </div>
+}
+
+fn explain(refusal: Refusal) -> Text {
+  match refusal {
+    :eggs_waiting => "There are eggs in the nest already."
+    :roost_full => "The roost is full. Release an animal to make room."
+    :too_soon(weeks) => "The nest will be ready again in {weeks.with_noun("week", "weeks")}."
+    :no_pair => "Choose two different animals."
+    :too_young(name) => "{name} can't breed until it's {adult_age} weeks old."
+    :hungry(name) => "{name} went hungry last week, and won't nest."
+    :too_little_food => "The larder has too little food."
+  }
+}

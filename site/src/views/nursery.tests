@@ -1,0 +1,41 @@
+import test_tabs { css }
+import ../playing { easy_round, fly_weeks, open_game }
+
+with test_tabs
+
+test "a pair lays, and the chosen egg hatches and fledges" {
+  set_time_limit(120s)
+  tab = open_game(easy_round(10))
+  tab.click("Nest")
+  tab.type("Second parent", "Soot")
+  expect tab.is_disabled("Lay a clutch for 12 food")
+    and tab.is_visible("Choose two different animals.")
+  tab.type("Second parent", "Fern")
+  tab.click("Lay a clutch for 12 food")
+  expect tab.is_visible("Larder 12 of 40")
+
+  traits = tab.texts(css("[aria-label='Egg 2'] dd"))
+  tab.reload()
+  tab.click("Nest")
+  tab.click("Hatch egg 2")
+  expect tab.texts(css(".specimen .traits dd")) == traits
+  expect tab.is_visible("Chick of Soot and Fern, 0 weeks old")
+  expect tab.is_visible("The nest will be ready again in 6 weeks.")
+  expect tab.count(css(".molt .gap")) == 24
+
+  tab.click("Flock")
+  fly_weeks(tab, 2)
+  expect tab.is_visible("In the nest") and tab.count(css(".molt .growing")) == 24
+  fly_weeks(tab, 1)
+  expect not tab.is_visible("In the nest")
+}
+
+test "a release is confirmed first, and the last pair stays" {
+  tab = open_game(easy_round(10))
+  tab.click("Release Soot")
+  tab.click("Keep")
+  expect tab.texts(css(".name b")) == ["Soot", "Plum", "Fern"]
+  tab.click("Release Soot")
+  tab.click("Release")
+  expect tab.texts(css(".name b")) == ["Plum", "Fern"] and tab.is_disabled("Release Plum")
+}
