@@ -30,10 +30,10 @@ canvas { display: block; width: 100%; height: auto }
 
 .page { max-width: 1600px; margin: auto; padding: 10px 16px 24px; display: grid; gap: 10px }
 .board { display: grid; grid-template-columns: minmax(0, 1fr) minmax(340px, 29%); gap: 12px; align-items: start }
-.board { grid-template-rows: auto 1fr; grid-template-areas: "forest specimen" "desk specimen" }
+.board { grid-template-rows: auto 1fr; grid-template-areas: "forest margin" "desk margin" }
 .forest { grid-area: forest }
 .desk { grid-area: desk; padding: 2px 14px 12px }
-.specimen { grid-area: specimen }
+.margin { grid-area: margin; display: grid; gap: 12px }
 .desk fieldset { display: block; border: 0; margin: 0; padding: 0; min-width: 0 }
 
 .masthead { display: flex; flex-wrap: wrap; align-items: center; gap: 4px 16px }

@@ -1,20 +1,29 @@
+// A game about raising microraptors. Its rules are in rules/, and keeper.stet has its state.
 import widgets/dialog
+import widgets/toasts
 import widgets/tooltips
 import ./keeper
 import ./views/desk { Desk }
+import ./views/guide { GameButtons }
+import ./views/progress { Cheers, NextGoal }
 import ./views/specimen { Specimen }
 import ./views/week { Almanac, FlightBar }
 import ./views/woods { Woods }
 
 view Page() {
   <div class="page light" on.keydown.escape={keeper.cancel_drag()}>
-    <header class="masthead"><h1>"Four Wings to Feather"</h1><Almanac/></header>
+    <header class="masthead"><h1>"Four Wings to Feather"</h1><Almanac/><GameButtons/></header>
     <main class="board">
       <section class="sheet forest" aria-label="Forest"><Woods/><FlightBar/></section>
       <Desk/>
-      <Specimen key={keeper.selected.animal.id} animal={keeper.selected.animal}/>
+      <div class="margin">
+        <Specimen key={keeper.selected.animal.id} animal={keeper.selected.animal}/>
+        <NextGoal/>
+      </div>
     </main>
+    <Cheers/>
     <dialog.ConfirmDialog/>
+    <toasts.ToastList/>
     <tooltips.Tooltips/>
   </div>
 }

@@ -87,6 +87,12 @@ pub fn hatch(egg: Int) {
 
 pub fn release(id: Int) { @saved.change(it => nest.release(edit it, id)) }
 
+pub fn start_over() {
+  settle()
+  @selected_id = 0
+  @saved.set(Game(new_seed()))
+}
+
 // The week is settled and saved at once, so skipping or reloading can't change how it turns out.
 fn take_off() {
   cancel_drag()
@@ -110,7 +116,7 @@ pub fn fly_or_skip() {
   if @is_flying { settle() } else { take_off() }
 }
 
-// Flies week after week, until the season turns or there's something to decide.
+// Flies week after week, until the season turns, a goal is met or there's something to decide.
 pub fn toggle_season() {
   if @is_flying_season { return settle() }
   @is_flying_season = true
@@ -133,7 +139,8 @@ task play_flight {
 }
 
 fn finish_week() {
+  has_new_goal = @current.goals_met != @saved.value.goals_met
   land()
-  is_routine = @notes.is_empty() and @current.week % weeks_in_season != 0
+  is_routine = @notes.is_empty() and not has_new_goal and @current.week % weeks_in_season != 0
   if @is_flying_season and is_routine { take_off() } else { settle() }
 }

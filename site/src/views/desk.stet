@@ -4,11 +4,13 @@ import ../keeper
 import ./flock { FlockTable }
 import ./nursery { Nursery }
 import ./perches { PerchList }
+import ./progress { GoalList }
 
 table Topic | label: Str {
   flock     | "Flock"
   perches   | "Perches"
   nest      | "Nest"
+  goals     | "Goals"
 }
 
 pub view Desk() {
@@ -29,6 +31,7 @@ pub view Desk() {
         :flock => <FlockTable/>
         :perches => <fieldset disabled={keeper.is_flying}><PerchList/></fieldset>
         :nest => <fieldset disabled={keeper.is_flying}><Nursery/></fieldset>
+        :goals => <GoalList/>
       }
     </tabs.Panel>
   </section>

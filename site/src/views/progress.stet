@@ -1,0 +1,89 @@
+// The goals, and the cheering when one is met.
+import icons { Icon }
+import widgets/dialog
+import widgets/toasts
+import ../keeper
+import ../rules/animal { Animal }
+import ../rules/calendar { weeks_in_year }
+import ../rules/goals { Goal, family_size }
+
+pub view GoalList() {
+  <ul class="goals">
+    for goal in Goal.all {
+      is_met = keeper.current.goals_met.has(goal)
+      <li class.met={is_met}>
+        <Icon name={if is_met { icons.circle_check } else { icons.circle }}/>
+        <b>{goal.title}</b>
+        <small>
+          {goal.task} if is_met { <span class="sr-only">" Done."</span> }
+        </small>
+      </li>
+    }
+  </ul>
+}
+
+pub view NextGoal() {
+  met = keeper.current.goals_met
+
+  <section class="sheet next-goal" aria-label="Next goal">
+    if met.has(:year_aloft) {
+      <h3>"Your family flew all year"</h3>
+    } else if Goal.all.first_where(goal => not met.has(goal)) is some(goal) {
+      <h3>"Next: {goal.title}"</h3>
+      <p>{goal.task}</p>
+    }
+    <Family/>
+  </section>
+}
+
+view Family() {
+  family = goals.family(keeper.current.flock)
+
+  <small>"A family is {family_size} of your chicks, each {weeks_in_year} weeks aloft."</small>
+  <div class="family">
+    for place in 0..family_size {
+      member: read Animal? = family.get(place)
+      <label>
+        <progress
+          max={weeks_in_year}
+          value={min(member?.weeks_aloft else 0, weeks_in_year)}
+        ></progress>
+        <small>
+          if member is some(chick) { "{chick.name} {chick.weeks_aloft}" } else { "Unhatched" }
+        </small>
+      </label>
+    }
+  </div>
+}
+
+pub view Cheers() {
+  var announced = keeper.current.goals_met
+  var shows_victory = false
+
+  task announce {
+    restart on keeper.current.goals_met
+
+    for goal in keeper.current.goals_met {
+      if @announced.has(goal) { continue }
+      if goal == :year_aloft {
+        @shows_victory = true
+      } else {
+        toasts.show("Goal met: {goal.title}", kind: :success)
+      }
+    }
+
+    @announced = keeper.current.goals_met
+  }
+
+  if @shows_victory {
+    <dialog.Dialog class="victory" aria-label="Airborne all year" on.close={@shows_victory = false}>
+      <Icon name={icons.feather}/>
+      <h2>"Airborne all year"</h2>
+      <p>
+        "Four seasons and a whole molt, and not one of them set foot on the ground. It took you {keeper.current.week} weeks."
+      </p>
+      <Family/>
+      <button class="primary" on.click={@shows_victory = false}>"Keep flying"</button>
+    </dialog.Dialog>
+  }
+}
