@@ -32,13 +32,13 @@ pub fn paint(pen: Pen, outing: Outing, rank: Int, flown: F64, clock: F64) {
   }
 }
 
-// A faint likeness halfway along each glide that the animal means to try.
+// A faint likeness early in each glide that the animal means to try.
 pub fn paint_preview(pen: Pen, outing: Outing) {
   journey = outing.journey else return
-  pen.global_alpha = 0.4
+  pen.global_alpha = 0.5
   for move in motion.moves(journey) {
     if move.gait == :gliding {
-      paint_moving(pen, journey.wings, outing.animal.genes.hue, move, 0.5)
+      paint_moving(pen, journey.wings, outing.animal.genes.hue, move, 0.28)
     }
   }
 

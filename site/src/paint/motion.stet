@@ -57,8 +57,8 @@ pub const head_start = 0.5
 
 // Where each of the flock clings to the roost, which is at both ends of the ring.
 pub fn resting_place(rank: Int, meters_across: Int) -> Point {
-  side = if rank % 2 == 0 { 0.9 } else { -0.9 }
-  stage.at(F64(meters_across) + side, [18.5, 15.8, 13.2, 7.0, 5.5, 20.5][rank])
+  side = if rank % 2 == 0 { -1.0 } else { 1.0 }
+  stage.at(F64(meters_across) + side, [20.0, 15.5, 6.5, 21.0, 14.5, 7.0][rank])
 }
 
 // The journey's moves, with those that take this animal from its resting place and back to it.

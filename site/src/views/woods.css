@@ -1,4 +1,4 @@
 .woods { position: relative }
-#forest { position: absolute; inset: 0; touch-action: none }
+#plans, #forest { position: absolute; inset: 0; touch-action: none }
 .aimed { cursor: pointer }
 .held { cursor: grabbing }

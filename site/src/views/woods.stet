@@ -1,4 +1,5 @@
-// The forest's canvas.
+// The forest is three canvases, one on top of another, so that only what moves is painted each
+// frame.
 import browser
 import ../keeper
 import ../paint/fliers
@@ -6,6 +7,7 @@ import ../paint/plans
 import ../paint/scenery
 import ../paint/shapes { Pen, Point }
 import ../paint/stage
+import ../paint/weather
 import ../rules/forest { Perch }
 
 // Where a click would hang a perch.
@@ -26,8 +28,9 @@ fn animate(canvas: HTMLCanvasElement) {
   var clock = 0.0
   loop {
     wipe(pen)
-    paint_plans(pen)
+    weather.paint(pen, keeper.current.season(), clock)
     for rank, outing in keeper.forecast.outings {
+      weather.paint_shed_feathers(pen, outing.animal, clock)
       fliers.paint(pen, outing, rank, keeper.flown_seconds, clock)
     }
 
@@ -44,7 +47,9 @@ fn paint_plans(pen: Pen) {
   if keeper.is_flying { return }
 
   fliers.paint_preview(pen, keeper.selected)
-  if @aimed is some(perch) and not keeper.is_dragging {
+  if @aimed is some(perch)
+      and not keeper.is_dragging
+      and keeper.current.perches.on(perch.tree) is none {
     pen.global_alpha = 0.6
     plans.paint_perch(pen, perch, season)
     pen.global_alpha = 1
@@ -79,8 +84,22 @@ pub view Woods() {
     scenery.paint(pen, @season)
   }
 
+  task repaint_plans {
+    restart on keeper.current,
+      keeper.selected.animal.id,
+      keeper.is_flying,
+      keeper.is_dragging,
+      @aimed
+
+    await next_draw()
+    pen = document.element("canvas#plans").get_context("2d") else return
+    wipe(pen)
+    paint_plans(pen)
+  }
+
   <div class="woods">
     <canvas id="scenery" width={@pixels_across} height={@pixels_down} aria-hidden="true"></canvas>
+    <canvas id="plans" width={@pixels_across} height={@pixels_down} aria-hidden="true"></canvas>
     <canvas
       id="forest"
       class.aimed={@aimed is not none and not keeper.is_flying}
