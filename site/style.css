@@ -28,16 +28,30 @@ canvas { display: block; width: 100%; height: auto }
   overflow: hidden;
 }
 
-.page { max-width: 1600px; margin: auto; padding: 10px 16px 24px; display: grid; gap: 10px }
-.board { display: grid; grid-template-columns: minmax(0, 1fr) minmax(340px, 29%); gap: 12px; align-items: start }
-.board { grid-template-rows: auto 1fr; grid-template-areas: "forest margin" "desk margin" }
-.forest { grid-area: forest }
-.desk { grid-area: desk; padding: 2px 14px 12px }
-.margin { grid-area: margin; display: grid; gap: 12px }
-.desk fieldset { display: block; border: 0; margin: 0; padding: 0; min-width: 0 }
+.page { display: grid; grid-template-columns: minmax(0, 1fr); gap: 10px; max-width: 1600px; margin: auto; padding: 10px 16px 14px }
 
 .masthead { display: flex; flex-wrap: wrap; align-items: center; gap: 4px 16px }
-.masthead h1 { margin-right: auto }
+.title { margin-right: auto; line-height: 1.15; font-size: 0.82rem }
+.title h1 { font-size: 1.55rem; line-height: 1 }
 
+.board {
+  display: grid;
+  grid-template: "forest margin" auto "desk margin" 1fr / minmax(0, 1fr) minmax(320px, 29%);
+  gap: 12px;
+  align-items: start;
+}
+.forest { grid-area: forest }
+.margin { grid-area: margin; display: grid; gap: 12px; align-items: start }
+
+.desk { grid-area: desk; padding: 2px 14px 12px }
+.desk fieldset { display: block; border: 0; margin: 0; padding: 0; min-width: 0 }
 .desk [role="tabpanel"] { margin: 0; padding: 8px 0 0 }
+.flock :is(tr, th, td) { background: var(--paper) }
+.flock :is(th, td) { padding-inline: 6px }
 .flock td { padding-block: 3px }
+
+@media (max-width: 1100px) {
+  .page { padding-inline: 8px }
+  .board { grid-template: "forest" "desk" "margin" / minmax(0, 1fr) }
+  .margin { grid-template-columns: repeat(auto-fit, minmax(min(100%, 320px), 1fr)) }
+}

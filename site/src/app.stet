@@ -12,11 +12,17 @@ import ./views/woods { Woods }
 
 view Page() {
   <div class="page light" on.keydown.escape={keeper.cancel_drag()}>
-    <header class="masthead"><h1>"Four Wings to Feather"</h1><Almanac/><GameButtons/></header>
+    <header class="masthead">
+      <div class="title">
+        <h1>"Four Wings to Feather"</h1><p>"Raise microraptors that stay airborne all year."</p>
+      </div>
+      <Almanac/>
+      <GameButtons/>
+    </header>
     <main class="board">
       <section class="sheet forest" aria-label="Forest"><Woods/><FlightBar/></section>
       <Desk/>
-      <div class="margin">
+      <div class="margin" id="close-up">
         <Specimen key={keeper.selected.animal.id} animal={keeper.selected.animal}/>
         <NextGoal/>
       </div>

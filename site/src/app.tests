@@ -1,4 +1,5 @@
 import test_tabs { css, open_tab }
+import ./playing { easy_round, open_game }
 
 with test_tabs
 
@@ -8,4 +9,19 @@ test "the close-up gives the figures for Soot's wings, and each feather's story"
   expect tab.texts(css(".figures small")) == ["0 weak", "level", "it thinks 4.6"]
   tab.click("Right leg 2")
   expect tab.is_visible("Right leg 2: sound, 90% long. Meals: enough, enough, enough.")
+}
+
+test "every tab fits a phone, a tablet and a small laptop" {
+  set_time_limit(120s)
+  tab = open_game(easy_round(8))
+  for width in [390, 768, 1110] {
+    tab.resize(width, 800)
+    for topic in ["Perches", "Nest", "Goals", "Flock"] {
+      tab.click(topic)
+      expect not tab.overflows_horizontally(css("html"))
+      expect not tab.overflows_horizontally(css(".desk"))
+    }
+
+    expect not tab.overflows_horizontally(css(".flock"))
+  }
 }

@@ -41,6 +41,13 @@ pub view FlockTable() {
   <Legend/>
 }
 
+fn look_at(id: Int) {
+  keeper.select(id)
+
+  // On a narrow screen, the close-up is below the table and not beside it.
+  if Window.matches_media("(max-width: 1100px)") { Window.scroll_into_view("close-up") }
+}
+
 view Name(outing: Outing) {
   animal = outing.animal
 
@@ -49,7 +56,7 @@ view Name(outing: Outing) {
     aria-label="Look at {animal.name}"
     aria-describedby="doing-{animal.id}"
     aria-pressed={keeper.selected.animal.id == animal.id}
-    on.click={keeper.select(animal.id)}
+    on.click={look_at(animal.id)}
   >
     <i style.background-color="hsl({animal.genes.hue} 58% 40%)"></i>
     <b>{animal.name}</b>

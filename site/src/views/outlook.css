@@ -1,4 +1,4 @@
-.year { display: flex; gap: 1px; height: 34px; width: 100%; min-width: 170px }
+.year { display: flex; gap: 1px; height: 34px; width: 100%; min-width: 150px }
 .year span { flex: 1; background: var(--bar) bottom no-repeat }
 .year .season-start { margin-left: 3px }
 

@@ -5,3 +5,9 @@
 .advice { flex: 1 1 18rem; line-height: 1.3; font-size: 0.84rem }
 .trouble { color: var(--trouble) }
 button { min-width: 8.6rem }
+
+@media (max-width: 600px) {
+  .date { font-size: 1rem }
+  .larder { min-width: 0 }
+  button { flex: 1; min-width: max-content }
+}
