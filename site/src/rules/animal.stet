@@ -79,6 +79,13 @@ pub fn Animal.live_week(edit self, week: Size, meal: Meal, is_airborne: Bool) {
   }
 }
 
+// The animal two years on, by which time it has been through a whole molt on its planned meal.
+pub fn Animal.grown_up(self, from_week: Size) -> Animal {
+  var future = self
+  for week in from_week..from_week + 2 * weeks_in_year { future.live_week(week, @plan, false) }
+  future
+}
+
 pub data Outlook { key week: Size, glide: Glide, is_grounded: Bool, is_growing: Bool }
 
 // This week and the rest of a year, if the animal always gets its planned meal and no perch moves.

@@ -38,3 +38,10 @@ test "the year ahead dips during the molt" {
   expect year[3].is_grounded and not year[0].is_grounded
   expect year[23].glide == year[0].glide
 }
+
+test "a chick that has just missed its molting week shows a whole molt once it's grown up" {
+  parent = Animal.founder(1, "Soot", genes.long_winged)
+  chick = Animal.hatchling(2, "Pip", parent.genes, parent, parent)
+  expect chick.year_ahead(1, Perches([])).count(week => week.is_growing) == 3
+  expect chick.grown_up(1).year_ahead(1, Perches([])).count(week => week.is_growing) == 10
+}

@@ -38,7 +38,9 @@ pub view FlockTable() {
       }
     }
   </data_table.Table>
-  <Legend/>
+  <Legend>
+    "The bars show each week's glide, if these meals are served and the perches stay put."
+  </Legend>
 }
 
 fn look_at(id: Int) {

@@ -15,7 +15,9 @@ pub view Nursery() {
     <div class="cards">
       for egg, future in clutch key egg { <Egg egg={egg} chick={future}/> }
     </div>
-    <Legend/>
+    <Legend>
+      "The bars show a year of its glides as an adult, on feasts and with these perches."
+    </Legend>
   } else {
     // The choice starts over if one of the flock is released.
     <Pairing key={keeper.current.flock.size}/>
@@ -29,7 +31,8 @@ view Egg(egg: Int, chick: Animal) {
       <button on.click={keeper.hatch(egg)}>"Hatch egg {egg + 1}"</button>
     </header>
     <Traits genes={chick.genes}/>
-    <YearAhead animal={chick}/>
+    // Its first molt may be most of a year away, so its first year could flatter it.
+    <YearAhead animal={chick.grown_up(keeper.current.week)}/>
   </section>
 }
 

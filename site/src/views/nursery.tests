@@ -15,6 +15,11 @@ test "a pair lays, and the chosen egg hatches and fledges" {
   expect tab.is_visible("Larder 12 of 40")
 
   traits = tab.texts(css("[aria-label='Egg 2'] dd"))
+
+  // A molt lasts two weeks longer than it takes to shed 24 feathers.
+  pace = traits[1][..1].to_int() else panic("the molt's pace comes first")
+  expect tab.count(css("[aria-label='Egg 2'] .growing")) == min(24, 24 / pace + 2)
+
   tab.reload()
   tab.click("Nest")
   tab.click("Hatch egg 2")

@@ -28,9 +28,9 @@ pub view YearAhead(animal: Animal) {
   </div>
 }
 
-pub view Legend() {
+pub view Legend(children: view()) {
   <p class="legend">
-    "The bars show each week's glide, if these meals are served and the perches stay put."
+    children()
     <span><i></i>"Fully feathered"</span>
     <span><i class="growing"></i>"Growing feathers"</span>
     <span><i class="grounded"></i>"Grounded"</span>
