@@ -18,7 +18,7 @@ var selected_id = 0
 // While a flight is shown, this is the game as it was at takeoff.
 var replayed: Game? = none
 pub var flown_seconds = 0.0
-pub var is_flying_season = false
+var is_flying_season = false
 
 live saved = storage.slot("game", Game(@first_seed), on.outside_change: settle())
 
@@ -94,7 +94,8 @@ pub fn start_over() {
 }
 
 // The week is settled and saved at once, so skipping or reloading can't change how it turns out.
-fn take_off() {
+pub fn fly_week() {
+  if @is_flying { return }
   cancel_drag()
   @replayed = @saved.value
   @saved.change(it => it.fly_week())
@@ -106,21 +107,17 @@ fn land() {
 }
 
 // Drops whatever is half done, so that the page shows the saved game.
-fn settle() {
+pub fn settle() {
   cancel_drag()
   land()
   @is_flying_season = false
 }
 
-pub fn fly_or_skip() {
-  if @is_flying { settle() } else { take_off() }
-}
-
 // Flies week after week, until the season turns, a goal is met or there's something to decide.
-pub fn toggle_season() {
-  if @is_flying_season { return settle() }
+pub fn fly_season() {
+  if @is_flying { return }
   @is_flying_season = true
-  if not @is_flying { take_off() }
+  fly_week()
 }
 
 task play_flight {
@@ -142,5 +139,5 @@ fn finish_week() {
   has_new_goal = @current.goals_met != @saved.value.goals_met
   land()
   is_routine = @notes.is_empty() and not has_new_goal and @current.week % weeks_in_season != 0
-  if @is_flying_season and is_routine { take_off() } else { settle() }
+  if @is_flying_season and is_routine { fly_week() } else { settle() }
 }

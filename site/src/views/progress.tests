@@ -48,9 +48,7 @@ test "a new game is confirmed first, and ends a flight that's under way" {
   tab.click("Fly the season")
   tab.click("New game")
   tab.click("Start over")
-  expect date(tab) == "Year 1 · Spring 1"
-    and tab.is_visible("Fly the week")
-    and tab.is_visible("Fly the season")
+  expect date(tab) == "Year 1 · Spring 1" and not tab.is_visible("Skip")
 }
 
 test "the guide opens and closes" {

@@ -4,10 +4,10 @@
 .flight-bar { display: flex; flex-wrap: wrap; align-items: center; gap: 8px; padding: 6px 14px; min-height: 56px }
 .advice { flex: 1 1 18rem; line-height: 1.3; font-size: 0.84rem }
 .trouble { color: var(--trouble) }
-button { min-width: 8.6rem }
 
 @media (max-width: 600px) {
   .date { font-size: 1rem }
   .larder { min-width: 0 }
   button { flex: 1; min-width: max-content }
+  .ghost { order: 1; flex-basis: 100% }
 }

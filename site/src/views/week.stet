@@ -26,19 +26,27 @@ pub view FlightBar() {
         <p>"All clear. Drag a perch higher for more food, if their wings allow."</p>
       }
     </div>
-    <button on.click={keeper.toggle_season()}>
-      if keeper.is_flying_season {
-        <Icon name={icons.pause}/> "Stop"
-      } else {
-        <Icon name={icons.fast_forward}/> "Fly the season"
-      }
+    // Skip has a place of its own, so that pressing it a moment too late can't fly another week.
+    if keeper.is_flying {
+      <button
+        class="ghost"
+        on.click={
+          keeper.settle()
+          Window.focus("fly")
+        }
+      >
+        "Skip"
+      </button>
+    }
+    <button
+      aria-disabled={keeper.is_flying}
+      on.click={keeper.fly_season()}
+      data-tip="Stops early if anything needs your attention"
+    >
+      <Icon name={icons.fast_forward}/>"Fly the season"
     </button>
-    <button class="primary" on.click={keeper.fly_or_skip()}>
-      if keeper.is_flying {
-        <Icon name={icons.skip_forward}/> "Skip"
-      } else {
-        <Icon name={icons.feather}/> "Fly the week"
-      }
+    <button id="fly" class="primary" aria-disabled={keeper.is_flying} on.click={keeper.fly_week()}>
+      <Icon name={icons.feather}/>"Fly the week"
     </button>
   </div>
 }

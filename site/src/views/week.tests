@@ -1,4 +1,4 @@
-import test_tabs { css, wait }
+import test_tabs { css, open_tab, wait }
 import ../playing { date, easy_round, fly_weeks, open_game, press_at }
 import ../rules/game { Game }
 
@@ -30,7 +30,7 @@ test "a reload in mid-flight counts the week once" {
   tab = open_game(easy_round(8))
   tab.click("Fly the week")
   tab.reload()
-  expect date(tab) == "Year 1 · Spring 2" and tab.is_visible("Fly the week")
+  expect date(tab) == "Year 1 · Spring 2" and not tab.is_visible("Skip")
 }
 
 test "perches can't be moved in mid-flight" {
@@ -52,7 +52,7 @@ test "flying the season stops for a molt, and at the season's end" {
   fly_weeks(tab, 1)
   tab.click("Fly the season")
   wait(25s)
-  expect date(tab) == "Year 1 · Summer 1" and tab.is_visible("Fly the season")
+  expect date(tab) == "Year 1 · Summer 1" and not tab.is_visible("Skip")
 }
 
 test "a saved game that can't be read gives way to a new one" {
@@ -61,4 +61,29 @@ test "a saved game that can't be read gives way to a new one" {
   tab.store(:local, "game", `{"week": -1}`)
   tab.reload()
   expect date(tab) == "Year 1 · Spring 1"
+}
+
+test "a double click flies one week, and Skip ends a season's flight" {
+  set_time_limit(120s)
+  tab = open_game(Game { ..easy_round(8), week: 12 })
+  tab.double_click("Fly the week")
+  tab.click("Skip")
+  expect date(tab) == "Year 1 · Autumn 2"
+  tab.click("Fly the season")
+  tab.click("Skip")
+  wait(5s)
+  expect date(tab) == "Year 1 · Autumn 3"
+}
+
+test "two tabs play one game, and a change in one drops the other's drag" {
+  set_time_limit(120s)
+  one = open_game(easy_round(8))
+  other = open_tab("/")
+  press_at(one, 46.0, 20.0)
+  other.click("Fly the week")
+  one.pointer_up()
+  fly_weeks(one, 1)
+  for tab in [one, other] {
+    expect date(tab) == "Year 1 · Spring 3" and tab.has_text(css(".larder"), "+16 gathered")
+  }
 }
