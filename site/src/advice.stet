@@ -25,12 +25,7 @@ pub fn about(game: Game, forecast: Forecast) -> List<Advice> {
     found.push(Advice { text: "{who} will go hungry, and grow weak feathers.", is_warning: true })
   }
 
-  if outings.any(outing => outing.portion < outing.appetite.wanted()) {
-    found.push(Advice {
-      text: "The larder can't cover these meals. Raise a perch, or try a richer tree.",
-      is_warning: true,
-    })
-  }
+  if shortage(game, forecast) is some(text) { found.push(Advice { text, is_warning: true }) }
 
   if names(outings.filter(outing => outing.animal.plumage.turn == outing.animal.genes.pace))
       is some(who) {
@@ -51,4 +46,13 @@ fn remedy(game: Game, outings: [Outing]) -> Str {
   } else {
     "A bold glider falls short, so raise its perch clear of the ferns."
   }
+}
+
+fn shortage(game: Game, forecast: Forecast) -> Str? {
+  if forecast.outings.any(outing => outing.portion < outing.appetite.wanted()) {
+    return "The larder can't cover these meals. Raise a perch, or try a richer tree."
+  }
+
+  drain = game.larder - forecast.larder
+  if drain > forecast.larder { "At this rate, the larder runs out next week." } else { none }
 }

@@ -1,0 +1,16 @@
+import ./playing { easy_round }
+
+fn texts(game: Game) -> List<Text> { about(game, game.forecast()).map(note => note.text) }
+
+// These perches gather 9, and the flock eats 14.
+test "a draining larder is warned of a week ahead" {
+  expect not texts(Game { ..easy_round(5), larder: 10 }).any(text => text.contains("larder"))
+  expect texts(Game { ..easy_round(5), larder: 9 })
+    == ["At this rate, the larder runs out next week."]
+}
+
+test "perches that are too high are the thing to lower" {
+  expect texts(easy_round(21)) == [
+    "Soot, Plum and Fern will touch the ground. Lower the perch that's out of reach, or narrow the gap.",
+  ]
+}
