@@ -25,3 +25,9 @@ test "every tab fits a phone, a tablet and a small laptop" {
     expect not tab.overflows_horizontally(css(".flock"))
   }
 }
+
+test "random play doesn't break the page" {
+  set_time_limit(300s)
+  tab = open_game(easy_round(8))
+  expect tab.run_random_steps(60) succeeds
+}

@@ -48,3 +48,15 @@ pub fn date(tab: BrowserTab) -> Text { tab.texts(css(".date"))[0] }
 pub fn serve(tab: BrowserTab, name: Str, meal: Meal) {
   tab.click(css("[aria-label=\"{name}'s meal\"] button:nth-child({Int(meal) + 1})"))
 }
+
+// Soot's left arm has three weak feathers, three that have just started and a gap at its tip, and
+// its left leg has two gaps. Its right side is whole.
+pub fn lopsided_soot() -> Game {
+  var game = easy_round(8)
+  for meal in [Meal.enough, :enough, :lean, :enough] {
+    game.plan_meal(0, meal)
+    game.fly_week()
+  }
+
+  game
+}

@@ -101,8 +101,14 @@ fn paint_limb(pen: Pen, wing: Wing, hue: Hue) {
 
   line(pen, dark(hue), 26.0, bones)
   tip = bones[bones.size - 1]
+
+  // The toes point outward, to keep them from showing through a gap in the arm's wing.
+  forward = if wing.is_arm { 14.0 } else { 2.0 }
   for claw in [0.0, 12.0, 24.0] {
-    line(pen, dark(hue), 5.0, [tip, Point(tip.x + side * (36.0 - claw), tip.y - 14.0 - claw * 0.7)])
+    line(pen, dark(hue), 5.0, [
+      tip,
+      Point(tip.x + side * (36.0 - claw), tip.y - forward - claw * 0.7),
+    ])
   }
 }
 

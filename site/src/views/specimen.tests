@@ -1,0 +1,49 @@
+// The wings that are drawn are the ones that are flown on.
+import test_tabs { BrowserTab, TestColor, css }
+import ../playing { fly_weeks, lopsided_soot, open_game }
+import ../rules/wings { Vane }
+
+with test_tabs
+
+// The pixel that's so many millimeters along a feather's shaft.
+fn pixel(tab: BrowserTab, vane: Vane, distance: Int) -> (F64, F64) {
+  scale = tab.bounding_box(css("#plate")).width / 1080.0
+  outward = F64(vane.spread) / 100.0
+  x = 540.0 + F64(vane.x) + outward * F64(distance)
+  y = 240.0 + F64(vane.y) + (1.0 - outward * outward).sqrt() * F64(distance)
+  (x * scale, y * scale)
+}
+
+fn color(tab: BrowserTab, vane: Vane, distance: Int) -> TestColor {
+  (x, y) = pixel(tab, vane, distance)
+  tab.color_at(css("#plate"), x, y)
+}
+
+test "each socket is painted as far out as its vane reaches" {
+  set_time_limit(120s)
+  game = lopsided_soot()
+  tab = open_game(game)
+  soot = game.flock[0]
+  for vane in soot.wings().vanes { expect color(tab, vane, vane.length - 10).a == 255 }
+
+  // Near where a whole feather would end, there's paint only in the sockets that haven't molted.
+  for whole in Animal.founder(0, "Soot", soot.genes).wings().vanes {
+    has_molted = whole.socket is 0..=6 | 14 | 15
+    expect (color(tab, whole, whole.length - 10).a == 0) == has_molted
+    expect color(tab, whole, whole.length + 10).a == 0
+  }
+}
+
+test "a weak feather is pale, and pointing at it tells its story" {
+  var game = lopsided_soot()
+  tab = open_game(game)
+  fly_weeks(tab, 1)
+  game.fly_week()
+  vanes = game.flock[0].wings().vanes
+  expect color(tab, vanes[1], 70).r > 180 and color(tab, vanes[8], 70).r < 130
+  expect tab.texts(css(".figures small"))[..2] == ["3 weak", "rolls left"]
+
+  (x, y) = pixel(tab, vanes[1], 100)
+  tab.point_at(css("#plate"), x, y)
+  expect tab.is_visible("Left arm 2: weak, 82% long. Meals: lean, enough, enough.")
+}
