@@ -1,5 +1,6 @@
 // One microraptor, and what a week does to it.
 import json { Json }
+import ./anatomy { socket_count }
 import ./calendar { weeks_in_year }
 import ./feather { Feather, Meal, weeks_to_grow }
 import ./forest { Perches }
@@ -63,10 +64,22 @@ pub fn Animal.journey(self, perches: Perches) -> Journey? {
   if @is_nestling() { none } else { Journey(@wings(), @genes.nerve, perches) }
 }
 
+// Whether the socket is among the next week's worth in the inherited order.
+spec fn Animal.is_due(self, socket: Int) -> Bool {
+  any step in 0..@genes.pace {
+    @genes.order.sockets[(@plumage.turn + step) % socket_count] == socket
+  }
+}
+
 // Feathers fall at the end of a week, so that the next one is planned with its gaps in plain view.
 pub fn Animal.live_week(edit self, week: Size, meal: Meal, is_airborne: Bool) {
   claim @genes == old @genes
   claim @weeks_aloft == (if is_airborne { old @weeks_aloft + 1 } else { 0 })
+
+  // It never loses a grown feather, or has one change, unless that feather's turn has come.
+  claim every socket, before in old @plumage.feathers {
+    before?.is_grown() != true or @plumage.feathers[socket] == before or (old self).is_due(socket)
+  }
 
   @plumage.grow(meal)
   @is_hungry = meal == :lean

@@ -78,6 +78,13 @@ pub fn Game.forecast(self) -> Forecast {
   claim result.larder == min(larder_size, @larder + result.gathered - result.eaten)
   claim result.eaten <= @larder + result.gathered
 
+  // Each animal flies on its own wings, as they are this week.
+  claim result.outings.size == @flock.size
+  claim every i, outing in result.outings { identical(outing.animal, @flock[i]) }
+  claim every i, outing in result.outings {
+    if outing.journey is some(trip) { identical(trip.wings, @flock[i].wings()) }
+  }
+
   journeys = @flock.map(member => member.journey(@perches))
   appetites = List.filled_by(@flock.size, i => Appetite {
     need: meals.need_for(journeys[i]),

@@ -104,7 +104,8 @@ pub type Journey { pub readonly wings: Wings, nerve: Nerve, pub readonly legs: L
   }
 
 pub fn Journey.new(wings: Wings, nerve: Nerve, perches: Perches) -> Journey {
-  claim identical(result.wings, wings)
+  claim identical(result.wings, wings) and result.nerve == nerve
+  claim result.legs.size == perches.all().size + 1
 
   route = stops(perches)
   glide = wings.glide()
