@@ -47,8 +47,13 @@ canvas { display: block; width: 100%; height: auto }
 .desk fieldset { display: block; border: 0; margin: 0; padding: 0; min-width: 0 }
 .desk [role="tabpanel"] { margin: 0; padding: 8px 0 0 }
 .flock :is(tr, th, td) { background: var(--paper) }
-.flock :is(th, td) { padding-inline: 6px }
 .flock td { padding-block: 3px }
+
+/* On a phone the rows are cards, which need the table's own padding for their labels. */
+@media (min-width: 700px) {
+  .flock :is(th, td) { padding-inline: 6px }
+  .flock :is(th, td):nth-child(4) { padding-left: 18px }
+}
 
 @media (max-width: 1100px) {
   .page { padding-inline: 8px }

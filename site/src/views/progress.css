@@ -16,3 +16,4 @@ progress { width: 100% }
 .victory { text-align: center; justify-items: center }
 .victory :global(svg) { width: 56px; height: 56px; margin: auto; color: var(--sound) }
 .victory h2 { font-size: 2rem }
+.victory p { margin-block: 8px 16px }

@@ -80,7 +80,7 @@ pub view Cheers() {
       <Icon name={icons.feather}/>
       <h2>"Airborne all year"</h2>
       <p>
-        "Four seasons and a whole molt, and not one of them set foot on the ground. It took you {keeper.current.week} weeks."
+        "Four seasons went by, and not one of them set foot on the ground. It took you {keeper.current.week} weeks."
       </p>
       <Family/>
       <button class="primary" on.click={@shows_victory = false}>"Keep flying"</button>
