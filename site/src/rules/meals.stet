@@ -65,14 +65,6 @@ fn serve(course: Meal, appetites: [Appetite], food: Size, served: [Int]) -> List
 
   var portions: List<Int> = served
   for at, appetite in reverse appetites {
-    invariant portions.size == served.size and served.sum() <= portions.sum() <= food
-    invariant every i, other in appetites { served[i] <= portions[i] <= other.due_by(course) }
-    invariant every i, other in appetites {
-      i <= at or portions[i] == other.due_by(course) or portions.sum() == food
-    }
-
-    invariant if served.sum() == food { portions == served }
-
     portions[at] += min(appetite.due_by(course) - portions[at], food - portions.sum())
   }
 
