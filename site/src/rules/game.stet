@@ -78,6 +78,12 @@ pub fn Game.forecast(self) -> Forecast {
   claim result.larder == min(larder_size, @larder + result.gathered - result.eaten)
   claim result.eaten <= @larder + result.gathered
 
+  // Each animal is served its fair share of all the food that there is, by its own plan.
+  claim every i, outing in result.outings { outing.appetite.plan == @flock[i].plan }
+  claim every outing in result.outings {
+    outing.portion == outing.appetite.wanted() or result.eaten == @larder + result.gathered
+  }
+
   // Each animal flies on its own wings, as they are this week.
   claim result.outings.size == @flock.size
   claim every i, outing in result.outings { identical(outing.animal, @flock[i]) }

@@ -4,6 +4,7 @@ import ./forest { Perch, Perches, Tree }
 import ./game { Game }
 import ./journey { Journey }
 import ./nest
+import ./genes
 
 // The highest perches in these trees that leave everyone airborne, if there are any.
 fn highest_perches(game: Game, trees: [Tree]) -> Perches? {
@@ -94,4 +95,14 @@ test "a flock that has starved for a year can be nursed back into the air" {
   tend(edit game)
   game.fly_week()
   expect game.goals_met == [:week_aloft]
+}
+
+test "a grandchick with long wings meets the goals for breeding and feeding" {
+  founder = Animal.founder(0, "Soot", genes.long_winged)
+  chick = Animal.hatchling(1, "Pip", founder.genes, founder, founder)
+  longer = genes.Genes { ..founder.genes, reach: 115 }
+  grandchick = Animal.hatchling(2, "Wisp", longer, founder, chick).grown_up(0)
+  expect Goal.all.filter(goal => goal.is_met([founder, chick])) == [:chick]
+  expect Goal.all.filter(goal => goal.is_met([grandchick]))
+    == [:perfect_feather, :chick, :grandchick, :long_glide]
 }
