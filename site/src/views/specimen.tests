@@ -47,3 +47,15 @@ test "a weak feather is pale, and pointing at it tells its story" {
   tab.point_at(css("#plate"), x, y)
   expect tab.is_visible("Left arm 2: weak, 82% long. Meals: lean, enough, enough.")
 }
+
+// Plum has shed both arms' tips and one more on the left. That costs 6 for roll and 7 for pitch.
+test "the close-up follows a molt in the animal's own order" {
+  var game = playing.easy_round(10)
+  for _ in 0..9 { game.fly_week() }
+  tab = open_game(game)
+  tab.click("Look at Plum")
+  expect tab.texts(css(".figures b")) == ["68%", "87%", "2.6 : 1"]
+  expect tab.count(css(".molt .gap:nth-child(-n+3)")) == 3
+  expect tab.attribute(css(".molt .next"), "aria-label") == "Right arm 6"
+  expect tab.has_text(css(".caption"), "Right arm 6 falls next.")
+}
