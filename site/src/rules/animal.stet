@@ -5,7 +5,7 @@ import ./calendar { weeks_in_year }
 import ./feather { Feather, Meal, weeks_to_grow }
 import ./forest { Perches }
 import ./genes { Genes }
-import ./journey { Journey }
+import ./journey { Journey, estimate }
 import ./plumage { Plumage }
 import ./wings { Glide, Wings }
 
@@ -60,6 +60,19 @@ pub fn Animal.is_nestling(self) -> Bool { @age < weeks_to_grow }
 pub fn Animal.journey(self, perches: Perches) -> Journey? {
   claim (result is none) == @is_nestling()
   claim if result is some(journey) { identical(journey.wings, @wings()) }
+
+  // It attempts only the glides that its own estimate allows, by the nerve that it was born with.
+  claim if result is some(journey) { journey.nerve == @genes.nerve }
+  claim if result is some(journey) {
+    every leg in journey.legs {
+      leg.follows_estimate(estimate(@wings().glide(), @genes.nerve))
+    }
+  }
+
+  // Unless it was born bold, it finishes every glide that it starts.
+  claim if result is some(journey) and @genes.nerve != :bold {
+    every leg in journey.legs { leg.outcome() is :glided | :climbed }
+  }
 
   if @is_nestling() { none } else { Journey(@wings(), @genes.nerve, perches) }
 }

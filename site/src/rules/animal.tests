@@ -1,4 +1,5 @@
 import ./forest { Perch, Tree }
+import ./journey { Nerve }
 
 fn gaps(animal: Animal) -> List<Int> {
   var found = List<Int>()
@@ -44,4 +45,16 @@ test "a chick that has just missed its molting week shows a whole molt once it's
   chick = Animal.hatchling(2, "Pip", parent.genes, parent, parent)
   expect chick.year_ahead(1, Perches([])).count(week => week.is_growing) == 3
   expect chick.grown_up(1).year_ahead(1, Perches([])).count(week => week.is_growing) == 10
+}
+
+// With one perch in the redwood, the way home takes 46 m in a drop of 13, which is 3.54 to 1. These
+// wings glide 3.65 to 1, and a wary animal takes that for 3.28.
+test "of three animals with the same wings, only the wary one refuses a narrow glide" {
+  perches = Perches([Perch { tree: :redwood, height: 7 }])
+  ways_home = Nerve.all.map(nerve => {
+    animal = Animal.founder(1, "Plum", Genes { ..genes.even_molter, nerve })
+    animal.journey(perches)?.legs[1].outcome()
+  })
+
+  expect ways_home == [:climbed, :glided, :fell_short]
 }

@@ -14,7 +14,16 @@ pub table Nerve | label: Str | belief: Int {
 
 pub Nerve is Json
 
-pub fn estimate(glide: Glide, nerve: Nerve) -> Size { glide * nerve.belief / 100 }
+pub fn estimate(glide: Glide, nerve: Nerve) -> Size {
+  // A wary animal underrates its glide by a tenth, and a bold one overrates it by 15%.
+  claim result == match nerve {
+    :wary => glide * 9 / 10
+    :sure => glide
+    :bold => glide + glide * 15 / 100
+  }
+
+  glide * nerve.belief / 100
+}
 
 // A perch, or the roost if `tree` is none.
 pub data Stop { tree: Tree?, x: Int, height: Int, top: Int } where fern_height <= height <= top
@@ -42,6 +51,15 @@ pub fn Leg.touches_ground(self) -> Bool { @outcome() is :crashed | :climbed }
 // Whether a glide of this ratio, from this height, gets all the way to the next stop.
 spec fn carries(ratio: Int, launch: Int, from: Stop, to: Stop) -> Bool {
   (launch - to.height) * ratio >= (to.x - from.x) * 100
+}
+
+// A glide starts from a place on the animal's own tree, and one that it believes is high enough. It
+// climbs exactly when it believes that even the treetop is too low.
+pub spec fn Leg.follows_estimate(self, believed: Int) -> Bool {
+  match @crossing {
+    :glide(launch, _) => @from.height <= launch <= @from.top and carries(believed, launch, @from, @to)
+    :climb => not carries(believed, @from.top, @from, @to)
+  }
 }
 
 fn plan_leg(from: Stop, to: Stop, glide: Glide, nerve: Nerve) -> Leg {
@@ -98,7 +116,7 @@ fn stops(perches: Perches) -> List<Stop> {
 
 // A week's round of the perches. It keeps the wings that it was flown with, and those are the ones
 // that are drawn.
-pub type Journey { pub readonly wings: Wings, nerve: Nerve, pub readonly legs: List<Leg> }
+pub type Journey { pub readonly wings: Wings, pub readonly nerve: Nerve, pub readonly legs: List<Leg> }
   claim every leg in @legs {
     leg.from.x < leg.to.x and leg == plan_leg(leg.from, leg.to, @wings.glide(), @nerve)
   }
@@ -106,6 +124,7 @@ pub type Journey { pub readonly wings: Wings, nerve: Nerve, pub readonly legs: L
 pub fn Journey.new(wings: Wings, nerve: Nerve, perches: Perches) -> Journey {
   claim identical(result.wings, wings) and result.nerve == nerve
   claim result.legs.size == perches.all().size + 1
+  claim every leg in result.legs { leg.follows_estimate(estimate(wings.glide(), nerve)) }
 
   route = stops(perches)
   glide = wings.glide()
