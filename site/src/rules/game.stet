@@ -91,6 +91,8 @@ pub fn Game.forecast(self) -> Forecast {
     if outing.journey is some(trip) { identical(trip.wings, @flock[i].wings()) }
   }
 
+  claim every i, outing in result.outings { identical(outing.journey, @flock[i].journey(@perches)) }
+
   journeys = @flock.map(member => member.journey(@perches))
   appetites = List.filled_by(@flock.size, i => Appetite {
     need: meals.need_for(journeys[i]),
@@ -110,7 +112,20 @@ pub fn Game.forecast(self) -> Forecast {
   Forecast { outings, gathered, eaten, larder: min(larder_size, @larder + gathered - eaten) }
 }
 
+spec fn stays_aloft(journey: Journey?) -> Bool {
+  journey is some(trip) and every leg in trip.legs { leg.clears_ferns() }
+}
+
 pub fn Game.fly_week(edit self) {
+  claim @flock.size == old @flock.size
+
+  // A week counts toward an animal's run only if it glides above the ferns all the way round. Any
+  // other week ends the run.
+  claim every i, before in old @flock {
+    @flock[i].weeks_aloft
+      == (if stays_aloft(before.journey(old @perches)) { before.weeks_aloft + 1 } else { 0 })
+  }
+
   forecast = @forecast()
   for i, outing in forecast.outings {
     @flock[i].live_week(@week, outing.meal(), outing.is_airborne())

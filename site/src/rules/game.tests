@@ -1,3 +1,5 @@
+import ./journey { Outcome }
+
 // It takes a glide of 46 m in a drop of 13, which is 3.54 to 1.
 test "at first, the last gap is too wide for Fern" {
   expect Game(1).forecast().outings.map(outing => outing.is_grounded()) == [false, false, true]
@@ -30,4 +32,22 @@ test "a game reads back as it was saved" {
   var game = Game(1)
   for _ in 0..5 { game.fly_week() }
   expect json.try_decode<Game>(json.encode(game)) == game
+}
+
+// Soot is bold. Over the 46 m to the redwood it drops 1.5 m more than it expects to, so a perch at
+// 6 m keeps it out of the ferns, and one at 5 m doesn't.
+test "landing low keeps a run of weeks aloft, and a crash in the ferns ends it" {
+  var game = Game { ..Game(1), week: 12 }
+  for (height, outcome, run) in [
+    (6, Outcome.fell_short, 1),
+    (6, :fell_short, 2),
+    (5, :crashed, 0),
+  ] {
+    game.perches = Perches([Perch { tree: :redwood, height }])
+    outing = game.forecast().outings[0]
+    expect outing.journey?.legs.map(leg => leg.outcome()) == [outcome, :fell_short]
+    expect outing.is_grounded() == (run == 0)
+    game.fly_week()
+    expect game.flock[0].weeks_aloft == run
+  }
 }

@@ -46,7 +46,14 @@ pub fn Leg.outcome(self) -> Outcome {
   }
 }
 
-pub fn Leg.touches_ground(self) -> Bool { @outcome() is :crashed | :climbed }
+// The ferns are 4 m tall.
+pub spec fn Leg.clears_ferns(self) -> Bool { @crossing is :glide(_, arrival) and arrival >= 400 }
+
+pub fn Leg.touches_ground(self) -> Bool {
+  claim result == not @clears_ferns()
+
+  @outcome() is :crashed | :climbed
+}
 
 // Whether a glide of this ratio, from this height, gets all the way to the next stop.
 spec fn carries(ratio: Int, launch: Int, from: Stop, to: Stop) -> Bool {
@@ -57,7 +64,8 @@ spec fn carries(ratio: Int, launch: Int, from: Stop, to: Stop) -> Bool {
 // climbs exactly when it believes that even the treetop is too low.
 pub spec fn Leg.follows_estimate(self, believed: Int) -> Bool {
   match @crossing {
-    :glide(launch, _) => @from.height <= launch <= @from.top and carries(believed, launch, @from, @to)
+    :glide(launch, _) =>
+      @from.height <= launch <= @from.top and carries(believed, launch, @from, @to)
     :climb => not carries(believed, @from.top, @from, @to)
   }
 }
@@ -116,7 +124,11 @@ fn stops(perches: Perches) -> List<Stop> {
 
 // A week's round of the perches. It keeps the wings that it was flown with, and those are the ones
 // that are drawn.
-pub type Journey { pub readonly wings: Wings, pub readonly nerve: Nerve, pub readonly legs: List<Leg> }
+pub type Journey {
+  pub readonly wings: Wings,
+  pub readonly nerve: Nerve,
+  pub readonly legs: List<Leg>,
+}
   claim every leg in @legs {
     leg.from.x < leg.to.x and leg == plan_leg(leg.from, leg.to, @wings.glide(), @nerve)
   }
@@ -134,7 +146,12 @@ pub fn Journey.new(wings: Wings, nerve: Nerve, perches: Perches) -> Journey {
   Journey { wings, nerve, legs }
 }
 
-pub fn Journey.is_airborne(self) -> Bool { not @legs.any(leg => leg.touches_ground()) }
+pub fn Journey.is_airborne(self) -> Bool {
+  // One climb, or one crash in the ferns, spoils the whole round.
+  claim result == every leg in @legs { leg.clears_ferns() }
+
+  not @legs.any(leg => leg.touches_ground())
+}
 
 // The height that's climbed. Crossing the ground counts for half its length.
 fn Leg.effort(self) -> Int {

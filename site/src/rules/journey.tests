@@ -43,3 +43,9 @@ test "a journey goes from the roost by every perch and back" {
   expect journey.is_airborne()
   expect not Journey(wings, :sure, Perches([])).is_airborne()
 }
+
+test "a glide that just brushes the ferns hasn't crashed" {
+  leg = across(200, :bold)
+  expect Leg { ..leg, crossing: :glide(1805, 400) }.outcome() == :fell_short
+  expect Leg { ..leg, crossing: :glide(1805, 399) }.outcome() == :crashed
+}
