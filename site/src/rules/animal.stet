@@ -6,7 +6,7 @@ import ./feather { Feather, Meal, weeks_to_grow }
 import ./forest { Perches }
 import ./genes { Genes }
 import ./journey { Journey, estimate }
-import ./plumage { Plumage }
+import ./plumage { Plumage, has_grown_on }
 import ./wings { Glide, Wings }
 
 pub const adult_age = 8
@@ -92,6 +92,12 @@ pub fn Animal.live_week(edit self, week: Size, meal: Meal, is_airborne: Bool) {
   // It never loses a grown feather, or has one change, unless that feather's turn has come.
   claim every socket, before in old @plumage.feathers {
     before?.is_grown() != true or @plumage.feathers[socket] == before or (old self).is_due(socket)
+  }
+
+  // Every feather that it keeps has grown on this meal.
+  claim @is_hungry == (meal == :lean)
+  claim every socket, before in old @plumage.feathers {
+    @plumage.feathers[socket] is none or has_grown_on(meal, before, @plumage.feathers[socket])
   }
 
   @plumage.grow(meal)

@@ -21,13 +21,24 @@ pub fn Feather.grown_on(meal: Meal) -> Feather {
   Feather { bands: List.filled(weeks_to_grow, meal) }
 }
 
-pub fn Feather.is_grown(self) -> Bool { @bands.size == weeks_to_grow }
+pub fn Feather.is_grown(self) -> Bool {
+  claim result == (@bands.size == 3)
+
+  @bands.size == weeks_to_grow
+}
 
 // One hungry week is enough to weaken a feather, whatever is eaten afterward.
 pub fn Feather.is_weak(self) -> Bool { @bands.has(:lean) }
 
 // As a percentage of the usual length for its socket.
-pub fn Feather.length(self) -> Int { @bands.sum(meal => meal.growth) }
+pub fn Feather.length(self) -> Int {
+  claim 0 < result <= 105
+
+  // Only three feasts grow a feather of the full length.
+  claim (result == 105) == (@bands == [:feast, :feast, :feast])
+
+  @bands.sum(meal => meal.growth)
+}
 
 // As a percentage of the usual width. A vane unfurls as it grows, and a weak one is threadbare.
 pub fn Feather.width(self) -> Int {

@@ -8,6 +8,7 @@ import ./genes
 import ./goals { Goal }
 import ./journey { Journey }
 import ./meals { Appetite }
+import ./plumage { has_grown_on }
 
 pub const larder_size = 40
 
@@ -60,7 +61,16 @@ pub fn Game.plan_meal(edit self, id: Int, plan: Meal) {
 // One animal's week. A nestling has no journey.
 pub data Outing { animal: Animal, journey: Journey?, appetite: Appetite, portion: Int }
 
-pub fn Outing.meal(self) -> Meal { @appetite.meal_from(@portion) }
+pub fn Outing.meal(self) -> Meal {
+  // It goes by the food that was served, whatever was planned.
+  claim (result == :lean) == (@portion < @appetite.need)
+  claim (result == :feast) == (@portion >= @appetite.need + 2)
+
+  // An animal that gets all that it wanted has the meal that was planned.
+  claim if @portion == @appetite.wanted() { result == @appetite.plan }
+
+  @appetite.meal_from(@portion)
+}
 
 pub fn Outing.is_airborne(self) -> Bool { @journey?.is_airborne() == true }
 
@@ -124,6 +134,16 @@ pub fn Game.fly_week(edit self) {
   claim every i, before in old @flock {
     @flock[i].weeks_aloft
       == (if stays_aloft(before.journey(old @perches)) { before.weeks_aloft + 1 } else { 0 })
+  }
+
+  // Feathers grow on the meal that was served, and a feast that was cut short is no feast.
+  spec served = old @forecast().outings
+  claim every i, member in @flock { member.is_hungry == (served[i].meal() == :lean) }
+  claim every i, member in @flock {
+    every socket, before in (old @flock)[i].plumage.feathers {
+      member.plumage.feathers[socket] is none
+        or has_grown_on(served[i].meal(), before, member.plumage.feathers[socket])
+    }
   }
 
   forecast = @forecast()

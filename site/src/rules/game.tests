@@ -1,3 +1,4 @@
+import ./feather { Feather }
 import ./journey { Outcome }
 
 // It takes a glide of 46 m in a drop of 13, which is 3.54 to 1.
@@ -50,4 +51,16 @@ test "landing low keeps a run of weeks aloft, and a crash in the ferns ends it" 
     game.fly_week()
     expect game.flock[0].weeks_aloft == run
   }
+}
+
+// With no perches, each animal walks the whole ring and needs 7. Fern is served first, and its
+// first gap is in socket 13.
+test "a feather grows on the meal that was served, and not on the feast that was planned" {
+  (larder, served) = each((23, Meal.feast), (22, :enough), (13, :enough), (12, :lean))
+  var game = Game { ..Game(1), perches: Perches([]) }
+  game.fly_week()
+  game.larder = larder
+  game.plan_meal(2, :feast)
+  game.fly_week()
+  expect game.flock[2].plumage.feathers[13] == Feather { bands: [served] }
 }

@@ -49,9 +49,18 @@ pub fn Plumage.shed_next(edit self) {
   if @turn == 0 { @molts_finished += 1 }
 }
 
+// Whether `after` is what a week on this meal makes of `before`. A gap starts a feather, a growing
+// feather gains one band, and a grown one stays as it is.
+pub spec fn has_grown_on(meal: Meal, before: Feather?, after: Feather?) -> Bool {
+  now = after else return false
+  was = before else return now.bands == [meal]
+  if was.bands.size == 3 { now == was } else { now.bands == was.bands + [meal] }
+}
+
 // Adds a week's growth in every socket that lacks a grown feather.
 pub fn Plumage.grow(edit self, meal: Meal) {
   claim @order == old @order and @turn == old @turn
+  claim every socket, before in old @feathers { has_grown_on(meal, before, @feathers[socket]) }
 
   // A grown feather stays just as it is, weak or sound, until it's shed.
   claim every socket, before in old @feathers {
