@@ -24,7 +24,29 @@ pub data Genes {
 
 pub Genes is Json
 
+// Each trait comes from one of the parents, give or take. The molt order starts like one's, and
+// goes on like the other's.
+pub spec fn Genes.takes_after(self, one: Genes, other: Genes) -> Bool {
+  (@nerve == one.nerve or @nerve == other.nerve)
+    and (-5 <= @reach - one.reach <= 7 or -5 <= @reach - other.reach <= 7)
+    and (-1 <= @pace - one.pace <= 1 or -1 <= @pace - other.pace <= 1)
+    and (is_within_a_week(@molt_week, one.molt_week)
+      or is_within_a_week(@molt_week, other.molt_week))
+    and (@order.is_cross_of(one.order, other.order) or @order.is_cross_of(other.order, one.order))
+}
+
+spec fn is_within_a_week(one: WeekOfYear, other: WeekOfYear) -> Bool {
+  one == other or (one + 1) % weeks_in_year == other or (other + 1) % weeks_in_year == one
+}
+
 pub fn cross(one: Genes, other: Genes, edit rng: Rng) -> Genes {
+  claim result.takes_after(one, other)
+
+  // A copy of one parent's order would pass for a cut at 0, so this says that both are crossed.
+  claim before molt_order.inherit(opening, rest, _) {
+    (opening, rest) == (one.order, other.order) or (opening, rest) == (other.order, one.order)
+  }
+
   one_leads = rng.chance(0.5)
   first = if one_leads { one } else { other }
   second = if one_leads { other } else { one }

@@ -21,11 +21,19 @@ pub fn MoltOrder.turn_of(self, socket: Socket) -> Int {
   @sockets.find(socket) else panic("every socket has a turn")
 }
 
+pub spec fn MoltOrder.is_cross_of(self, first: MoltOrder, second: MoltOrder) -> Bool {
+  any cut in 0..socket_count {
+    @sockets[..cut] == first.sockets[..cut]
+      and @sockets[cut..] == second.sockets.filter(socket => not first.sockets[..cut].has(socket))
+  }
+}
+
 // A chick follows one parent for the first `cut` turns, and sheds the rest in the other's order.
 pub fn inherit(first: MoltOrder, second: MoltOrder, cut: Socket) -> MoltOrder {
   claim result.sockets[..cut] == first.sockets[..cut]
   claim result.sockets[cut..]
     == second.sockets.filter(socket => not first.sockets[..cut].has(socket))
+  claim result.is_cross_of(first, second)
 
   opening = first.sockets[..cut]
   MoltOrder { sockets: opening + second.sockets.filter(socket => not opening.has(socket)) }
