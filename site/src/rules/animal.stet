@@ -55,7 +55,11 @@ pub fn Animal.hatchling(id: Int, name: Str, genes: Genes, one: Animal, other: An
 pub fn Animal.wings(self) -> Wings { Wings(@plumage, @genes.reach) }
 
 // A chick stays in the nest while it grows its first feathers, all at once.
-pub fn Animal.is_nestling(self) -> Bool { @age < weeks_to_grow }
+pub fn Animal.is_nestling(self) -> Bool {
+  claim result == (@age < 3)
+
+  @age < weeks_to_grow
+}
 
 pub fn Animal.journey(self, perches: Perches) -> Journey? {
   claim (result is none) == @is_nestling()
@@ -78,21 +82,46 @@ pub fn Animal.journey(self, perches: Perches) -> Journey? {
 }
 
 // Whether the socket is among the next week's worth in the inherited order.
-spec fn Animal.is_due(self, socket: Int) -> Bool {
-  any step in 0..@genes.pace {
+spec fn Animal.is_due(self, socket: Int) -> Bool { @is_among_next(@genes.pace, socket) }
+
+spec fn Animal.is_among_next(self, turns: Int, socket: Int) -> Bool {
+  any step in 0..turns {
     @genes.order.sockets[(@plumage.turn + step) % socket_count] == socket
   }
+}
+
+// Whether it has shed just what it should have by the end of this week. A molt starts in time for
+// the inherited week, unless the animal is still in the nest, and then goes on at the inherited
+// pace.
+pub spec fn Animal.has_molted_from(self, before: Animal, week: Size) -> Bool {
+  molts = before.plumage.turn > 0 or (before.age >= 2 and (week + 1) % 24 == before.genes.molt_week)
+  @plumage.turn
+      == (if molts { (before.plumage.turn + before.genes.pace) % socket_count } else { 0 })
+    and every socket in 0..socket_count {
+      (@plumage.feathers[socket] is none) == (molts and before.is_due(socket))
+    }
 }
 
 // Feathers fall at the end of a week, so that the next one is planned with its gaps in plain view.
 pub fn Animal.live_week(edit self, week: Size, meal: Meal, is_airborne: Bool) {
   claim @genes == old @genes
+  claim identical(self, Animal {
+    ..old self,
+    age: @age,
+    plumage: @plumage,
+    is_hungry: @is_hungry,
+    weeks_aloft: @weeks_aloft,
+  })
+
+  claim @age == old @age + 1
   claim @weeks_aloft == (if is_airborne { old @weeks_aloft + 1 } else { 0 })
 
   // It never loses a grown feather, or has one change, unless that feather's turn has come.
   claim every socket, before in old @plumage.feathers {
     before?.is_grown() != true or @plumage.feathers[socket] == before or (old self).is_due(socket)
   }
+
+  claim @has_molted_from(old self, week)
 
   // Every feather that it keeps has grown on this meal.
   claim @is_hungry == (meal == :lean)
@@ -107,7 +136,16 @@ pub fn Animal.live_week(edit self, week: Size, meal: Meal, is_airborne: Bool) {
 
   is_molt_due = (week + 1) % weeks_in_year == @genes.molt_week and not @is_nestling()
   if is_molt_due or @plumage.turn > 0 {
-    for _ in 0..@genes.pace { @plumage.shed_next() }
+    spec grown = @plumage
+    for fallen in 0..@genes.pace {
+      invariant @plumage.turn == (grown.turn + fallen) % socket_count
+      invariant every socket in 0..socket_count {
+        @plumage.feathers[socket]
+          == (if (old self).is_among_next(fallen, socket) { none } else { grown.feathers[socket] })
+      }
+
+      @plumage.shed_next()
+    }
   }
 }
 

@@ -1,5 +1,9 @@
+import random
+import ./calendar { WeekOfYear }
 import ./forest { Perch, Tree }
+import ./genes { Pace }
 import ./journey { Nerve }
+import ./molt_order { MoltOrder }
 
 fn gaps(animal: Animal) -> List<Int> {
   var found = List<Int>()
@@ -57,4 +61,31 @@ test "of three animals with the same wings, only the wary one refuses a narrow g
   })
 
   expect ways_home == [:climbed, :glided, :fell_short]
+}
+
+test "any animal sheds each feather once a year, in its own order, whatever it eats" (
+  meals: [Meal; 5],
+  hatched: u8,
+  molt_week: WeekOfYear,
+  pace: Pace,
+  seed: u32,
+) {
+  var sockets = copy molt_order.in_pairs.sockets, rng = random.new(seed)
+  rng.shuffle(edit sockets)
+  parent = Animal.founder(1, "Soot", genes.long_winged)
+  inherited = Genes { ..parent.genes, order: MoltOrder { sockets }, pace, molt_week }
+  var chick = Animal.hatchling(2, "Pip", inherited, parent, parent), shed = List<List<Int>>()
+  for age in 0..80 {
+    week = Int(hatched) + age
+    has_begun = not shed.is_empty() or (age >= 3 and week % 24 == molt_week)
+    if has_begun { shed.push(gaps(chick)) } else { expect age == 0 or gaps(chick).is_empty() }
+    chick.live_week(week, meals[age % 5], true)
+  }
+
+  expect shed.size > 48
+  for weeks, fallen in shed {
+    first = weeks % 24 * pace
+    expect fallen
+      == sockets[min(first, 24)..min(first + pace, 24)].map(socket => Int(socket)).sorted()
+  }
 }

@@ -127,7 +127,16 @@ spec fn stays_aloft(journey: Journey?) -> Bool {
 }
 
 pub fn Game.fly_week(edit self) {
-  claim @flock.size == old @flock.size
+  claim @week == old @week + 1 and @flock.size == old @flock.size
+
+  // The same animals are a week older, and each has molted by its own genes.
+  claim every i, before in old @flock {
+    @flock[i].id == before.id
+      and @flock[i].genes == before.genes
+      and @flock[i].age == before.age + 1
+  }
+
+  claim every i, before in old @flock { @flock[i].has_molted_from(before, old @week) }
 
   // A week counts toward an animal's run only if it glides above the ferns all the way round. Any
   // other week ends the run.
