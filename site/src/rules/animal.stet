@@ -64,6 +64,7 @@ pub fn Animal.is_nestling(self) -> Bool {
 pub fn Animal.journey(self, perches: Perches) -> Journey? {
   claim (result is none) == @is_nestling()
   claim if result is some(journey) { identical(journey.wings, @wings()) }
+  claim if result is some(journey) { journey.goes_round(perches.all()) }
 
   // It attempts only the glides that its own estimate allows, by the nerve that it was born with.
   claim if result is some(journey) { journey.nerve == @genes.nerve }

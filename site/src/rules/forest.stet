@@ -50,7 +50,12 @@ pub fn Perches.new(wanted: [Perch]) -> Perches {
 }
 
 // In the order that they're visited.
-pub fn Perches.all(self) -> List<Perch> { @placed.sorted_by(perch => perch.tree.x) }
+pub fn Perches.all(self) -> List<Perch> {
+  claim is_permutation(result, @placed)
+  claim every i in 1..result.size { result[i - 1].tree.x < result[i].tree.x }
+
+  @placed.sorted_by(perch => perch.tree.x)
+}
 
 pub fn Perches.on(self, tree: Tree) -> Perch? { @placed.first_where(perch => perch.tree == tree) }
 
@@ -61,6 +66,12 @@ pub fn Perches.food(self, season: Season) -> Size { @placed.sum(perch => perch.f
 // Uses the perch that's already on that tree, or else a spare one, or else the nearest.
 pub fn Perches.place(edit self, perch: Perch) {
   claim @placed.has(perch)
+  claim every other in @placed { other == perch or (old @placed).has(other) }
+
+  // No other tree loses its perch while there's one to spare.
+  claim every other in old @placed {
+    @placed.has(other) or other.tree == perch.tree or old @placed.size == most_perches
+  }
 
   if @placed.find_where(other => other.tree == perch.tree) is some(at) {
     @placed[at] = perch
@@ -73,5 +84,8 @@ pub fn Perches.place(edit self, perch: Perch) {
 }
 
 pub fn Perches.remove(edit self, tree: Tree) {
+  claim every perch in @placed { perch.tree != tree and (old @placed).has(perch) }
+  claim every perch in old @placed { perch.tree == tree or @placed.has(perch) }
+
   if @placed.find_where(perch => perch.tree == tree) is some(at) { _ = @placed.remove(at) }
 }

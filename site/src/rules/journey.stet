@@ -1,6 +1,6 @@
 // How an animal gets from the roost to each perch, and home again. Lengths are in centimeters.
 import json { Json }
-import ./forest { Perches, Tree }
+import ./forest { Perch, Perches, Tree }
 import ./wings { Glide, Wings }
 
 const fern_height = forest.fern_height * 100
@@ -72,6 +72,7 @@ pub spec fn Leg.follows_estimate(self, believed: Int) -> Bool {
 
 fn plan_leg(from: Stop, to: Stop, glide: Glide, nerve: Nerve) -> Leg {
   require from.x < to.x
+  claim result.from == from and result.to == to
 
   // An animal attempts only a glide that it estimates it can finish, from a place on its own tree.
   claim if result.crossing is :glide(launch, _) {
@@ -81,9 +82,21 @@ fn plan_leg(from: Stop, to: Stop, glide: Glide, nerve: Nerve) -> Leg {
   // It climbs exactly when it estimates that even the treetop is too low.
   claim (result.crossing is :climb) == not carries(estimate(glide, nerve), from.top, from, to)
 
+  // It goes no higher up its tree than it thinks that it has to.
+  claim if result.crossing is :glide(launch, _) {
+    launch == from.height or not carries(estimate(glide, nerve), launch - 1, from, to)
+  }
+
   // Its real wings, and not its estimate, decide whether it gets there.
   claim if result.crossing is :glide(launch, _) {
     (result.outcome() == :glided) == carries(glide, launch, from, to)
+  }
+
+  // It lands on the perch, or else as high up the trunk as its real wings carry it.
+  claim if result.crossing is :glide(launch, arrival) {
+    arrival == to.height
+      or (arrival < to.height
+        and (launch - arrival - 1) * glide < (to.x - from.x) * 100 <= (launch - arrival) * glide)
   }
 
   // Only a bold animal ever comes to grief.
@@ -112,6 +125,10 @@ fn roost_at(meters: Int) -> Stop {
 }
 
 fn stops(perches: Perches) -> List<Stop> {
+  claim result.size == perches.all().size + 2
+  claim result[0].is_roost(0) and result[result.size - 1].is_roost(9200)
+  claim every i, perch in perches.all() { result[i + 1].is_at(perch) }
+
   var found: List<Stop> = [roost_at(0)]
   for perch in perches.all() {
     tree = perch.tree
@@ -133,15 +150,42 @@ pub type Journey {
     leg.from.x < leg.to.x and leg == plan_leg(leg.from, leg.to, @wings.glide(), @nerve)
   }
 
+spec fn Stop.is_at(self, perch: Perch) -> Bool {
+  @tree == perch.tree
+    and @x == perch.tree.x * 100
+    and @height == perch.height * 100
+    and @top == perch.tree.top * 100
+}
+
+// The roost is 10 m up a tree of 22 m, and it's 92 m round the lake.
+spec fn Stop.is_roost(self, x: Int) -> Bool {
+  @tree is none and @x == x and @height == 1000 and @top == 2200
+}
+
+// It goes from the roost to each perch in turn and home, and each leg starts where the last ended.
+pub spec fn Journey.goes_round(self, perches: [Perch]) -> Bool {
+  @legs.size == perches.size + 1
+    and @legs[0].from.is_roost(0)
+    and @legs[perches.size].to.is_roost(9200)
+    and every i, perch in perches { @legs[i].to.is_at(perch) and @legs[i + 1].from.is_at(perch) }
+}
+
 pub fn Journey.new(wings: Wings, nerve: Nerve, perches: Perches) -> Journey {
   claim identical(result.wings, wings) and result.nerve == nerve
   claim result.legs.size == perches.all().size + 1
+  claim result.goes_round(perches.all())
   claim every leg in result.legs { leg.follows_estimate(estimate(wings.glide(), nerve)) }
+  claim nerve == :bold or every leg in result.legs { leg.outcome() is :glided | :climbed }
 
   route = stops(perches)
   glide = wings.glide()
   var legs = List<Leg>()
-  for i in 1..route.size { legs.push(plan_leg(route[i - 1], route[i], glide, nerve)) }
+  for i in 1..route.size {
+    invariant legs.size == i - 1
+    invariant every at, leg in legs { leg.from == route[at] and leg.to == route[at + 1] }
+
+    legs.push(plan_leg(route[i - 1], route[i], glide, nerve))
+  }
 
   Journey { wings, nerve, legs }
 }
