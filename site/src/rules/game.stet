@@ -87,11 +87,26 @@ pub fn Game.forecast(self) -> Forecast {
   // No food comes from nowhere, and none is lost unless the larder overflows.
   claim result.larder == min(larder_size, @larder + result.gathered - result.eaten)
   claim result.eaten <= @larder + result.gathered
+  claim result.eaten == result.outings.sum(outing => outing.portion)
+  claim result.gathered == @perches.food(calendar.season_of(@week))
 
   // Each animal is served its fair share of all the food that there is, by its own plan.
   claim every i, outing in result.outings { outing.appetite.plan == @flock[i].plan }
   claim every outing in result.outings {
     outing.portion == outing.appetite.wanted() or result.eaten == @larder + result.gathered
+  }
+
+  // Its need is for its own journey, and it never gets more than it wanted.
+  claim every outing in result.outings {
+    outing.appetite.need == meals.need_for(outing.journey)
+      and 0 <= outing.portion <= outing.appetite.wanted()
+  }
+
+  // Nobody has more than it needs while another, which was meant to have enough, goes hungry.
+  claim every hungry in result.outings {
+    if hungry.appetite.plan != :lean and hungry.portion < hungry.appetite.need {
+      every other in result.outings { other.portion <= other.appetite.need }
+    }
   }
 
   // Each animal flies on its own wings, as they are this week.
@@ -128,6 +143,14 @@ spec fn stays_aloft(journey: Journey?) -> Bool {
 
 pub fn Game.fly_week(edit self) {
   claim @week == old @week + 1 and @flock.size == old @flock.size
+  claim @larder == old @forecast().larder
+  claim identical(self, Game {
+    ..old self,
+    week: @week,
+    larder: @larder,
+    flock: @flock,
+    goals_met: @goals_met,
+  })
 
   // The same animals are a week older, and each has molted by its own genes.
   claim every i, before in old @flock {

@@ -21,7 +21,15 @@ pub fn Appetite.cost(self, meal: Meal) -> Int {
   }
 }
 
-pub fn Appetite.wanted(self) -> Int { @cost(@plan) }
+pub fn Appetite.wanted(self) -> Int {
+  claim result == match @plan {
+    :lean => @need / 2
+    :enough => @need
+    :feast => @need + 2
+  }
+
+  @cost(@plan)
+}
 
 // What a portion amounts to for this animal.
 pub fn Appetite.meal_from(self, portion: Int) -> Meal {
