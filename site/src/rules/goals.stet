@@ -2,7 +2,7 @@
 import json { Json }
 import ./animal { Animal }
 import ./calendar { weeks_in_season, weeks_in_year }
-import ./feather { Feather }
+import ./feather { Feather, weeks_to_grow }
 
 pub const family_size = 4
 
@@ -20,10 +20,10 @@ pub Goal is Json
 
 pub fn Goal.is_met(self, flock: [Animal]) -> Bool {
   match self {
-    :week_aloft => weeks_aloft(flock) >= 1
+    :week_aloft => has_stayed_aloft(flock, 1)
     :perfect_feather => flock.any(member => member.plumage.feathers.has(Feather.grown_on(:feast)))
     :chick => flock.any(member => member.generation >= 2)
-    :season_aloft => weeks_aloft(flock) >= weeks_in_season
+    :season_aloft => has_stayed_aloft(flock, weeks_in_season)
     :grandchick => flock.any(member => member.generation >= 3)
     :long_glide => flock.any(member => member.wings().glide() >= 500)
     :year_aloft => family(flock).count(member => member.weeks_aloft >= weeks_in_year) == family_size
@@ -38,10 +38,8 @@ pub fn family(flock: [Animal]) -> List<Animal> {
   hatched
 }
 
-// The shortest run of any animal that has left the nest.
-fn weeks_aloft(flock: [Animal]) -> Int {
-  flock
-      .filter_map(member => if member.is_nestling() { none } else { some(member.weeks_aloft) })
-      .min()
-    else 0
+// A chick's weeks in the nest don't count for the flock, and they don't count against it.
+fn has_stayed_aloft(flock: [Animal], weeks: Int) -> Bool {
+  flock.any(member => member.weeks_aloft >= weeks)
+    and flock.all(member => member.weeks_aloft >= min(weeks, member.age - weeks_to_grow))
 }

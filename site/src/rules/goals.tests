@@ -106,3 +106,34 @@ test "a grandchick with long wings meets the goals for breeding and feeding" {
   expect Goal.all.filter(goal => goal.is_met([grandchick]))
     == [:perfect_feather, :chick, :grandchick, :long_glide]
 }
+
+fn low_round() -> Perches { Perches(routes[0].map(tree => Perch { tree, height: 8 })) }
+
+test "a clear week meets the first goal, even if a chick fledges at its end" {
+  var game = Game(1)
+  nest.lay(edit game, 1, 2)
+  nest.hatch(edit game, 0)
+  for _ in 0..2 { game.fly_week() }
+  expect not game.goals_met.has(:week_aloft)
+
+  game.perches = low_round()
+  expect not game.forecast().outings.any(outing => outing.is_grounded())
+  game.fly_week()
+  expect game.goals_met.has(:week_aloft)
+}
+
+test "six clear weeks are a season aloft, whenever a chick hatches in them" {
+  hatching_week = each(0..6)
+  var game = Game { ..Game(1), week: 12, perches: low_round() }
+  for week in 0..6 {
+    game.larder = 40
+    if week == hatching_week {
+      nest.lay(edit game, 1, 2)
+      nest.hatch(edit game, 0)
+    }
+
+    expect not game.forecast().outings.any(outing => outing.is_grounded())
+    game.fly_week()
+    expect game.goals_met.has(:season_aloft) == (week == 5)
+  }
+}
