@@ -31,6 +31,8 @@ pub type Animal {
 pub Animal is Json
 
 pub fn Animal.founder(id: Int, name: Str, genes: Genes) -> Animal {
+  claim result.genes == genes and result.generation == 1 and result.weeks_aloft == 0
+
   Animal {
     id,
     name,
@@ -40,7 +42,16 @@ pub fn Animal.founder(id: Int, name: Str, genes: Genes) -> Animal {
   }
 }
 
+pub spec fn Animal.is_new_chick_of(self, one: Animal, other: Animal) -> Bool {
+  @generation == max(one.generation, other.generation) + 1
+    and @age == 0
+    and @weeks_aloft == 0
+    and every held in @plumage.feathers { held is none }
+}
+
 pub fn Animal.hatchling(id: Int, name: Str, genes: Genes, one: Animal, other: Animal) -> Animal {
+  claim result.id == id and identical(result.genes, genes) and result.is_new_chick_of(one, other)
+
   Animal {
     id,
     name,

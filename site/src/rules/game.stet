@@ -178,6 +178,8 @@ pub fn Game.fly_week(edit self) {
     }
   }
 
+  claim @goals_met.has(:year_aloft) == (old @goals_met.has(:year_aloft) or goals.is_winning(@flock))
+
   forecast = @forecast()
   for i, outing in forecast.outings {
     @flock[i].live_week(@week, outing.meal(), outing.is_airborne())
@@ -192,6 +194,11 @@ pub fn Game.member(self, id: Int) -> read Animal? { @flock.first_where(member =>
 
 // A goal stays met, whatever happens later.
 pub fn Game.record_goals(edit self) {
+  claim identical(self, Game { ..old self, goals_met: @goals_met })
+  claim every goal: Goal {
+    @goals_met.has(goal) == ((old @goals_met).has(goal) or goal.is_met(@flock))
+  }
+
   for goal in Goal.all {
     if not @goals_met.has(goal) and goal.is_met(@flock) { @goals_met.push(goal) }
   }

@@ -18,7 +18,14 @@ pub table Goal    | title: Str          | task: Str {
 
 pub Goal is Json
 
+// Four chicks that were hatched here have each been off the ground for 24 weeks.
+pub spec fn is_winning(flock: [Animal]) -> Bool {
+  flock.count(member => member.generation >= 2 and member.weeks_aloft >= 24) >= 4
+}
+
 pub fn Goal.is_met(self, flock: [Animal]) -> Bool {
+  claim if self == :year_aloft { result == is_winning(flock) }
+
   match self {
     :week_aloft => has_stayed_aloft(flock, 1)
     :perfect_feather => flock.any(member => member.plumage.feathers.has(Feather.grown_on(:feast)))
@@ -26,8 +33,12 @@ pub fn Goal.is_met(self, flock: [Animal]) -> Bool {
     :season_aloft => has_stayed_aloft(flock, weeks_in_season)
     :grandchick => flock.any(member => member.generation >= 3)
     :long_glide => flock.any(member => member.wings().glide() >= 500)
-    :year_aloft => family(flock).count(member => member.weeks_aloft >= weeks_in_year) == family_size
+    :year_aloft => flock.count(is_chick_with_a_year_aloft) >= family_size
   }
+}
+
+fn is_chick_with_a_year_aloft(animal: Animal) -> Bool {
+  animal.generation >= 2 and animal.weeks_aloft >= weeks_in_year
 }
 
 // The animals hatched here that have been off the ground for longest.

@@ -137,3 +137,44 @@ test "six clear weeks are a season aloft, whenever a chick hatches in them" {
     expect game.goals_met.has(:season_aloft) == (week == 5)
   }
 }
+
+fn aloft_for(take animal: Animal, weeks: Int) -> Animal {
+  var flier = animal
+  for week in 0..weeks { flier.live_week(week, :enough, true) }
+  flier
+}
+
+fn chicks_aloft(runs: [Int]) -> List<Animal> {
+  founder = Animal.founder(0, "Soot", genes.long_winged)
+  runs.map(
+    weeks => aloft_for(
+      Animal.hatchling(1, "Pip", founder.genes, founder, founder).grown_up(0),
+      weeks,
+    )
+  )
+}
+
+test "the family is the four chicks with the longest runs, and a founder can't make up the number" {
+  founder = aloft_for(Animal.founder(0, "Soot", genes.long_winged), 40)
+  flock = chicks_aloft([0, 24, 30, 24, 25]) + [founder]
+  expect family(flock).map(member => member.weeks_aloft) == [30, 25, 24, 24]
+  expect Goal.year_aloft.is_met(flock)
+  expect not Goal.year_aloft.is_met(chicks_aloft([24, 30, 23, 25]) + [founder])
+}
+
+test "one animal that has touched the ground holds back the flock's goals" {
+  expect Goal.week_aloft.is_met(chicks_aloft([9, 1]))
+  expect not Goal.week_aloft.is_met(chicks_aloft([9, 0]))
+  expect Goal.season_aloft.is_met(chicks_aloft([9, 6]))
+  expect not Goal.season_aloft.is_met(chicks_aloft([9, 5]))
+}
+
+// On feasts, feathers of 113% glide 4.92 to 1, and those of 114% glide 5.01.
+test "a glide of just under five to one doesn't meet that goal" {
+  reach = each(113, 114)
+  founder = Animal.founder(0, "Soot", genes.long_winged)
+  chick =
+    Animal.hatchling(1, "Pip", genes.Genes { ..founder.genes, reach }, founder, founder).grown_up(0)
+  expect chick.wings().glide() == (if reach == 114 { 501 } else { 492 })
+  expect Goal.long_glide.is_met([founder, chick]) == (reach == 114)
+}
