@@ -190,7 +190,15 @@ pub fn Game.fly_week(edit self) {
   @record_goals()
 }
 
-pub fn Game.member(self, id: Int) -> read Animal? { @flock.first_where(member => member.id == id) }
+pub fn Game.member(self, id: Int) -> read Animal? {
+  claim if result is some(found) {
+    found.id == id and @flock.has(found)
+  } else {
+    every member in @flock { member.id != id }
+  }
+
+  @flock.first_where(member => member.id == id)
+}
 
 // A goal stays met, whatever happens later.
 pub fn Game.record_goals(edit self) {

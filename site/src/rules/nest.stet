@@ -28,7 +28,16 @@ pub type Refusal =
   | hungry(Text)
   | too_little_food
 
+spec fn can_breed(game: Game, id: Int) -> Bool {
+  game.member(id) is some(parent) and parent.age >= 8 and not parent.is_hungry
+}
+
 pub fn refusal(game: Game, one_id: Int, other_id: Int) -> Refusal? {
+  spec is_nest_ready =
+    game.clutch.is_empty() and game.flock.size < 6 and game.week >= game.next_clutch_week
+  spec is_pair = one_id != other_id and can_breed(game, one_id) and can_breed(game, other_id)
+  claim (result is none) == (is_nest_ready and is_pair and game.larder >= 12)
+
   if not game.clutch.is_empty() { return :eggs_waiting }
   if game.flock.size == largest_flock { return :roost_full }
   if game.week < game.next_clutch_week { return :too_soon(game.next_clutch_week - game.week) }
@@ -44,6 +53,27 @@ pub fn refusal(game: Game, one_id: Int, other_id: Int) -> Refusal? {
 
 // Does nothing if there's a refusal.
 pub fn lay(edit game: Game, one_id: Int, other_id: Int) {
+  spec is_allowed = refusal(old game, one_id, other_id) is none
+  claim is_allowed or identical(game, old game)
+
+  // A clutch has three eggs, costs 12 food and rests the nest for six weeks.
+  claim if is_allowed {
+    game.clutch.size == 3
+      and game.larder == old game.larder - 12
+      and game.next_clutch_week == old game.week + 6
+  }
+
+  // Every egg is a new chick of the two that were chosen.
+  claim if is_allowed
+      and (old game).member(one_id) is some(one)
+      and (old game).member(other_id) is some(other) {
+    every egg in game.clutch {
+      egg.is_new_chick_of(one, other) and egg.genes.takes_after(one.genes, other.genes)
+    }
+  }
+
+  claim identical(game.flock, old game.flock) and game.goals_met == old game.goals_met
+
   if refusal(game, one_id, other_id) is not none { return }
   one = game.member(one_id) else panic("a missing parent is refused")
   other = game.member(other_id) else panic("a missing parent is refused")
@@ -64,6 +94,12 @@ pub fn lay(edit game: Game, one_id: Int, other_id: Int) {
 
 // The other eggs go to wild foster parents.
 pub fn hatch(edit game: Game, egg: Int) {
+  claim if 0 <= egg < old game.clutch.size and old game.flock.size < 6 {
+    game.flock == old game.flock + [(old game.clutch)[egg]] and game.clutch.is_empty()
+  } else {
+    identical(game, old game)
+  }
+
   chick = game.clutch.get(egg) else return
   if game.flock.size == largest_flock { return }
   game.flock.push(chick)
@@ -74,6 +110,16 @@ pub fn hatch(edit game: Game, egg: Int) {
 pub fn can_release(game: Game) -> Bool { game.flock.size > smallest_flock }
 
 pub fn release(edit game: Game, id: Int) {
+  // No other animal is lost.
+  claim every member in old game.flock { member.id == id or game.flock.has(member) }
+
+  spec is_allowed = old game.flock.size > 2 and (old game).member(id) is not none
+  claim if is_allowed {
+    game.flock.size == old game.flock.size - 1
+  } else {
+    identical(game, old game)
+  }
+
   at = game.flock.find_where(member => member.id == id) else return
   if not can_release(game) { return }
   _ = game.flock.remove(at)

@@ -1,4 +1,5 @@
 import ./feather { Feather }
+import ./journey { Nerve }
 
 expect name_for(3) == "Pip" and name_for(23) == "Pip 2"
 
@@ -52,4 +53,35 @@ test "the last pair can't be released" {
   var game = Game(1)
   for id in [1, 1, 0] { release(edit game, id) }
   expect game.flock.map(member => member.id) == [0, 2]
+}
+
+test "eggs take after both of the chosen parents, and differ from each other and from the last clutch" {
+  var nerves = Set<Nerve>()
+  for seed in 0..10 {
+    var game = Game { ..Game(u32(seed)), larder: 40 }, eggs = List<Animal>()
+    for week in [0, 6] {
+      game.week = week
+      lay(edit game, 1, 2)
+      eggs.extend(game.clutch)
+      hatch(edit game, 0)
+    }
+
+    expect eggs.map(egg => egg.id) == [3, 3, 3, 4, 4, 4]
+    expect Set.of(eggs.map(egg => egg.genes)).size == 6
+    nerves.add(eggs[0].genes.nerve)
+  }
+
+  expect Nerve.all.filter(nerve => nerves.has(nerve)) == [:wary, :sure]
+}
+
+test "waiting eggs and a full roost each stop a pairing" {
+  var game = Game { ..Game(1), larder: 40 }
+  for week in [6, 12, 18] {
+    lay(edit game, 0, 1)
+    game.week = week
+    expect refusal(game, 0, 1) == :eggs_waiting
+    hatch(edit game, 0)
+  }
+
+  expect refusal(game, 0, 1) == :roost_full
 }
