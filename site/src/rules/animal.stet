@@ -63,7 +63,11 @@ pub fn Animal.hatchling(id: Int, name: Str, genes: Genes, one: Animal, other: An
   }
 }
 
-pub fn Animal.wings(self) -> Wings { Wings(@plumage, @genes.reach) }
+pub fn Animal.wings(self) -> Wings {
+  claim result.are_made_of(@plumage.feathers, @genes.reach)
+
+  Wings(@plumage, @genes.reach)
+}
 
 // A chick stays in the nest while it grows its first feathers, all at once.
 pub fn Animal.is_nestling(self) -> Bool {

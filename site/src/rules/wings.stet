@@ -31,6 +31,21 @@ fn Vane.area(self) -> Int { @length * @width }
 // How hard the vane rolls the animal, which is its area times its middle's distance from the spine.
 fn Vane.leverage(self) -> Int { @area() * (@x + @length * @spread / 200) }
 
+// A vane is rooted in its socket, on its own side of the body. Its size follows from how its
+// feather grew, and from the animal's reach.
+spec fn Vane.fits(self, reach: Reach) -> Bool {
+  mount = anatomy.mount_of(@socket)
+  is_left = @socket is 0..=6 | 14..=18
+  (if is_left {
+    @x == -mount.x and @spread == -mount.spread
+  } else {
+    @x == mount.x and @spread == mount.spread
+  })
+    and @y == mount.y
+    and @length == mount.length * @feather.length() * reach / 10_000
+    and @width == mount.width * @feather.width() / 100
+}
+
 fn vane_for(socket: Socket, feather: Feather, reach: Reach) -> Vane {
   mount = anatomy.mount_of(socket)
   side = if anatomy.wing_of(socket).is_left { -1 } else { 1 }
@@ -47,12 +62,21 @@ fn vane_for(socket: Socket, feather: Feather, reach: Reach) -> Vane {
 
 pub type Wings { pub readonly vanes: List<Vane> }
 
+pub spec fn Wings.are_made_of(self, feathers: [Feather?], reach: Reach) -> Bool {
+  (every vane in @vanes { feathers[vane.socket] == vane.feather and vane.fits(reach) })
+    and every socket, held in feathers {
+      @vanes.count(vane => vane.socket == socket) == (if held is none { 0 } else { 1 })
+    }
+}
+
 pub fn Wings.new(plumage: Plumage, reach: Reach) -> Wings {
   // There's one vane for each feather that's present, and no others.
   claim every vane in result.vanes { plumage.feathers[vane.socket] == vane.feather }
   claim every socket, held in plumage.feathers {
     result.vanes.count(vane => vane.socket == socket) == (if held is none { 0 } else { 1 })
   }
+
+  claim every vane in result.vanes { vane.fits(reach) }
 
   var vanes = List<Vane>()
   for socket in 0..socket_count {
