@@ -53,6 +53,11 @@ pub fn Game.new(seed: u32) -> Game {
 pub fn Game.season(self) -> Season { calendar.season_of(@week) }
 
 pub fn Game.plan_meal(edit self, id: Int, plan: Meal) {
+  claim @flock.size == old @flock.size
+  claim every i, before in old @flock {
+    @flock[i].plan == (if before.id == id { plan } else { before.plan })
+  }
+
   for edit member in @flock {
     if member.id == id { member.plan = plan }
   }

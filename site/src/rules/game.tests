@@ -1,5 +1,7 @@
 import ./feather { Feather }
+import ./forest { Tree }
 import ./journey { Outcome }
+import ./nest
 
 // It takes a glide of 46 m in a drop of 13, which is 3.54 to 1.
 test "at first, the last gap is too wide for Fern" {
@@ -63,4 +65,68 @@ test "a feather grows on the meal that was served, and not on the feast that was
   game.plan_meal(2, :feast)
   game.fly_week()
   expect game.flock[2].plumage.feathers[13] == Feather { bands: [served] }
+}
+
+// Everything that a player can do. Animals are picked by their place in the flock.
+type Move =
+  | hang(Tree, u8)
+  | take_down(Tree)
+  | plan(u8, Meal)
+  | lay(u8)
+  | hatch(u8)
+  | release(u8)
+  | fly(u8)
+
+type Moves = List<Move> where it.size <= 40
+
+fn id_at(game: Game, place: Int) -> Int { game.flock[place % game.flock.size].id }
+
+fn make(edit game: Game, move: Move) {
+  match move {
+    :hang(tree, height) => game.perches.place(Perch.nearest(tree, height % 25))
+    :take_down(tree) => game.perches.remove(tree)
+    :plan(place, meal) => game.plan_meal(id_at(game, place), meal)
+    :lay(place) => nest.lay(edit game, id_at(game, place), id_at(game, Int(place) + 1))
+    :hatch(egg) => nest.hatch(edit game, egg % 3)
+    :release(place) => nest.release(edit game, id_at(game, place))
+    :fly(weeks) => for _ in 0..=weeks % 6 { game.fly_week() }
+  }
+}
+
+// A chick and a full larder give the moves more to work with.
+fn game_with_chick(seed: u32) -> Game {
+  var game = Game(seed)
+  for move in [Move.lay(u8.wrap(seed)), :hatch(0)] { make(edit game, move) }
+  Game { ..game, larder: 40, next_clutch_week: 0 }
+}
+
+test "after any move, no two animals share an id, and the game reads back" (
+  seed: u32,
+  moves: Moves,
+) {
+  set_time_limit(120s)
+  var game = game_with_chick(seed)
+  for move in moves {
+    make(edit game, move)
+    expect Set.of(game.flock.map(member => member.id)).size == game.flock.size
+    expect json.try_decode<Game>(json.encode(game)) == game
+  }
+}
+
+test "the year ahead comes true, if the planned meals are served" (seed: u32, moves: Moves) {
+  set_time_limit(120s)
+  var game = game_with_chick(seed)
+  for move in moves { make(edit game, move) }
+
+  // A full larder feeds any two animals.
+  while game.flock.size > 2 { make(edit game, :release(0)) }
+  year = game.flock[1].year_ahead(game.week, game.perches)
+  expect year.size == 24
+  for outlook in year {
+    game.larder = 40
+    outing = game.forecast().outings[1]
+    expect (outlook.week, outlook.is_grounded) == (game.week, outing.is_grounded())
+    expect outlook.glide == (outing.journey?.wings.glide() else 0)
+    game.fly_week()
+  }
 }

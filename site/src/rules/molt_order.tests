@@ -1,3 +1,5 @@
+import random
+
 test "a chick opens like one parent, and goes on like the other" {
   chick = inherit(in_pairs, wing_by_wing, 4)
   expect chick.sockets[..10] == [6, 13, 5, 12, 0, 1, 2, 3, 4, 14]
@@ -12,4 +14,12 @@ test "a saved order that repeats a socket is refused" {
   saved = json.encode(in_pairs)
   expect json.try_decode<MoltOrder>(saved) == in_pairs
   expect json.try_decode<MoltOrder>(saved.replace("13", "12")) is none
+}
+
+test "any two orders cross to give every socket one turn" (seed: u32, cut: Socket) {
+  var rng = random.new(seed), one = copy in_pairs.sockets, other = copy in_pairs.sockets
+  rng.shuffle(edit one)
+  rng.shuffle(edit other)
+  chick = inherit(MoltOrder { sockets: one }, MoltOrder { sockets: other }, cut)
+  expect chick.sockets.sorted() == wing_by_wing.sockets.sorted()
 }
