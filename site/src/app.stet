@@ -10,6 +10,10 @@ import ./views/specimen { Specimen }
 import ./views/week { Almanac, FlightBar }
 import ./views/woods { Woods }
 
+// An animal is released, or a game thrown away, only once the player has agreed to it.
+claim before keeper.release(_) { dialog.confirm returned true }
+claim before keeper.start_over() { dialog.confirm returned true }
+
 view Page() {
   <div class="page light" on.keydown.escape={keeper.cancel_drag()}>
     <header class="masthead">

@@ -1,5 +1,6 @@
 import test_tabs { css }
 import ../playing { easy_round, fly_weeks, open_game, serve }
+import ../rules/forest { Perch, Perches }
 import ../rules/game { Game }
 
 with test_tabs
@@ -46,4 +47,15 @@ test "an empty larder is warned of" {
   tab = open_game(Game { ..easy_round(5), larder: 0 })
   expect tab.has_text(css(".advice"), "The larder can't cover these meals.")
   expect tab.has_text(css(".larder"), "+9 gathered, −9 eaten, 0 left")
+}
+
+test "a crash is named, and ends the run of weeks aloft" {
+  var game = easy_round(8)
+  game.fly_week()
+  game.perches = Perches([Perch { tree: :redwood, height: 5 }])
+  tab = open_game(game)
+  expect tab.texts(css(".name small"))
+    == ["Crashes in the ferns", "Glides all the way", "Climbs down at 2 gaps"]
+  fly_weeks(tab, 1)
+  expect tab.texts(css(".aloft")) == ["0 wk", "2 wk", "0 wk"]
 }

@@ -1,21 +1,23 @@
 // The wings that are drawn are the ones that are flown on.
 import test_tabs { BrowserTab, TestColor, css }
 import ../playing { fly_weeks, lopsided_soot, open_game }
+import ../rules/feather { Meal }
 import ../rules/wings { Vane }
 
 with test_tabs
 
-// The pixel that's so many millimeters along a feather's shaft.
-fn pixel(tab: BrowserTab, vane: Vane, distance: Int) -> (F64, F64) {
+// The pixel that's so many millimeters along a feather's shaft, and so many to its right.
+fn pixel(tab: BrowserTab, vane: Vane, distance: Int, aside: Int = 0) -> (F64, F64) {
   scale = tab.bounding_box(css("#plate")).width / 1080.0
   outward = F64(vane.spread) / 100.0
-  x = 540.0 + F64(vane.x) + outward * F64(distance)
-  y = 240.0 + F64(vane.y) + (1.0 - outward * outward).sqrt() * F64(distance)
+  backward = (1.0 - outward * outward).sqrt()
+  x = 540.0 + F64(vane.x) + outward * F64(distance) + backward * F64(aside)
+  y = 240.0 + F64(vane.y) + backward * F64(distance) - outward * F64(aside)
   (x * scale, y * scale)
 }
 
-fn color(tab: BrowserTab, vane: Vane, distance: Int) -> TestColor {
-  (x, y) = pixel(tab, vane, distance)
+fn color(tab: BrowserTab, vane: Vane, distance: Int, aside: Int = 0) -> TestColor {
+  (x, y) = pixel(tab, vane, distance, aside: aside)
   tab.color_at(css("#plate"), x, y)
 }
 
@@ -31,6 +33,21 @@ test "each socket is painted as far out as its vane reaches" {
     has_molted = whole.socket is 0..=6 | 14 | 15
     expect (color(tab, whole, whole.length - 10).a == 0) == has_molted
     expect color(tab, whole, whole.length + 10).a == 0
+  }
+}
+
+// A vane is widest 70% of the way along. Nothing overlaps the outer edge of a wing's last one.
+test "a vane is painted as wide as it's flown, whether it's sound or weak" {
+  set_time_limit(120s)
+  var game = playing.easy_round(8)
+  game.plan_meal(0, each(Meal.enough, :lean))
+  game.flock[0] = game.flock[0].grown_up(0)
+  tab = open_game(game)
+  for socket in [6, 13, 18, 23] {
+    vane = game.flock[0].wings().vanes[socket]
+    (widest, side) = (vane.length * 7 / 10, if vane.x < 0 { -1 } else { 1 })
+    expect color(tab, vane, widest, aside: side * (vane.width / 2 - 2)).a == 255
+    expect color(tab, vane, widest, aside: side * (vane.width / 2 + 4)).a == 0
   }
 }
 
