@@ -24,3 +24,11 @@ test "a crash in the ferns is warned of, and a higher perch is the remedy" {
     "Soot will touch the ground. A bold glider falls short, so raise its perch clear of the ferns.",
   ]
 }
+
+// Fern is served first and has enough, and Plum has no feathers growing.
+test "weak feathers are warned of when the food runs short of the plan" {
+  var game = easy_round(5)
+  for _ in 0..2 { game.fly_week() }
+  game.larder = 2
+  expect texts(game).has("Soot will go hungry, and grow weak feathers.")
+}

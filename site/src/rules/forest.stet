@@ -73,6 +73,13 @@ pub fn Perches.place(edit self, perch: Perch) {
     @placed.has(other) or other.tree == perch.tree or old @placed.size == most_perches
   }
 
+  // A perch that does move is the nearest one.
+  claim every moved in old @placed {
+    @placed.has(moved) or every other in old @placed {
+      (moved.tree.x - perch.tree.x).abs() <= (other.tree.x - perch.tree.x).abs()
+    }
+  }
+
   if @placed.find_where(other => other.tree == perch.tree) is some(at) {
     @placed[at] = perch
   } else if @spare() > 0 {

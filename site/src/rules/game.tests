@@ -130,3 +130,9 @@ test "the year ahead comes true, if the planned meals are served" (seed: u32, mo
     game.fly_week()
   }
 }
+
+test "the perches gather by the season of the week that's flown" {
+  perches = Perches([Perch { tree: :yew, height: 16 }, Perch { tree: :cypress, height: 8 }])
+  gathered = [5, 6, 12, 23, 24].map(week => Game { ..Game(1), week, perches }.forecast().gathered)
+  expect gathered == [18 + 7, 10 + 4, 8 + 6, 4 + 9, 18 + 7]
+}

@@ -178,3 +178,29 @@ test "a glide of just under five to one doesn't meet that goal" {
   expect chick.wings().glide() == (if reach == 114 { 501 } else { 492 })
   expect Goal.long_glide.is_met([founder, chick]) == (reach == 114)
 }
+
+test "a chick that touches the ground in its first week out does hold them back" {
+  adult = aloft_for(Animal.founder(0, "Soot", genes.long_winged), 9)
+  var chick = Animal.hatchling(1, "Pip", adult.genes, adult, adult)
+  for week in 0..4 {
+    chick.live_week(week, :enough, false)
+    expect Goal.week_aloft.is_met([adult, chick]) == (week < 3)
+    expect not Goal.week_aloft.is_met([chick, chick])
+  }
+}
+
+test "an animal that has been released no longer holds them back" {
+  var game = Game(1)
+  game.fly_week()
+  expect game.goals_met.is_empty()
+  nest.release(edit game, 2)
+  expect game.goals_met == [:week_aloft]
+}
+
+test "a perfect feather takes a feast in all three weeks" {
+  last_meal = each(Meal.enough, :feast)
+  founder = Animal.founder(0, "Soot", genes.long_winged)
+  var chick = Animal.hatchling(1, "Pip", founder.genes, founder, founder)
+  for week, meal in [:feast, :feast, last_meal] { chick.live_week(week, meal, false) }
+  expect Goal.perfect_feather.is_met([founder, chick]) == (last_meal == :feast)
+}
