@@ -1,7 +1,10 @@
 import test_tabs { BrowserTab, TestColor, css, wait }
-import ../paint/motion
+import ../paint/motion { Move }
+import ../paint/shapes { Point }
+import ../paint/stage
 import ../playing { open_game, point, press_at }
 import ../rules/game { Game }
+import ../rules/nest
 
 with test_tabs
 
@@ -75,23 +78,74 @@ test "the paths that are drawn are the ones that will be taken" {
   expect not is_ground_marked(tab)
 }
 
+fn opacity(tab: BrowserTab, canvas: Str, x: F64, y: F64) -> Int {
+  scale = tab.bounding_box(css(canvas)).width / 1200.0
+  tab.color_at(css(canvas), x * scale, y * scale).a
+}
+
+// How far out Soot's and Plum's wingtips are looked for, in pixels. Plum's feathers are shorter.
+const reaches = [44.0, 38.0]
+
+// Whether a glider's left and right wingtips are painted. Soot wobbles by 0.3 radians either way.
+fn wingtips(tab: BrowserTab, canvas: Str, move: Move, share: F64, reach: F64) -> List<Bool> {
+  (at, ahead) = (move.point_at(share), move.point_at(share + 0.01))
+  heading = (ahead.y - at.y).atan2(ahead.x - at.x)
+  least_opacity = if canvas == "#plans" { 100 } else { 200 }
+  [-reach, reach].map(across => [-0.3, -0.2, -0.1, 0.0, 0.1, 0.2, 0.3].any(wobble => {
+    angle = heading + wobble
+    opacity(tab, canvas, at.x - across * angle.sin(), at.y + across * angle.cos()) > least_opacity
+  }))
+}
+
+// Soot's left wingtip has molted. Plum's wings are whole, and it sets off half a second later.
 test "an animal in the air has the same gaps as its close-up" {
   set_time_limit(120s)
+  (rank, seconds, painted) = each((0, 3.25, [false, true]), (1, 2.75, [true, true]))
   game = playing.lopsided_soot()
   tab = open_game(game)
   tab.click("Fly the week")
   wait(3250ms)
-  journey = game.flock[0].journey(game.perches) else panic("Soot has fledged")
-  (move, share) = motion.progress(motion.trip(journey, 0), 3.25) else panic("Soot isn't home yet")
+  journey = game.flock[rank].journey(game.perches) else panic("a founder has fledged")
+  (move, share) =
+    motion.progress(motion.trip(journey, rank), seconds) else panic("it isn't home yet")
   expect move.gait == :gliding
+  expect wingtips(tab, "#forest", move, share, reaches[rank]) == painted
+}
 
-  // It's heading right and down, so its right wingtip trails below it. Its left one has molted.
-  at = move.point_at(share)
-  scale = tab.bounding_box(css("#forest")).width / 1200.0
-  painted = [-1.0, 1.0].map(side => [2.1, 2.2, 2.3, 2.4, 2.5, 2.6, 2.7].any(angle => {
-    (x, y) = (at.x + side * 44.0 * angle.cos(), at.y + side * 44.0 * angle.sin())
-    tab.color_at(css("#forest"), x * scale, y * scale).a > 200
-  }))
+test "the faint likeness on a path has the gaps of the animal that's selected" {
+  set_time_limit(120s)
+  game = playing.lopsided_soot()
+  tab = open_game(game)
+  for rank, painted in [[false, true], [true, true]] {
+    tab.click("Look at {game.flock[rank].name}")
+    journey = game.flock[rank].journey(game.perches) else panic("a founder has fledged")
+    glide = motion.moves(journey).first_where(move => move.gait == :gliding) else panic("it glides")
+    expect wingtips(tab, "#plans", glide, 0.28, reaches[rank]) == painted
+  }
+}
 
-  expect painted == [false, true]
+// The same for an animal at rest, whose folded wingtips are this many pixels from its spine.
+fn folded_wingtips(tab: BrowserTab, at: Point, reach: F64) -> List<Bool> {
+  [-reach, reach].map(
+    across => [-4.0, -2.0, 0.0].any(
+      down => opacity(tab, "#forest", at.x + across, at.y + down) > 100
+    )
+  )
+}
+
+test "animals at the roost have their own gaps, and a hatchling has no feathers" {
+  set_time_limit(120s)
+  var game = playing.lopsided_soot()
+  nest.lay(edit game, 0, 1)
+  nest.hatch(edit game, 0)
+  tab = open_game(game)
+  wait(250ms)
+  expect folded_wingtips(tab, motion.resting_place(0, 0), 13.0) == [false, true]
+  in_nest = stage.at(0.5, 10.6)
+  expect folded_wingtips(tab, in_nest, 7.0) == [false, false]
+
+  for _ in 0..2 { game.fly_week() }
+  later = open_game(game)
+  wait(250ms)
+  expect folded_wingtips(later, in_nest, 7.0) == [true, true]
 }
