@@ -4,6 +4,7 @@ import ./animal { Animal, adult_age }
 import ./calendar { weeks_in_season }
 import ./game { Game, largest_flock, smallest_flock }
 import ./genes
+import ./goals
 
 pub const clutch_cost = 12
 const eggs_in_clutch = 3
@@ -92,6 +93,12 @@ pub fn lay(edit game: Game, one_id: Int, other_id: Int) {
   game.next_clutch_week = game.week + weeks_in_season
 }
 
+spec fn is_unearned_win(before: Game, after: Game) -> Bool {
+  after.goals_met.has(:year_aloft)
+    and not before.goals_met.has(:year_aloft)
+    and not goals.is_winning(after.flock)
+}
+
 // The other eggs go to wild foster parents.
 pub fn hatch(edit game: Game, egg: Int) {
   claim if 0 <= egg < old game.clutch.size and old game.flock.size < 6 {
@@ -99,6 +106,8 @@ pub fn hatch(edit game: Game, egg: Int) {
   } else {
     identical(game, old game)
   }
+
+  claim not is_unearned_win(old game, game)
 
   chick = game.clutch.get(egg) else return
   if game.flock.size == largest_flock { return }
@@ -119,6 +128,8 @@ pub fn release(edit game: Game, id: Int) {
   } else {
     identical(game, old game)
   }
+
+  claim not is_unearned_win(old game, game)
 
   at = game.flock.find_where(member => member.id == id) else return
   if not can_release(game) { return }
