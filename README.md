@@ -21,26 +21,42 @@ The game is saved in the browser after each change.
 
 **Each socket holds at most one feather, replaced in that animal's inherited order.** A socket's type has no room for a second feather.
 
-- Proved: an animal molts in the order in its genes, and no socket is skipped or shed twice while another waits. A grown feather stays as it is until its turn comes. A growing one becomes weak in a hungry week, and in no other. Crossing two orders gives the start of one, and then the rest as the other has them.
-- Checked whenever an order is made or loaded: it names each of the 24 sockets once.
-- Only tested: when a molt starts, how fast it goes, how long a feather grows, and that a chick's genes come from the chosen parents.
+- Proved: an animal molts in the order in its genes, starting in its inherited week once it has left the nest, and at its inherited pace. No socket is skipped or shed twice while another waits. A grown feather stays as it is until its turn comes.
+- Checked whenever an order is made or loaded: it names each of the 24 sockets once. That a chick's order always passes this check is only tested.
+
+**Good meals grow long, sound feathers, and a hungry week leaves weak ones.**
+
+- Proved: in each week that's flown, every growing feather grows on the meal that was served, whatever was planned. It becomes weak in a hungry week, and in no other, and only three feasts give it the full length.
+- Only tested: the lengths that other meals give, and a feather's width.
 
 **An animal attempts only a glide that it estimates it can finish, and otherwise climbs.**
 
-- Proved: on each leg of a journey, it leaps only from a height on its own tree that its estimate says is enough. It climbs exactly when the estimate says that the treetop is too low. Its real glide decides whether it arrives, and only a bold animal ever falls short.
-- Only tested: the size of the estimate, that the legs go by the right perches, and that the picture follows them.
+- Proved: its estimate comes from its own wings and the nerve that it was born with. It goes from the roost to each perch in turn, and home. On each leg it leaps only from a height on its own tree that its estimate says is enough, and goes no higher than it thinks it must. It climbs exactly when the estimate says that the treetop is too low. Its real glide decides where it arrives, and only a bold animal ever falls short.
+- Only tested: that the picture follows the legs.
 
 **The wings drawn are the ones used to calculate its flight.** A `Wings` holds only a list of vanes, which both the painter and the flight sums read.
 
-- Proved: there's one vane for each feather that's present, and no others. Each leg of an animal's week is worked out from its own wings as they are that week.
-- Only tested: the sizes of the vanes, the sums for lift and balance, and the painting. Page tests read back the pixels of every socket in the close-up, and the wingtips of an animal in the air.
+- Proved: there's one vane for each feather that's present, and no others. Each is on its own side of the body, and is sized by its socket, its feather and the animal's genes. Each leg of an animal's week is worked out from its own wings as they are that week.
+- Only tested: the table of the sockets' sizes, and the sums for lift, balance and glide, which are compared with a plain model on generated plumages. So is the painting. Page tests read back the pixels of every socket in the close-up, the width of each wing's last vane, and the wingtips of animals in the air, on a path, at the roost and in the nest.
 
 **Food is shared fairly.**
 
-- Proved: the flock never eats more than there is, and what it doesn't eat is stored until the larder is full. Nobody gets less than was planned while there's food left, and nobody gets more than it needs while another that was meant to have enough goes hungry.
-- Only tested: what a perch gathers, what an animal needs, and that the portion it gets is the meal that its feathers grow on.
+- Proved: the flock never eats more than there is, and what it doesn't eat is stored until the larder is full. Nobody gets more than was planned, or less while there's food left. Nobody gets more than it needs while another that was meant to have enough goes hungry.
+- Only tested: what the perches gather, what a journey costs in food, and that the youngest is served first.
 
-Breeding, the goals, the advice, saving and the controls are only tested. The tests also play whole games, to check that a careful keeper can win, that a careless one doesn't, and that a starved flock can recover. The proofs say nothing of a call that panics, and assume that working out a glide and planning a leg return.
+**A chick takes after both of its parents.**
+
+- Proved: a pairing is allowed exactly when two different adults aren't hungry, the nest is empty and rested, the roost has room and the larder can pay. Each egg gets its nerve from one of those two, and its feathers' length and its molt's pace and week too, give or take. Its molt order is the start of one parent's, and then the rest as the other has them. The egg that's chosen is the one that hatches, and a release loses no animal but the one with that id.
+- Only tested: the luck, by which each parent passes on traits and most orders mix the two. So are a chick's color, and that no two animals share an id.
+
+**The game is won by four chicks that have each stayed airborne for 24 weeks.**
+
+- Proved: a week adds to an animal's run exactly when every leg is a glide that ends clear of the ferns. A climb or a crash ends the run, and a chick starts with none. The week that gives four chicks a run of 24 wins, and no week, hatching or release wins without them.
+- Only tested: the other goals. The tests also play whole games, to check that a careful keeper can win, that a careless one doesn't, and that a starved flock can recover.
+
+**Where the proofs stop.** They cover the rules in rules/, and one thing about the page: it calls `keeper.release` or `keeper.start_over` only after a yes in a dialog. The controls, the advice, the year's forecast and saving are only tested. A saved game is checked against its types' rules when it's loaded, but one that was edited by hand may hold what no play could reach.
+
+The proofs say nothing of a call that panics, and assume that working out a glide, a journey, a week's forecast and a goal all return. That they do is tested by playing generated games.
 
 ## Where the brief was silent
 
@@ -48,6 +64,7 @@ Breeding, the goals, the advice, saving and the controls are only tested. The te
 - An estimate can be wrong. A wary animal underrates its glide and a bold one overrates it, so it lands below the perch or crashes in the ferns.
 - Lift is the sum of the vanes' areas, with no allowance for overlap. Balance comes from how that area is spread from left to right, and between the arms and the legs.
 - Any two adults can breed, and nothing dies.
+- The goals for a week and a season aloft are judged on the flock as it is now. A chick's weeks in the nest don't count against it, and nor does an animal that has been released.
 - The animals are drawn far larger than life, so that their gaps show.
 
 ## The code
