@@ -189,11 +189,19 @@ test "a chick that touches the ground in its first week out does hold them back"
   }
 }
 
-test "an animal that has been released no longer holds them back" {
-  var game = Game(1)
-  game.fly_week()
-  expect game.goals_met.is_empty()
+// Fern walks the last gap in each of these weeks, and the other two stay in the air.
+test "releasing the animal that touched the ground doesn't make those weeks count" {
+  var game = Game { ..Game(1), week: 19 }
+  for _ in 0..6 {
+    game.larder = 40
+    game.fly_week()
+  }
+
+  expect game.flock.map(member => member.weeks_aloft) == [6, 6, 0]
   nest.release(edit game, 2)
+  expect game.goals_met.is_empty()
+
+  game.fly_week()
   expect game.goals_met == [:week_aloft]
 }
 
