@@ -113,6 +113,40 @@ test "after any move, no two animals share an id, and the game reads back" (
   }
 }
 
+// The weeks in which somebody went round, and for each, whether everyone stayed off the ground.
+fn make_and_log(edit game: Game, move: Move, edit log: List<Bool>) {
+  :fly(weeks) = move else return make(edit game, move)
+  for _ in 0..=weeks % 6 {
+    game.larder = 40
+    legs = game.flock.flat_map(member => member.journey(game.perches)?.legs else [])
+    if not legs.is_empty() {
+      log.push(legs.all(leg => leg.outcome() is :glided | :fell_short))
+    }
+
+    game.fly_week()
+  }
+}
+
+fn has_clear_run(log: [Bool], weeks: Int) -> Bool {
+  any end in weeks..=log.size { not log[end - weeks..end].has(false) }
+}
+
+// Only Fern molts at this time of year, and it needs the third perch to stay in the air.
+test "a week and a season aloft are met just when those weeks have been flown" (
+  seed: u32,
+  has_third_perch: Bool,
+  moves: Moves,
+) {
+  set_time_limit(120s)
+  var game = Game { ..Game(seed), week: 19 }, log = List<Bool>()
+  if has_third_perch { game.perches.place(Perch { tree: :larch, height: 8 }) }
+  for move in moves {
+    make_and_log(edit game, move, edit log)
+    expect game.goals_met.has(:week_aloft) == has_clear_run(log, 1)
+    expect game.goals_met.has(:season_aloft) == has_clear_run(log, 6)
+  }
+}
+
 test "the year ahead comes true, if the planned meals are served" (seed: u32, moves: Moves) {
   set_time_limit(120s)
   var game = game_with_chick(seed)

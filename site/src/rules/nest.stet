@@ -129,7 +129,8 @@ pub fn release(edit game: Game, id: Int) {
     identical(game, old game)
   }
 
-  claim not is_unearned_win(old game, game)
+  // Goals are earned by what the flock does, so letting an animal go meets none and undoes none.
+  claim identical(game, Game { ..old game, flock: game.flock })
 
   at = game.flock.find_where(member => member.id == id) else return
   if not can_release(game) { return }
