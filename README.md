@@ -52,6 +52,7 @@ The game is saved in the browser after each change.
 **The game is won by four chicks that have each stayed airborne for 24 weeks.**
 
 - Proved: a week adds to an animal's run exactly when every leg is a glide that ends clear of the ferns. A climb or a crash ends the run, and a chick starts with none. The week that gives four chicks a run of 24 wins, and no week, hatching or release wins without them.
+- Proved: a week that's flown meets the goal for a week or a season aloft exactly when it's the first or the sixth in a row in which nobody touched the ground. A release meets no goal.
 - Only tested: the other goals. The tests also play whole games, to check that a careful keeper can win, that a careless one doesn't, and that a starved flock can recover.
 
 **Where the proofs stop.** They cover the rules in rules/, and one thing about the page: it calls `keeper.release` or `keeper.start_over` only after a yes in a dialog. The controls, the advice, the year's forecast and saving are only tested. A saved game is checked against its types' rules when it's loaded, but one that was edited by hand may hold what no play could reach.
@@ -64,7 +65,7 @@ The proofs say nothing of a call that panics, and assume that working out a glid
 - An estimate can be wrong. A wary animal underrates its glide and a bold one overrates it, so it lands below the perch or crashes in the ferns.
 - Lift is the sum of the vanes' areas, with no allowance for overlap. Balance comes from how that area is spread from left to right, and between the arms and the legs.
 - Any two adults can breed, and nothing dies.
-- The goals for a week and a season aloft are judged on the flock as it is now. A chick's weeks in the nest don't count against it, and nor does an animal that has been released.
+- The goals for a week and a season aloft count the weeks in which somebody flew and nobody touched the ground. A chick in the nest counts neither way, and releasing an animal doesn't undo its weeks on the ground.
 - The animals are drawn far larger than life, so that their gaps show.
 
 ## The code

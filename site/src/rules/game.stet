@@ -30,6 +30,8 @@ pub data Game {
   clutch: List<Animal> = [],
   next_clutch_week: Size = 0,
   next_id: Size,
+  // Counts the weeks flown since any animal touched the ground, even one that has been released.
+  clear_weeks: Size = 0,
   goals_met: List<Goal> = [],
 }
 
@@ -154,6 +156,7 @@ pub fn Game.fly_week(edit self) {
     week: @week,
     larder: @larder,
     flock: @flock,
+    clear_weeks: @clear_weeks,
     goals_met: @goals_met,
   })
 
@@ -173,6 +176,16 @@ pub fn Game.fly_week(edit self) {
       == (if stays_aloft(before.journey(old @perches)) { before.weeks_aloft + 1 } else { 0 })
   }
 
+  // The flock's run ends if anyone touches the ground. A chick in the nest counts neither way.
+  spec is_clear = every before in old @flock {
+    before.is_nestling() or stays_aloft(before.journey(old @perches))
+  }
+
+  spec has_flier = any before in old @flock { not before.is_nestling() }
+  claim @clear_weeks == (if is_clear { old @clear_weeks + Int(has_flier) } else { 0 })
+  claim @goals_met.has(:week_aloft) == (old @goals_met.has(:week_aloft) or @clear_weeks >= 1)
+  claim @goals_met.has(:season_aloft) == (old @goals_met.has(:season_aloft) or @clear_weeks >= 6)
+
   // Feathers grow on the meal that was served, and a feast that was cut short is no feast.
   spec served = old @forecast().outings
   claim every i, member in @flock { member.is_hungry == (served[i].meal() == :lean) }
@@ -188,6 +201,12 @@ pub fn Game.fly_week(edit self) {
   forecast = @forecast()
   for i, outing in forecast.outings {
     @flock[i].live_week(@week, outing.meal(), outing.is_airborne())
+  }
+
+  if forecast.outings.any(outing => outing.is_grounded()) {
+    @clear_weeks = 0
+  } else if forecast.outings.any(outing => outing.is_airborne()) {
+    @clear_weeks += 1
   }
 
   @larder = forecast.larder
@@ -209,10 +228,10 @@ pub fn Game.member(self, id: Int) -> read Animal? {
 pub fn Game.record_goals(edit self) {
   claim identical(self, Game { ..old self, goals_met: @goals_met })
   claim every goal: Goal {
-    @goals_met.has(goal) == ((old @goals_met).has(goal) or goal.is_met(@flock))
+    @goals_met.has(goal) == ((old @goals_met).has(goal) or goal.is_met(@flock, @clear_weeks))
   }
 
   for goal in Goal.all {
-    if not @goals_met.has(goal) and goal.is_met(@flock) { @goals_met.push(goal) }
+    if not @goals_met.has(goal) and goal.is_met(@flock, @clear_weeks) { @goals_met.push(goal) }
   }
 }

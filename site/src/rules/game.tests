@@ -37,6 +37,12 @@ test "a game reads back as it was saved" {
   expect json.try_decode<Game>(json.encode(game)) == game
 }
 
+test "a game that was saved without its clear weeks still loads, and keeps its goals" {
+  game = Game { ..Game(1), clear_weeks: 2, goals_met: [:week_aloft] }
+  saved = json.encode(game).replace(`"clear_weeks":2,`, "")
+  expect json.try_decode<Game>(saved) == Game { ..game, clear_weeks: 0 }
+}
+
 // Soot is bold. Over the 46 m to the redwood it drops 1.5 m more than it expects to, so a perch at
 // 6 m keeps it out of the ferns, and one at 5 m doesn't.
 test "landing low keeps a run of weeks aloft, and a crash in the ferns ends it" {

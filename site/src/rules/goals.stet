@@ -2,7 +2,7 @@
 import json { Json }
 import ./animal { Animal }
 import ./calendar { weeks_in_season, weeks_in_year }
-import ./feather { Feather, weeks_to_grow }
+import ./feather { Feather }
 
 pub const family_size = 4
 
@@ -23,14 +23,14 @@ pub spec fn is_winning(flock: [Animal]) -> Bool {
   flock.count(member => member.generation >= 2 and member.weeks_aloft >= 24) >= 4
 }
 
-pub fn Goal.is_met(self, flock: [Animal]) -> Bool {
+pub fn Goal.is_met(self, flock: [Animal], clear_weeks: Size) -> Bool {
   claim if self == :year_aloft { result == is_winning(flock) }
 
   match self {
-    :week_aloft => has_stayed_aloft(flock, 1)
+    :week_aloft => clear_weeks >= 1
     :perfect_feather => flock.any(member => member.plumage.feathers.has(Feather.grown_on(:feast)))
     :chick => flock.any(member => member.generation >= 2)
-    :season_aloft => has_stayed_aloft(flock, weeks_in_season)
+    :season_aloft => clear_weeks >= weeks_in_season
     :grandchick => flock.any(member => member.generation >= 3)
     :long_glide => flock.any(member => member.wings().glide() >= 500)
     :year_aloft => flock.count(is_chick_with_a_year_aloft) >= family_size
@@ -47,10 +47,4 @@ pub fn family(flock: [Animal]) -> List<Animal> {
   hatched.sort_by(member => -Int(member.weeks_aloft))
   hatched.truncate(family_size)
   hatched
-}
-
-// A chick's weeks in the nest don't count for the flock, and they don't count against it.
-fn has_stayed_aloft(flock: [Animal], weeks: Int) -> Bool {
-  flock.any(member => member.weeks_aloft >= weeks)
-    and flock.all(member => member.weeks_aloft >= min(weeks, member.age - weeks_to_grow))
 }

@@ -102,8 +102,8 @@ test "a grandchick with long wings meets the goals for breeding and feeding" {
   chick = Animal.hatchling(1, "Pip", founder.genes, founder, founder)
   longer = genes.Genes { ..founder.genes, reach: 115 }
   grandchick = Animal.hatchling(2, "Wisp", longer, founder, chick).grown_up(0)
-  expect Goal.all.filter(goal => goal.is_met([founder, chick])) == [:chick]
-  expect Goal.all.filter(goal => goal.is_met([grandchick]))
+  expect Goal.all.filter(goal => goal.is_met([founder, chick], 0)) == [:chick]
+  expect Goal.all.filter(goal => goal.is_met([grandchick], 0))
     == [:perfect_feather, :chick, :grandchick, :long_glide]
 }
 
@@ -158,15 +158,21 @@ test "the family is the four chicks with the longest runs, and a founder can't m
   founder = aloft_for(Animal.founder(0, "Soot", genes.long_winged), 40)
   flock = chicks_aloft([0, 24, 30, 24, 25]) + [founder]
   expect family(flock).map(member => member.weeks_aloft) == [30, 25, 24, 24]
-  expect Goal.year_aloft.is_met(flock)
-  expect not Goal.year_aloft.is_met(chicks_aloft([24, 30, 23, 25]) + [founder])
+  expect Goal.year_aloft.is_met(flock, 0)
+  expect not Goal.year_aloft.is_met(chicks_aloft([24, 30, 23, 25]) + [founder], 0)
 }
 
-test "one animal that has touched the ground holds back the flock's goals" {
-  expect Goal.week_aloft.is_met(chicks_aloft([9, 1]))
-  expect not Goal.week_aloft.is_met(chicks_aloft([9, 0]))
-  expect Goal.season_aloft.is_met(chicks_aloft([9, 6]))
-  expect not Goal.season_aloft.is_met(chicks_aloft([9, 5]))
+// Without the larch, Fern walks the last gap, and the other two stay in the air.
+test "one animal that touches the ground starts the season aloft over" {
+  var game = Game { ..Game(1), week: 13 }
+  for week in 0..12 {
+    game.larder = 40
+    game.perches = if week == 5 { Game(1).perches } else { low_round() }
+    game.fly_week()
+    expect game.goals_met.has(:season_aloft) == (week == 11)
+  }
+
+  expect game.flock.map(member => member.weeks_aloft) == [12, 12, 6]
 }
 
 // On feasts, feathers of 113% glide 4.92 to 1, and those of 114% glide 5.01.
@@ -176,16 +182,28 @@ test "a glide of just under five to one doesn't meet that goal" {
   chick =
     Animal.hatchling(1, "Pip", genes.Genes { ..founder.genes, reach }, founder, founder).grown_up(0)
   expect chick.wings().glide() == (if reach == 114 { 501 } else { 492 })
-  expect Goal.long_glide.is_met([founder, chick]) == (reach == 114)
+  expect Goal.long_glide.is_met([founder, chick], 0) == (reach == 114)
 }
 
-test "a chick that touches the ground in its first week out does hold them back" {
-  adult = aloft_for(Animal.founder(0, "Soot", genes.long_winged), 9)
-  var chick = Animal.hatchling(1, "Pip", adult.genes, adult, adult)
+// The chick grows its feathers on lean meals, and they're too weak for these perches.
+test "a chick that touches the ground in its first week out ends the flock's run" {
+  var game = Game { ..Game(1), week: 12, perches: low_round() }
+  nest.lay(edit game, 1, 2)
+  nest.hatch(edit game, 0)
+  game.plan_meal(3, :lean)
+  for run in [1, 2, 3, 0] {
+    game.fly_week()
+    expect game.clear_weeks == run
+  }
+}
+
+test "a week in which everyone is in the nest isn't a week aloft" {
+  founder = Animal.founder(0, "Soot", genes.long_winged)
+  chicks = List.filled_by(2, id => Animal.hatchling(id, "Pip", founder.genes, founder, founder))
+  var game = Game { ..Game(1), flock: chicks, perches: low_round() }
   for week in 0..4 {
-    chick.live_week(week, :enough, false)
-    expect Goal.week_aloft.is_met([adult, chick]) == (week < 3)
-    expect not Goal.week_aloft.is_met([chick, chick])
+    game.fly_week()
+    expect game.goals_met.has(:week_aloft) == (week == 3)
   }
 }
 
@@ -210,5 +228,5 @@ test "a perfect feather takes a feast in all three weeks" {
   founder = Animal.founder(0, "Soot", genes.long_winged)
   var chick = Animal.hatchling(1, "Pip", founder.genes, founder, founder)
   for week, meal in [:feast, :feast, last_meal] { chick.live_week(week, meal, false) }
-  expect Goal.perfect_feather.is_met([founder, chick]) == (last_meal == :feast)
+  expect Goal.perfect_feather.is_met([founder, chick], 0) == (last_meal == :feast)
 }

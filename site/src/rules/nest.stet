@@ -93,12 +93,6 @@ pub fn lay(edit game: Game, one_id: Int, other_id: Int) {
   game.next_clutch_week = game.week + weeks_in_season
 }
 
-spec fn is_unearned_win(before: Game, after: Game) -> Bool {
-  after.goals_met.has(:year_aloft)
-    and not before.goals_met.has(:year_aloft)
-    and not goals.is_winning(after.flock)
-}
-
 // The other eggs go to wild foster parents.
 pub fn hatch(edit game: Game, egg: Int) {
   claim if 0 <= egg < old game.clutch.size and old game.flock.size < 6 {
@@ -107,7 +101,10 @@ pub fn hatch(edit game: Game, egg: Int) {
     identical(game, old game)
   }
 
-  claim not is_unearned_win(old game, game)
+  // It hands out no win that hasn't been earned.
+  claim if game.goals_met.has(:year_aloft) {
+    old game.goals_met.has(:year_aloft) or goals.is_winning(game.flock)
+  }
 
   chick = game.clutch.get(egg) else return
   if game.flock.size == largest_flock { return }
@@ -135,5 +132,4 @@ pub fn release(edit game: Game, id: Int) {
   at = game.flock.find_where(member => member.id == id) else return
   if not can_release(game) { return }
   _ = game.flock.remove(at)
-  game.record_goals()
 }
