@@ -87,3 +87,20 @@ test "two tabs play one game, and a change in one drops the other's drag" {
     expect date(tab) == "Year 1 · Spring 3" and tab.has_text(css(".larder"), "+16 gathered")
   }
 }
+
+// The next week's warnings take two more lines than this week's advice.
+test "a press on Skip that comes too late doesn't fly another week on a phone" {
+  set_time_limit(120s)
+  tab = open_game(easy_round(13))
+  tab.resize(390, 800)
+  tab.click("Fly the week")
+  skip = tab.bounding_box("Skip")
+  wait(12s)
+  expect not tab.is_visible("Skip") and date(tab) == "Year 1 · Spring 2"
+
+  tab.point_at(css(".page"), skip.x + skip.width * 0.75, skip.y + skip.height / 2.0)
+  tab.pointer_down()
+  tab.pointer_up()
+  tab.reload()
+  expect date(tab) == "Year 1 · Spring 2"
+}
