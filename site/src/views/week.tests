@@ -1,4 +1,4 @@
-import test_tabs { css, open_tab, wait }
+import test_tabs { BoundingBox, css, open_tab, wait }
 import ../playing { date, easy_round, fly_weeks, open_game, press_at }
 import ../rules/game { Game }
 
@@ -103,4 +103,31 @@ test "a press on Skip that comes too late doesn't fly another week on a phone" {
   tab.pointer_up()
   tab.reload()
   expect date(tab) == "Year 1 · Spring 2"
+}
+
+// The advice can take any number of lines, so only a column of its own keeps Skip's place free.
+test "at every width, the buttons that fly stay out of Skip's column" {
+  set_time_limit(180s)
+  widths = List.filled_by(45, step => 320 + 20 * step)
+  tab = open_game(easy_round(13))
+  tab.click("Fly the week")
+  var skips = List<BoundingBox>()
+  for width in widths {
+    tab.resize(width, 800)
+    skip = tab.bounding_box("Skip")
+    expect skip.x >= tab.bounding_box(css(".flight-bar")).x
+    expect not tab.overflows_horizontally(css(".flight-bar"))
+    skips.push(skip)
+  }
+
+  tab.click("Skip")
+  var crowded = List<Int>()
+  for i, skip in skips {
+    tab.resize(widths[i], 800)
+    buttons = tab.bounding_boxes(css(".flight-bar button"))
+    expect buttons.size == 2
+    if buttons.any(button => button.x < skip.x + skip.width) { crowded.push(widths[i]) }
+  }
+
+  expect crowded.is_empty()
 }
