@@ -5,9 +5,15 @@
 .advice { flex: 1 1 18rem; line-height: 1.3; font-size: 0.84rem }
 .trouble { color: var(--trouble) }
 
+/* The buttons keep to the right and never wrap, so that nothing moves into Skip's place. */
+.controls { display: flex; gap: 8px; margin-left: auto; white-space: nowrap }
+
 @media (max-width: 600px) {
   .date { font-size: 1rem }
   .larder { min-width: 0 }
-  button { flex: 1; min-width: max-content }
-  .ghost { order: 1; flex-basis: 100% }
+}
+
+@media (max-width: 380px) {
+  .controls :global(svg) { display: none }
+  .controls button { padding-inline: 9px }
 }

@@ -26,27 +26,34 @@ pub view FlightBar() {
         <p>"All clear. Drag a perch higher for more food, if their wings allow."</p>
       }
     </div>
-    // Skip has a place of its own, so that pressing it a moment too late can't fly another week.
-    if keeper.is_flying {
+    <div class="controls">
+      // Skip has a column of its own, so that pressing it a moment too late can't fly another week.
+      if keeper.is_flying {
+        <button
+          class="ghost"
+          on.click={
+            keeper.settle()
+            Window.focus("fly")
+          }
+        >
+          "Skip"
+        </button>
+      }
       <button
-        class="ghost"
-        on.click={
-          keeper.settle()
-          Window.focus("fly")
-        }
+        aria-disabled={keeper.is_flying}
+        on.click={keeper.fly_season()}
+        data-tip="Stops early if anything needs your attention"
       >
-        "Skip"
+        <Icon name={icons.fast_forward}/>"Fly the season"
       </button>
-    }
-    <button
-      aria-disabled={keeper.is_flying}
-      on.click={keeper.fly_season()}
-      data-tip="Stops early if anything needs your attention"
-    >
-      <Icon name={icons.fast_forward}/>"Fly the season"
-    </button>
-    <button id="fly" class="primary" aria-disabled={keeper.is_flying} on.click={keeper.fly_week()}>
-      <Icon name={icons.feather}/>"Fly the week"
-    </button>
+      <button
+        id="fly"
+        class="primary"
+        aria-disabled={keeper.is_flying}
+        on.click={keeper.fly_week()}
+      >
+        <Icon name={icons.feather}/>"Fly the week"
+      </button>
+    </div>
   </div>
 }
