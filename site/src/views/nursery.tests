@@ -1,5 +1,7 @@
 import test_tabs { css }
 import ../playing { easy_round, fly_weeks, open_game }
+import ../rules/game { Game }
+import ../rules/nest
 
 with test_tabs
 
@@ -43,4 +45,22 @@ test "a release is confirmed first, and the last pair stays" {
   tab.click("Release Soot")
   tab.click("Release")
   expect tab.texts(css(".name b")) == ["Plum", "Fern"] and tab.is_disabled("Release Plum")
+}
+
+// Three animals, as in a new game, but they're Plum, Fern and Pip.
+fn without_soot() -> Game {
+  var game = easy_round(10)
+  nest.lay(edit game, 0, 1)
+  nest.hatch(edit game, 0)
+  nest.release(edit game, 0)
+  game
+}
+
+test "a new game offers two of its own animals as parents" {
+  tab = open_game(without_soot())
+  tab.click("Nest")
+  tab.type("Second parent", "Pip")
+  tab.click("New game")
+  tab.click("Start over")
+  expect tab.count(css(".cards .traits")) == 2 and tab.is_enabled("Lay a clutch for 12 food")
 }
