@@ -1,3 +1,4 @@
+import json
 import test_tabs { css }
 import ../playing { easy_round, fly_weeks, open_game }
 import ../rules/game { Game }
@@ -63,4 +64,23 @@ test "a new game offers two of its own animals as parents" {
   tab.click("New game")
   tab.click("Start over")
   expect tab.count(css(".cards .traits")) == 2 and tab.is_enabled("Lay a clutch for 12 food")
+}
+
+// Another tab can leave any flock at all. These are all that can be made of four animals.
+test "however the flock changes, both parents are in it" {
+  set_time_limit(180s)
+  var whole = easy_round(10)
+  nest.lay(edit whole, 0, 1)
+  nest.hatch(edit whole, 0)
+  flocks = List
+    .filled_by(16, kept => whole.flock.filter(member => (kept >> member.id) & 1 == 1))
+    .filter(flock => flock.size >= 2)
+
+  tab = open_game(whole)
+  tab.click("Nest")
+  for flock in flocks + flocks.reversed() {
+    tab.store(:local, "game", json.encode(Game { ..whole, flock }))
+    ids = flock.map(member => "{member.id}")
+    expect ids.has(tab.value("First parent")) and ids.has(tab.value("Second parent"))
+  }
 }
