@@ -19,8 +19,8 @@ pub view Nursery() {
       "The bars show a year of its glides as an adult, on feasts and with these perches."
     </Legend>
   } else {
-    // The choice starts over if one of the flock is released.
-    <Pairing key={keeper.current.flock.size}/>
+    // The choice starts over whenever an animal comes or goes.
+    <Pairing key={keeper.current.flock.map(member => member.id)}/>
   }
 }
 
