@@ -1,4 +1,4 @@
-import test_tabs { css }
+import test_tabs { css, role, wait }
 import ../playing { easy_round, fly_weeks, open_game, serve }
 import ../rules/forest { Perch, Perches }
 import ../rules/game { Game }
@@ -58,4 +58,13 @@ test "a crash is named, and ends the run of weeks aloft" {
     == ["Crashes in the ferns", "Glides all the way", "Climbs down at 2 gaps"]
   fly_weeks(tab, 1)
   expect tab.texts(css(".aloft")) == ["0 wk", "2 wk", "0 wk"]
+}
+
+test "the keyboard can read a week of the year ahead" {
+  tab = open_game(easy_round(10))
+  tab.focus(css("[aria-label=\"Plum's meal\"] button:last-child"))
+  tab.press("tab")
+  for _ in 0..11 { tab.press("right") }
+  wait(500ms)
+  expect tab.texts(role(:tooltip)) == ["Summer 6: 1.8 to 1"]
 }
