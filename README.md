@@ -12,7 +12,8 @@ It's a web page written in Stet. Stet's pages are experimental, and this one has
 
 - **Hang perches** by clicking a trunk, and drag them to move them. The Perches tab does the same from a keyboard. A higher perch gathers more food, but is harder to reach.
 - **Choose meals** in the Flock tab. Feasts grow long feathers, and one lean week weakens every feather that's growing.
-- **Fly the week.** The paths on the forest show just what will happen, and a red one touches the ground.
+- **Look ahead** by the bars in the Flock tab. Point at one, or Tab to them and use the arrows, for its week and its glide.
+- **Fly the week.** The paths on the forest show just what will happen, and a dashed red one touches the ground.
 - **Breed** in the Nest tab, and hatch the best of three eggs. Release an animal to make room.
 
 The game is saved in the browser after each change.
@@ -72,4 +73,4 @@ The proofs say nothing of a call that panics, and assume that working out a glid
 
 In site/src, rules/ has the game, with no vars or views. keeper.stet holds the game that's being played, paint/ draws on the canvases, and views/ has the markup.
 
-The page uses Stet's look, data table, tabs, dialogs, toasts, tooltips and icons. It leaves out extra/zoomable and extra/gestures, since the whole forest stays in view and a drag moves a perch, and widgets/shortcuts, since its only key is Escape, to put a held perch back.
+The page uses Stet's look, data table, tabs, dialogs, toasts, tooltips, list keys and icons. It leaves out extra/zoomable and extra/gestures, since the whole forest stays in view and a drag moves a perch, and widgets/shortcuts, since its only shortcut is Escape, to put a held perch back.

@@ -172,7 +172,7 @@ pub fn Animal.grown_up(self, from_week: Size) -> Animal {
   future
 }
 
-pub data Outlook { key week: Size, glide: Glide, is_grounded: Bool, is_growing: Bool }
+pub data Outlook { week: Size, glide: Glide, is_grounded: Bool, is_growing: Bool }
 
 // This week and the rest of a year, if the animal always gets its planned meal and no perch moves.
 pub fn Animal.year_ahead(self, from_week: Size, perches: Perches) -> List<Outlook> {

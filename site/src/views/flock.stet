@@ -34,7 +34,7 @@ pub view FlockTable() {
         "glide" => <span class="glide">{words.ratio(row.glide)}</span>
         "aloft" => <span class="aloft">"{row.aloft} wk"</span>
         "meal" => <MealChoice outing={outing}/>
-        else => <YearAhead animal={outing.animal}/>
+        else => <YearAhead id="year-{row.id}" animal={outing.animal}/>
       }
     }
   </data_table.Table>

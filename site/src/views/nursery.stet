@@ -32,7 +32,7 @@ view Egg(egg: Int, chick: Animal) {
     </header>
     <Traits genes={chick.genes}/>
     // Its first molt may be most of a year away, so its first year could flatter it.
-    <YearAhead animal={chick.grown_up(keeper.current.week)}/>
+    <YearAhead id="egg-year-{egg}" animal={chick.grown_up(keeper.current.week)}/>
   </section>
 }
 

@@ -1,4 +1,5 @@
 // A bar for each of an animal's next 24 weeks, as tall as its glide.
+import widgets/list_keys
 import ../keeper
 import ../rules/animal { Animal }
 import ../rules/calendar
@@ -7,22 +8,39 @@ import ./words
 // A glide of this ratio fills the chart's height.
 const tallest = 580
 
-pub view YearAhead(animal: Animal) {
+// Tab stops at one bar, and the arrows move along the rest. `id` tells the page's charts apart.
+pub view YearAhead(id: HtmlName, animal: Animal) {
+  var cursor: Size = 0
   live weeks = animal.year_ahead(keeper.current.week, keeper.current.perches)
   live grounded = @weeks.count(week => week.is_grounded)
 
+  fn step(event: KeyEvent) {
+    if event.alt or event.meta { return }
+    move = list_keys.move_for(event.key, :row) else return
+    event.prevent_default()
+    next = list_keys.item_after(move, @cursor, @weeks.size, :stop, _ => true) else return
+    Window.focus("{id}-{next}")
+  }
+
   <div
     class="year"
-    role="img"
+    role="group"
     aria-label="Grounded for {@grounded} of the next {@weeks.size} weeks"
+    on.keydown={step(event)}
   >
-    for outlook in @weeks {
+    for place, outlook in @weeks key place {
+      tip = "{calendar.name_of(outlook.week)}: {words.ratio(outlook.glide)} to 1"
       <span
+        id="{id}-{place}"
+        role="img"
+        aria-label={if outlook.is_grounded { "{tip}, grounded" } else { tip }}
+        tabindex={if place == @cursor { 0 } else { -1 }}
         class.growing={outlook.is_growing}
         class.grounded={outlook.is_grounded}
         class.season-start={outlook.week % calendar.weeks_in_season == 0}
         style.background-size="100% {max(8, outlook.glide * 100 / tallest)}%"
-        data-tip="{calendar.name_of(outlook.week)}: {words.ratio(outlook.glide)} to 1"
+        data-tip={tip}
+        on.focus={@cursor = place}
       ></span>
     }
   </div>
