@@ -149,3 +149,11 @@ test "animals at the roost have their own gaps, and a hatchling has no feathers"
   wait(250ms)
   expect folded_wingtips(later, in_nest, 7.0) == [true, true]
 }
+
+test "a perch that's taken down while another is held stays down" {
+  tab = open_perches()
+  press_at(tab, 23.0, 14.0)
+  tab.press_in("Take down the Redwood perch", "enter")
+  tab.pointer_up()
+  expect perches(tab) == ["Ginkgo", "14 m · 8 food"]
+}
