@@ -1,3 +1,4 @@
+import json
 import test_tabs { BrowserTab, TestColor, css, wait }
 import ../paint/motion { Move }
 import ../paint/shapes { Point }
@@ -156,4 +157,29 @@ test "a perch that's taken down while another is held stays down" {
   tab.press_in("Take down the Redwood perch", "enter")
   tab.pointer_up()
   expect perches(tab) == ["Ginkgo", "14 m · 8 food"]
+}
+
+// The week is flown with whatever the forest shows, and Fern gets round only by the larch.
+test "a key does the same to the game whether a perch is still held or has been let go" {
+  set_time_limit(180s)
+  (across, control, key) = each(
+    (69.0, "Fly the week", "enter"),
+    (69.0, "Fly the season", "enter"),
+    (69.0, "Take down the Larch perch", "enter"),
+    (69.0, "Redwood perch height", "right"),
+    (23.0, "Hang a perch on the Yew", "enter"),
+  )
+
+  var games = List<Text?>()
+  for is_held in [true, false] {
+    tab = open_perches()
+    press_at(tab, across, 14.0)
+    if not is_held { tab.pointer_up() }
+    tab.press_in(control, key)
+    if is_held { tab.pointer_up() }
+    games.push(tab.stored(:local, "game"))
+    tab.close()
+  }
+
+  expect games[0] == games[1] and games[0] != json.encode(Game(1))
 }
