@@ -22,7 +22,7 @@ var is_flying_season = false
 
 live saved = storage.slot("game", Game(@first_seed), on.outside_change: settle())
 
-// The page shows what a drag would do, but nothing is saved until the perch is let go.
+// The page shows what a drag would do, but nothing is saved until the perch is hung.
 pub live current = if @drag is some(drag) {
   Game { ..@saved.value, perches: drag.perches() }
 } else {
@@ -62,8 +62,12 @@ pub fn drag_to(pointer: Int, perch: Perch) {
 }
 
 pub fn finish_drag(pointer: Int) {
-  if @drag?.pointer != pointer { return }
-  perches = @current.perches
+  if @drag?.pointer == pointer { hang_held_perch() }
+}
+
+// Whatever uses the perches does this first, so that it acts on the ones that the page shows.
+fn hang_held_perch() {
+  perches = @drag?.perches() else return
   @saved.change(it => it.perches = copy perches)
   @drag = none
 }
@@ -74,9 +78,15 @@ pub fn select(id: Int) { @selected_id = id }
 
 pub fn plan_meal(id: Int, meal: Meal) { @saved.change(it => it.plan_meal(id, meal)) }
 
-pub fn place_perch(perch: Perch) { @saved.change(it => it.perches.place(perch)) }
+pub fn place_perch(perch: Perch) {
+  hang_held_perch()
+  @saved.change(it => it.perches.place(perch))
+}
 
-pub fn remove_perch(tree: Tree) { @saved.change(it => it.perches.remove(tree)) }
+pub fn remove_perch(tree: Tree) {
+  hang_held_perch()
+  @saved.change(it => it.perches.remove(tree))
+}
 
 pub fn lay(one_id: Int, other_id: Int) { @saved.change(it => nest.lay(edit it, one_id, other_id)) }
 
@@ -96,7 +106,7 @@ pub fn start_over() {
 // The week is settled and saved at once, so skipping or reloading can't change how it turns out.
 pub fn fly_week() {
   if @is_flying { return }
-  cancel_drag()
+  hang_held_perch()
   @replayed = @saved.value
   @saved.change(it => it.fly_week())
 }

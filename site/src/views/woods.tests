@@ -165,12 +165,12 @@ test "a key does the same to the game whether a perch is still held or has been 
   (across, control, key) = each(
     (69.0, "Fly the week", "enter"),
     (69.0, "Fly the season", "enter"),
-    (69.0, "Take down the Larch perch", "enter"),
+    (23.0, "Take down the Ginkgo perch", "enter"),
     (69.0, "Redwood perch height", "right"),
     (23.0, "Hang a perch on the Yew", "enter"),
   )
 
-  var games = List<Text?>()
+  var games = List<Text?>(), shown = List<List<Text>>()
   for is_held in [true, false] {
     tab = open_perches()
     press_at(tab, across, 14.0)
@@ -178,8 +178,10 @@ test "a key does the same to the game whether a perch is still held or has been 
     tab.press_in(control, key)
     if is_held { tab.pointer_up() }
     games.push(tab.stored(:local, "game"))
+    shown.push(perches(tab))
     tab.close()
   }
 
   expect games[0] == games[1] and games[0] != json.encode(Game(1))
+  expect shown[0] == shown[1]
 }
