@@ -23,7 +23,7 @@ The game is saved in the browser after each change.
 **Each socket holds at most one feather, replaced in that animal's inherited order.** A socket's type has no room for a second feather.
 
 - Proved: an animal molts in the order in its genes, starting in its inherited week once it has left the nest, and at its inherited pace. No socket is skipped or shed twice while another waits. A grown feather stays as it is until its turn comes.
-- Checked whenever an order is made or loaded: it names each of the 24 sockets once. That a chick's order always passes this check is only tested.
+- Checked whenever an order is made or loaded: it names each of the 24 sockets once. It's proved that crossing any two orders passes this check.
 
 **Good meals grow long, sound feathers, and a hungry week leaves weak ones.**
 
@@ -37,7 +37,7 @@ The game is saved in the browser after each change.
 
 **The wings drawn are the ones used to calculate its flight.** A `Wings` holds only a list of vanes, which both the painter and the flight sums read.
 
-- Proved: there's one vane for each feather that's present, and no others. Each is on its own side of the body, and is sized by its socket, its feather and the animal's genes. Each leg of an animal's week is worked out from its own wings as they are that week.
+- Proved: there's one vane for each feather that's present, and no others. Each is on its own side of the body, and is sized by its socket, its feather and the animal's genes. Each leg of an animal's week is worked out from its own wings as they are that week. Working out a glide never panics, whichever feathers are present.
 - Only tested: the table of the sockets' sizes, and the sums for lift, balance and glide, which are compared with a plain model on generated plumages. So is the painting. Page tests read back the pixels of every socket in the close-up, the width of each wing's last vane, and the wingtips of animals in the air, on a path, at the roost and in the nest.
 
 **Food is shared fairly.**
@@ -58,7 +58,7 @@ The game is saved in the browser after each change.
 
 **Where the proofs stop.** They cover the rules in rules/, and one thing about the page: it calls `keeper.release` or `keeper.start_over` only after a yes in a dialog. The controls, the advice, the year's forecast and saving are only tested. A saved game is checked against its types' rules when it's loaded, but one that was edited by hand may hold what no play could reach.
 
-The proofs say nothing of a call that panics, and assume that working out a glide, a journey, a week's forecast and a goal all return. That they do is tested by playing generated games.
+The proofs say nothing of a call that panics, and assume that working out a glide, a journey and a week's forecast all return. That they do is tested by playing generated games.
 
 ## Where the brief was silent
 

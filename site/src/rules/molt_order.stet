@@ -28,6 +28,43 @@ pub spec fn MoltOrder.is_cross_of(self, first: MoltOrder, second: MoltOrder) -> 
   }
 }
 
+proof fn has_each_socket_once(sockets: [Socket]) {
+  require is_complete(sockets)
+  claim every socket: Socket { sockets.count_of(socket) == 1 }
+}
+
+proof fn reordering_is_complete(reordered: [Socket], sockets: [Socket]) {
+  require is_complete(sockets) and is_permutation(reordered, sockets)
+  claim is_complete(reordered)
+
+  permutation_distinct(reordered, sockets, socket => socket)
+  prove reordered.size == socket_count
+  prove every socket in 0..socket_count { reordered.has(socket) } by {
+    permutation_has_same_items(reordered, sockets)
+  }
+
+  prove reordered.all_distinct(socket => socket)
+}
+
+// The cross is a reordering of the first order, so it's complete too.
+proof fn crossing_is_complete(first: [Socket], second: [Socket], cut: Socket) {
+  require is_complete(first) and is_complete(second)
+  claim is_complete(first[..cut] + second.filter(socket => not first[..cut].has(socket)))
+
+  opening = first[..cut]
+  has_each_socket_once(first)
+  has_each_socket_once(second)
+  prove is_permutation(second, first)
+  permutation_filter(second, first, socket => not opening.has(socket))
+  filter_join(opening, first[cut..], socket => not opening.has(socket))
+  filter_none(opening, socket => not opening.has(socket))
+  filter_all(first[cut..], socket => not opening.has(socket))
+  prove first.filter(socket => not opening.has(socket)) == first[cut..]
+  crossed = opening + second.filter(socket => not opening.has(socket))
+  prove is_permutation(crossed, first)
+  reordering_is_complete(crossed, first)
+}
+
 // A chick follows one parent for the first `cut` turns, and sheds the rest in the other's order.
 pub fn inherit(first: MoltOrder, second: MoltOrder, cut: Socket) -> MoltOrder {
   claim result.sockets[..cut] == first.sockets[..cut]
@@ -35,7 +72,11 @@ pub fn inherit(first: MoltOrder, second: MoltOrder, cut: Socket) -> MoltOrder {
     == second.sockets.filter(socket => not first.sockets[..cut].has(socket))
   claim result.is_cross_of(first, second)
 
+  // Any two orders cross to one that gives every socket one turn.
+  claim never panics
+
   opening = first.sockets[..cut]
+  proof crossing_is_complete(first.sockets, second.sockets, cut)
   MoltOrder { sockets: opening + second.sockets.filter(socket => not opening.has(socket)) }
 }
 

@@ -15,21 +15,31 @@ const usual_glide = 440
 
 // One feather in place, in millimeters as seen from above. `x` and `spread` are negative on the
 // left.
-pub data Vane {
-  socket: Socket,
-  feather: Feather,
-  x: Int,
-  y: Int,
-  spread: Int,
-  length: Int,
-  width: Int,
+pub type Vane {
+  pub readonly socket: Socket,
+  pub readonly feather: Feather,
+  pub readonly x: Int,
+  pub readonly y: Int,
+  pub readonly spread: Int,
+  pub readonly length: Int,
+  pub readonly width: Int,
 }
+  // These limits keep the sums for lift and balance in range.
+  claim 0 <= @length <= 330 and 0 <= @width <= 50 and -230 <= @x <= 230 and -100 <= @spread <= 100
 
 // All vanes have the same outline, so this is in proportion to the area that's painted.
-fn Vane.area(self) -> Int { @length * @width }
+fn Vane.area(self) -> Int {
+  claim 0 <= result <= 16_500
+
+  @length * @width
+}
 
 // How hard the vane rolls the animal, which is its area times its middle's distance from the spine.
-fn Vane.leverage(self) -> Int { @area() * (@x + @length * @spread / 200) }
+fn Vane.leverage(self) -> Int {
+  claim -7_000_000 <= result <= 7_000_000
+
+  @area() * (@x + @length * @spread / 200)
+}
 
 // A vane is rooted in its socket, on its own side of the body. Its size follows from how its
 // feather grew, and from the animal's reach.
@@ -61,6 +71,7 @@ fn vane_for(socket: Socket, feather: Feather, reach: Reach) -> Vane {
 }
 
 pub type Wings { pub readonly vanes: List<Vane> }
+  claim @vanes.size <= socket_count
 
 pub spec fn Wings.are_made_of(self, feathers: [Feather?], reach: Reach) -> Bool {
   (every vane in @vanes { feathers[vane.socket] == vane.feather and vane.fits(reach) })
@@ -99,6 +110,12 @@ const usual_arm_share = usual.arm_share()
 fn Wings.area(self) -> Int { @vanes.sum(vane => vane.area()) }
 
 fn Wings.arm_share(self) -> Int {
+  proof sum_bounds(
+    @vanes,
+    vane => if anatomy.wing_of(vane.socket).is_arm { vane.area() } else { 0 },
+    0,
+    16_500,
+  )
   on_arms = @vanes.sum(vane => if anatomy.wing_of(vane.socket).is_arm { vane.area() } else { 0 })
   percent(on_arms, @area())
 }
@@ -113,6 +130,8 @@ pub fn Wings.lift(self) -> Int { percent(@area(), usual_area) }
 
 // From -100 if only the left side lifts, to 100 if only the right does.
 pub fn Wings.roll(self) -> Int {
+  proof sum_bounds(@vanes, vane => vane.leverage(), -7_000_000, 7_000_000)
+  proof sum_bounds(@vanes, vane => vane.leverage().abs(), 0, 7_000_000)
   percent(@vanes.sum(vane => vane.leverage()), @vanes.sum(vane => vane.leverage().abs()))
 }
 
@@ -122,4 +141,8 @@ pub fn Wings.pitch(self) -> Int { @arm_share() - usual_arm_share }
 // The percentage of the lift that's left once the animal has steered against its roll and pitch.
 pub fn Wings.balance(self) -> Int { max(0, 100 - @roll().abs() / 2 - @pitch().abs()) }
 
-pub fn Wings.glide(self) -> Glide { usual_glide * @lift() * @balance() / 10_000 }
+pub fn Wings.glide(self) -> Glide {
+  claim never panics
+
+  usual_glide * @lift() * @balance() / 10_000
+}
