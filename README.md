@@ -47,16 +47,16 @@ The game is saved in the browser after each change.
 
 **A chick takes after both of its parents.**
 
-- Proved: a pairing is allowed exactly when two different adults aren't hungry, the nest is empty and rested, the roost has room and the larder can pay. Each egg gets its nerve from one of those two, and its feathers' length and its molt's pace and week too, give or take. Its molt order is the start of one parent's, and then the rest as the other has them. The egg that's chosen is the one that hatches, and a release loses no animal but the one with that id.
+- Proved: a pairing is allowed exactly when two different adults aren't hungry, the nest is empty and rested, the roost has room and the larder can pay. Each egg gets its nerve from one of those two, and its feathers' length and its molt's pace and week too, give or take. Its molt order is the start of one parent's, and then the rest as the other has them. The egg that's chosen is the one that hatches, and a release loses no animal but the one with that id. Laying, hatching, releasing and planning a meal each leave the rest of the game as it was.
 - Only tested: the luck, by which each parent passes on traits and most orders mix the two. So are a chick's color, and that no two animals share an id.
 
 **The game is won by four chicks that have each stayed airborne for 24 weeks.**
 
 - Proved: a week adds to an animal's run exactly when every leg is a glide that ends clear of the ferns. A climb or a crash ends the run, and a chick starts with none. The week that gives four chicks a run of 24 wins, and no week, hatching or release wins without them.
-- Proved: a week that's flown meets the goal for a week or a season aloft exactly when it's the first or the sixth in a row in which nobody touched the ground. A release meets no goal.
+- Proved: a week that's flown meets the goal for a week or a season aloft exactly when it's the first or the sixth in a row in which nobody touched the ground. A release meets no goal, and none of these takes one away.
 - Only tested: the other goals. The tests also play whole games, to check that a careful keeper can win, that a careless one doesn't, and that a starved flock can recover.
 
-**Where the proofs stop.** They cover the rules in rules/, and one thing about the page: it calls `keeper.release` or `keeper.start_over` only after a yes in a dialog. The controls, the advice, the year's forecast and saving are only tested. A saved game is checked against its types' rules when it's loaded, but one that was edited by hand may hold what no play could reach.
+**Where the proofs stop.** They cover the rules in rules/, and one thing about the page: it calls `keeper.release`, `nest.release` or `keeper.start_over` only after a yes in a dialog. The controls, the advice, the year's forecast and saving are only tested. A saved game is checked against its types' rules when it's loaded, but one that was edited by hand may hold what no play could reach.
 
 The proofs say nothing of a call that panics, and assume that working out a glide, a journey and a week's forecast all return. That they do is tested by playing generated games.
 

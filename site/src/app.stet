@@ -3,6 +3,7 @@ import widgets/dialog
 import widgets/toasts
 import widgets/tooltips
 import ./keeper
+import ./rules/nest
 import ./views/desk { Desk }
 import ./views/guide { GameButtons }
 import ./views/progress { Cheers, NextGoal }
@@ -12,6 +13,7 @@ import ./views/woods { Woods }
 
 // An animal is released, or a game thrown away, only once the player has agreed to it.
 claim before keeper.release(_) { dialog.confirm returned true }
+claim before nest.release(_, _) { dialog.confirm returned true }
 claim before keeper.start_over() { dialog.confirm returned true }
 
 view Page() {

@@ -63,6 +63,10 @@ pub fn Animal.hatchling(id: Int, name: Str, genes: Genes, one: Animal, other: An
   }
 }
 
+pub spec fn Animal.differs_only_in_plan(self, other: Animal) -> Bool {
+  identical(self, Animal { ..other, plan: @plan })
+}
+
 pub fn Animal.wings(self) -> Wings {
   claim result.are_made_of(@plumage.feathers, @genes.reach)
 

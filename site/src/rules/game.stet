@@ -60,6 +60,10 @@ pub fn Game.plan_meal(edit self, id: Int, plan: Meal) {
     @flock[i].plan == (if before.id == id { plan } else { before.plan })
   }
 
+  // A plan changes nothing else until the week is flown.
+  claim identical(self, Game { ..old self, flock: @flock })
+  claim every i, before in old @flock { @flock[i].differs_only_in_plan(before) }
+
   for edit member in @flock {
     if member.id == id { member.plan = plan }
   }
@@ -164,6 +168,8 @@ pub fn Game.fly_week(edit self) {
   claim every i, before in old @flock {
     @flock[i].id == before.id
       and @flock[i].genes == before.genes
+      and @flock[i].generation == before.generation
+      and @flock[i].plan == before.plan
       and @flock[i].age == before.age + 1
   }
 
@@ -196,6 +202,7 @@ pub fn Game.fly_week(edit self) {
     }
   }
 
+  claim every goal in old @goals_met { @goals_met.has(goal) }
   claim @goals_met.has(:year_aloft) == (old @goals_met.has(:year_aloft) or goals.is_winning(@flock))
 
   forecast = @forecast()

@@ -73,7 +73,18 @@ pub fn lay(edit game: Game, one_id: Int, other_id: Int) {
     }
   }
 
-  claim identical(game.flock, old game.flock) and game.goals_met == old game.goals_met
+  // The chick's id is one that won't be given out again, and nothing else changes.
+  claim if is_allowed {
+    game.next_id == old game.next_id + 1 and every egg in game.clutch { egg.id == old game.next_id }
+  }
+
+  claim identical(game, Game {
+    ..old game,
+    clutch: game.clutch,
+    larder: game.larder,
+    next_clutch_week: game.next_clutch_week,
+    next_id: game.next_id,
+  })
 
   if refusal(game, one_id, other_id) is not none { return }
   one = game.member(one_id) else panic("a missing parent is refused")
@@ -101,7 +112,15 @@ pub fn hatch(edit game: Game, egg: Int) {
     identical(game, old game)
   }
 
-  // It hands out no win that hasn't been earned.
+  claim identical(game, Game {
+    ..old game,
+    flock: game.flock,
+    clutch: game.clutch,
+    goals_met: game.goals_met,
+  })
+
+  // It takes no goal away, and hands out no win that hasn't been earned.
+  claim every goal in old game.goals_met { game.goals_met.has(goal) }
   claim if game.goals_met.has(:year_aloft) {
     old game.goals_met.has(:year_aloft) or goals.is_winning(game.flock)
   }
