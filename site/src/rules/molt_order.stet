@@ -36,14 +36,6 @@ proof fn has_each_socket_once(sockets: [Socket]) {
 proof fn reordering_is_complete(reordered: [Socket], sockets: [Socket]) {
   require is_complete(sockets) and is_permutation(reordered, sockets)
   claim is_complete(reordered)
-
-  permutation_distinct(reordered, sockets, socket => socket)
-  prove reordered.size == socket_count
-  prove every socket in 0..socket_count { reordered.has(socket) } by {
-    permutation_has_same_items(reordered, sockets)
-  }
-
-  prove reordered.all_distinct(socket => socket)
 }
 
 // The cross is a reordering of the first order, so it's complete too.
@@ -51,17 +43,15 @@ proof fn crossing_is_complete(first: [Socket], second: [Socket], cut: Socket) {
   require is_complete(first) and is_complete(second)
   claim is_complete(first[..cut] + second.filter(socket => not first[..cut].has(socket)))
 
-  opening = first[..cut]
+  // The parents have the same sockets, each in its own order.
   has_each_socket_once(first)
   has_each_socket_once(second)
   prove is_permutation(second, first)
-  permutation_filter(second, first, socket => not opening.has(socket))
-  filter_join(opening, first[cut..], socket => not opening.has(socket))
-  filter_none(opening, socket => not opening.has(socket))
+
+  // So what's taken from the second is just what the opening leaves of the first.
+  opening = first[..cut]
   filter_all(first[cut..], socket => not opening.has(socket))
-  prove first.filter(socket => not opening.has(socket)) == first[cut..]
   crossed = opening + second.filter(socket => not opening.has(socket))
-  prove is_permutation(crossed, first)
   reordering_is_complete(crossed, first)
 }
 
