@@ -14,13 +14,6 @@ fn is_complete(sockets: [Socket]) -> Bool {
     }
 }
 
-// Counts from 0 for the first feather to fall.
-pub fn MoltOrder.turn_of(self, socket: Socket) -> Int {
-  claim @sockets[result] == socket
-
-  @sockets.find(socket) else panic("every socket has a turn")
-}
-
 pub spec fn MoltOrder.is_cross_of(self, first: MoltOrder, second: MoltOrder) -> Bool {
   any cut in 0..socket_count {
     @sockets[..cut] == first.sockets[..cut]
