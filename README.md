@@ -8,9 +8,15 @@ It's a web page written in Stet. Stet's pages are experimental, and this one has
     stet prove          # proves the claims
     stet test           # runs the tests, some of them in Chromium
 
+## Open questions for the owner
+
+- **Should a shortage feed some animals in full?** Today everyone is first served half of its need, which does no more for a feather than nothing at all. With 6 food and two animals that need 5, both go hungry, even if one was put on lean meals to save the other. Serving whole meals first would spare one of them.
+- **Should the player be told when a saved game can't be read?** Today a new game takes its place without a word, and the old text is kept in the browser under "game.unread". No play is known to make such a save, but a later version of the page could. The alternative is a notice, with a way to get the text back.
+- **May a killed browser lose the last minute of play?** The game is in the browser's ordinary storage, which allows that. Stet has a sturdier kind, to which saved games would have to be moved.
+
 ## Playing
 
-- **Hang perches** by clicking a trunk, and drag them to move them. The Perches tab does the same from a keyboard. A higher perch gathers more food, but is harder to reach.
+- **Hang perches** by clicking a trunk, and drag them to move them. The Perches tab does the same from a keyboard. Escape puts a held perch back, and flying the week hangs it where it is. A higher perch gathers more food, but is harder to reach.
 - **Choose meals** in the Flock tab. Feasts grow long feathers, and one lean week weakens every feather that's growing.
 - **Look ahead** by the bars in the Flock tab. Point at one, or Tab to them and use the arrows, for its week and its glide.
 - **Fly the week.** The paths on the forest show just what will happen, and a dashed red one touches the ground.
