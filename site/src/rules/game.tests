@@ -176,3 +176,33 @@ test "the perches gather by the season of the week that's flown" {
   gathered = [5, 6, 12, 23, 24].map(week => Game { ..Game(1), week, perches }.forecast().gathered)
   expect gathered == [18 + 7, 10 + 4, 8 + 6, 4 + 9, 18 + 7]
 }
+
+// The first week of a new game, with this larder, these perches, and plans for Soot, Plum and Fern.
+fn first_week(larder: Larder, perches: [Perch], plans: [Meal]) -> Forecast {
+  var game = Game { ..Game(1), larder, perches: Perches(perches) }
+  for id, plan in plans { game.plan_meal(id, plan) }
+  game.forecast()
+}
+
+fn portions(week: Forecast) -> List<Int> { week.outings.map(outing => outing.portion) }
+
+fn hungry_names(week: Forecast) -> List<Text> {
+  week.outings.filter(outing => outing.meal() == :lean).map(outing => outing.animal.name)
+}
+
+test "putting two animals on lean meals saves the third" {
+  perches = [Perch { tree: :redwood, height: 10 }]
+  week = first_week(0, perches, [:lean, :enough, :lean])
+  expect week.gathered == 6 and week.outings.map(outing => outing.appetite.need) == [4, 6, 8]
+  expect portions(week) == [0, 6, 0] and hungry_names(week) == ["Soot", "Fern"]
+  expect portions(first_week(4, perches, [:enough; 3])) == [0, 2, 8]
+}
+
+test "an animal that can't have a whole meal is passed over for an older one that can" {
+  perches = [Tree.ginkgo, :redwood, :larch].map(tree => Perch { tree, height: 5 })
+  week = first_week(0, perches, [:enough; 3])
+  expect week.gathered == 9 and week.outings.map(outing => outing.appetite.need) == [4, 5, 5]
+  expect portions(week) == [4, 0, 5] and hungry_names(week) == ["Plum"]
+  expect portions(first_week(1, perches, [:enough; 3])) == [0, 5, 5]
+  expect portions(first_week(7, perches, [:feast; 3])) == [4, 5, 7]
+}
