@@ -120,6 +120,17 @@ pub fn Game.forecast(self) -> Forecast {
     }
   }
 
+  // Nor does one go hungry if the food that's given to the hungry would have fed it in full.
+  claim every hungry in result.outings {
+    if hungry.appetite.plan != :lean and hungry.portion < hungry.appetite.need {
+      result.outings.sum(other => if other.portion < other.appetite.need {
+        other.portion
+      } else {
+        0
+      }) < hungry.appetite.need
+    }
+  }
+
   // Each animal flies on its own wings, as they are this week.
   claim result.outings.size == @flock.size
   claim every i, outing in result.outings { identical(outing.animal, @flock[i]) }

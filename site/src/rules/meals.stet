@@ -36,6 +36,12 @@ pub fn Appetite.meal_from(self, portion: Int) -> Meal {
   if portion >= @cost(:feast) { :feast } else if portion >= @need { :enough } else { :lean }
 }
 
+// All the food that goes to animals that are left hungry by it.
+pub spec fn given_to_hungry(appetites: [Appetite], portions: [Int]) -> Int {
+  range_list(0, appetites.size)
+    .sum(i => if portions[i] < appetites[i].need { portions[i] } else { 0 })
+}
+
 // Serves three courses, so that a shortage cuts the feasts before anyone goes hungry.
 pub fn share(appetites: [Appetite], food: Size) -> List<Int> {
   claim result.size == appetites.size and result.sum() <= food
@@ -49,6 +55,13 @@ pub fn share(appetites: [Appetite], food: Size) -> List<Int> {
     every j, other in appetites {
       result[i] >= min(hungry.need, hungry.wanted()) or result[j] <= other.need
     }
+  }
+
+  // Nobody that was meant to have enough goes hungry if the hungry were given enough to feed it.
+  claim every i, appetite in appetites {
+    appetite.plan == :lean
+      or result[i] >= appetite.need
+      or given_to_hungry(appetites, result) < appetite.need
   }
 
   first = serve(:lean, appetites, food, List.filled(appetites.size, 0))
