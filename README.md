@@ -10,7 +10,6 @@ It's a web page written in Stet. Stet's pages are experimental, and this one has
 
 ## Open questions for the owner
 
-- **Should a shortage feed some animals in full?** Today everyone is first served half of its need, which does no more for a feather than nothing at all. With 6 food and two animals that need 5, both go hungry, even if one was put on lean meals to save the other. Serving whole meals first would spare one of them.
 - **Should the player be told when a saved game can't be read?** Today a new game takes its place without a word, and the old text is kept in the browser under "game.unread". No play is known to make such a save, but a later version of the page could. The alternative is a notice, with a way to get the text back.
 - **May a killed browser lose the last minute of play?** The game is in the browser's ordinary storage, which allows that. Stet has a sturdier kind, to which saved games would have to be moved.
 
@@ -46,10 +45,10 @@ The game is saved in the browser after each change.
 - Proved: there's one vane for each feather that's present, and no others. Each is on its own side of the body, and is sized by its socket, its feather and the animal's genes. Each leg of an animal's week is worked out from its own wings as they are that week. Working out a glide never panics, whichever feathers are present.
 - Only tested: the table of the sockets' sizes, and the sums for lift, balance and glide, which are compared with a plain model on generated plumages. So is the painting. Page tests read back the pixels of every socket in the close-up, the width of each wing's last vane, and the wingtips of animals in the air, on a path, at the roost and in the nest.
 
-**Food is shared fairly.**
+**Food is shared fairly.** It's served in three rounds, each from the youngest to the oldest. First, each animal on Enough or Feast gets its whole need if that much is left, and is otherwise passed over. What's left goes to those that were passed over, up to their need, and to those on Lean, up to their half. Last, feasts are topped up.
 
-- Proved: the flock never eats more than there is, and what it doesn't eat is stored until the larder is full. Nobody gets more than was planned, or less while there's food left. Nobody gets more than it needs while another that was meant to have enough goes hungry.
-- Only tested: what the perches gather, what a journey costs in food, and that the youngest is served first.
+- Proved: the flock never eats more than there is, and what it doesn't eat is stored until the larder is full. Nobody gets more than was planned, or less while there's food left. Nobody gets more than it needs while another that was meant to have enough goes hungry. No animal on Enough or Feast goes hungry if the food given to hungry animals that week would have fed it in full.
+- Only tested: what the perches gather, what a journey costs in food, and that the youngest is served first. The three rounds are compared with a plain model on generated flocks.
 
 **A chick takes after both of its parents.**
 

@@ -64,7 +64,7 @@ test "landing low keeps a run of weeks aloft, and a crash in the ferns ends it" 
 // With no perches, each animal walks the whole ring and needs 7. Fern is served first, and its
 // first gap is in socket 13.
 test "a feather grows on the meal that was served, and not on the feast that was planned" {
-  (larder, served) = each((23, Meal.feast), (22, :enough), (13, :enough), (12, :lean))
+  (larder, served) = each((23, Meal.feast), (22, :enough), (13, :enough), (7, :enough), (6, :lean))
   var game = Game { ..Game(1), perches: Perches([]) }
   game.fly_week()
   game.larder = larder

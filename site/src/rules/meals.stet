@@ -42,7 +42,8 @@ pub spec fn given_to_hungry(appetites: [Appetite], portions: [Int]) -> Int {
     .sum(i => if portions[i] < appetites[i].need { portions[i] } else { 0 })
 }
 
-// Serves three courses, so that a shortage cuts the feasts before anyone goes hungry.
+// Serves three rounds: whole meals, then what's left to those that are still hungry, then feasts.
+// Part of a meal does no more for a feather than none, so it never comes before a whole one.
 pub fn share(appetites: [Appetite], food: Size) -> List<Int> {
   claim result.size == appetites.size and result.sum() <= food
   claim every i, appetite in appetites { 0 <= result[i] <= appetite.wanted() }
@@ -64,15 +65,36 @@ pub fn share(appetites: [Appetite], food: Size) -> List<Int> {
       or given_to_hungry(appetites, result) < appetite.need
   }
 
-  first = serve(:lean, appetites, food, List.filled(appetites.size, 0))
+  first = serve_whole_meals(appetites, food)
   second = serve(:enough, appetites, food, first)
   serve(:feast, appetites, food, second)
 }
 
+// The youngest is last in the list, and goes first. One that needs more than is left is passed
+// over.
+fn serve_whole_meals(appetites: [Appetite], food: Size) -> List<Int> {
+  claim result.size == appetites.size and 0 <= result.sum() <= food
+  claim every i, appetite in appetites {
+    if appetite.plan == :lean {
+      result[i] == 0
+    } else {
+      result[i] == appetite.need or (result[i] == 0 and food - result.sum() < appetite.need)
+    }
+  }
+
+  var portions = List.filled(appetites.size, 0)
+  for at, appetite in reverse appetites {
+    if appetite.plan != :lean and appetite.need <= food - portions.sum() {
+      portions[at] = appetite.need
+    }
+  }
+
+  portions
+}
+
 fn Appetite.due_by(self, course: Meal) -> Int { min(@cost(course), @wanted()) }
 
-// Tops up each portion for as long as the food lasts. The youngest is last in the list, and goes
-// first.
+// Tops up each portion, in the same order, for as long as the food lasts.
 fn serve(course: Meal, appetites: [Appetite], food: Size, served: [Int]) -> List<Int> {
   proved require served.size == appetites.size and served.sum() <= food
   proved require every i, appetite in appetites { served[i] <= appetite.due_by(course) }

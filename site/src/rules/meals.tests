@@ -14,12 +14,52 @@ test "with plenty, everyone eats as planned" {
   expect share(table_of_three, 14) == [4, 2, 8]
 }
 
-test "a shortage cuts feasts first, and then the meals of the oldest" {
+test "a shortage cuts feasts first, then lean meals, and then the meals that don't fit" {
   expect share(table_of_three, 12) == [4, 2, 6]
-  expect share(table_of_three, 10) == [2, 2, 6]
-  expect share(table_of_three, 4) == [0, 1, 3]
+  expect share(table_of_three, 10) == [4, 0, 6]
+  expect share(table_of_three, 9) == [1, 2, 6]
+  expect share(table_of_three, 4) == [4, 0, 0]
+  expect share(table_of_three, 3) == [0, 0, 3]
   expect share(table_of_three, 0) == [0, 0, 0]
   expect share([], 5).is_empty()
+}
+
+// The three rounds, with the last two served a morsel at a time.
+fn plain_share(appetites: [Appetite], food: Int) -> List<Int> {
+  var left = food, portions = List.filled(appetites.size, 0), short = List<(Int, Int)>()
+  for i, appetite in reverse appetites {
+    if appetite.plan == :lean {
+      short.push((i, appetite.need / 2))
+    } else if left >= appetite.need {
+      portions[i] = appetite.need
+      left -= appetite.need
+    } else {
+      short.push((i, appetite.need))
+    }
+  }
+
+  for i, appetite in reverse appetites {
+    if appetite.plan == :feast { short.push((i, appetite.need + 2)) }
+  }
+
+  for (i, limit) in short {
+    while left > 0 and portions[i] < limit {
+      portions[i] += 1
+      left -= 1
+    }
+  }
+
+  portions
+}
+
+type Need = Int where 2 <= it <= 12
+type Diners = List<(Need, Meal)> where it.size <= 6
+
+test "any amount of food is shared as the plain model shares it" (diners: Diners) {
+  appetites = diners.map(((need, plan)) => Appetite { need, plan })
+  for food in 0..=6 * 14 {
+    expect share(appetites, food) == plain_share(appetites, food)
+  }
 }
 
 test "a portion that's short of the need is a hungry week" {
