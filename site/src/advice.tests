@@ -32,3 +32,29 @@ test "weak feathers are warned of when the food runs short of the plan" {
   game.larder = 2
   expect texts(game).has("Soot will go hungry, and grow weak feathers.")
 }
+
+// The first thing that's said in a new game that has only these perches.
+fn first_words(heights: [(Tree, Int)]) -> Text {
+  perches = Perches(heights.map(((tree, height)) => Perch { tree, height }))
+  texts(Game { ..Game(1), perches })[0]
+}
+
+test "a perch that's out of reach is the thing to lower, even with one to spare" {
+  expect first_words([(:ginkgo, 21), (:redwood, 10)])
+    == "Soot, Plum and Fern will touch the ground. Lower the Ginkgo perch to 14 m."
+  expect first_words([(:ginkgo, 14), (:redwood, 10)])
+    == "Fern will touch the ground. Click a trunk between Redwood and Roost to hang a perch."
+}
+
+// In the second, Soot crashes before the larch, and any higher perch there grounds Fern.
+test "a perch is to be raised only if that grounds nobody else" {
+  expect first_words([(:redwood, 5), (:larch, 10)])
+    == "Soot will touch the ground. Raise the Redwood perch to 6 m."
+  expect first_words([(:ginkgo, 12), (:larch, 5)])
+    == "Soot will touch the ground. Click a trunk between Ginkgo and Larch to hang a perch."
+}
+
+test "a gap that no height or spare perch can mend is too wide" {
+  expect first_words([(:yew, 5), (:ginkgo, 5), (:plum_pine, 5)])
+    == "Soot, Plum and Fern will touch the ground. The gap from Plum pine to Roost is too wide. Try other trees."
+}
