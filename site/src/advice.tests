@@ -1,5 +1,7 @@
 import ./playing { easy_round }
+import ./rules/feather { Meal }
 import ./rules/forest { Perch, Perches, Tree }
+import ./rules/nest
 
 fn texts(game: Game) -> List<Text> { about(game, game.forecast()).map(note => note.text) }
 
@@ -57,4 +59,79 @@ test "a perch is to be raised only if that grounds nobody else" {
 test "a gap that no height or spare perch can mend is too wide" {
   expect first_words([(:yew, 5), (:ginkgo, 5), (:plum_pine, 5)])
     == "Soot, Plum and Fern will touch the ground. The gap from Plum pine to Roost is too wide. Try other trees."
+}
+
+// Whether anyone touches the ground in each gap of the week's round.
+fn troubles(game: Game) -> List<Bool> {
+  journeys = game.forecast().outings.filter_map(outing => outing.journey)
+  List.filled_by(
+    game.perches.all().size + 1,
+    gap => journeys.any(journey => journey.legs[gap].outcome() is :climbed | :crashed),
+  )
+}
+
+// What a player would find by trying: it moves the perch a meter further each time, and looks at
+// the week that would then be flown.
+fn remedy_by_trial(game: Game, gap: Int) -> Text {
+  perches = game.perches.all()
+  if perches.get(gap) is some(far) {
+    for step in 1..=18 {
+      for (verb, height) in [("Lower", far.height - step), ("Raise", far.height + step)] {
+        if not (5 <= height <= far.tree.top) { continue }
+        var tried = copy game
+        tried.perches.place(Perch { tree: far.tree, height })
+        if not troubles(tried)[gap] { return "{verb} the {far.tree.label} perch to {height} m." }
+      }
+    }
+  }
+
+  places = [("Roost", 0)] + perches.map(perch => (perch.tree.label, perch.tree.x)) + [("Roost", 92)]
+  ((from, start), (to, end)) = (places[gap], places[gap + 1])
+  if perches.size < 3 and Tree.all.any(tree => start < tree.x < end) {
+    "Click a trunk between {from} and {to} to hang a perch."
+  } else {
+    "The gap from {from} to {to} is too wide. Try other trees."
+  }
+}
+
+// Checks the advice for every height of each perch in turn.
+fn expect_advice_that_works(start: Game) {
+  for perch in start.perches.all() {
+    var game = copy start
+    for height in 5..=perch.tree.top {
+      game.perches.place(Perch { ..perch, height })
+      said = texts(game).filter_map(text => text.cut_text(" will touch the ground. ").1)
+      expect said == match troubles(game).find(true) {
+        some(gap) => [remedy_by_trial(game, gap)]
+        none => []
+      }
+    }
+  }
+}
+
+type Week = Int where 0 <= it <= 30
+type Hung = List<Perch> where 1 <= it.size <= 3
+
+// The flock is at some point in its molts, and may have a chick in the nest or just out of it.
+test "the advice is what trying each height would find, for any flock and perches" (
+  seed: u32,
+  weeks: Week,
+  hatching_week: Week,
+  meal: Meal,
+  hung: Hung,
+) {
+  set_time_limit(120s)
+  var game = Game(seed)
+  for id in 0..3 { game.plan_meal(id, meal) }
+  for week in 0..=weeks {
+    game.larder = 40
+    if week == hatching_week {
+      nest.lay(edit game, 0, 1)
+      nest.hatch(edit game, 0)
+    }
+
+    if week < weeks { game.fly_week() }
+  }
+
+  expect_advice_that_works(Game { ..game, perches: Perches(hung) })
 }
