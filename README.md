@@ -19,6 +19,7 @@ It's a web page written in Stet. Stet's pages are experimental, and this one has
 - **Choose meals** in the Flock tab. Feasts grow long feathers, and one lean week weakens every feather that's growing.
 - **Look ahead** by the bars in the Flock tab. Point at one, or Tab to them and use the arrows, for its week and its glide.
 - **Fly the week.** The paths on the forest show just what will happen, and a dashed red one touches the ground.
+- **Follow the advice** under the forest. It speaks of one gap at a time, so mending that one may bring up the next.
 - **Breed** in the Nest tab, and hatch the best of three eggs. Release an animal to make room.
 
 The game is saved in the browser after each change.
@@ -50,6 +51,11 @@ The game is saved in the browser after each change.
 - Proved: the flock never eats more than there is, and what it doesn't eat is stored until the larder is full. Nobody gets more than was planned, or less while there's food left. Nobody gets more than it needs while another that was meant to have enough goes hungry. No animal on Enough or Feast goes hungry if the food given to hungry animals that week would have fed it in full.
 - Only tested: what the perches gather, what a journey costs in food, and that the youngest is served first. The three rounds are compared with a plain model on generated flocks.
 
+**The advice names a fix for the first gap in which anyone touches the ground.** That's another height for the perch at the gap's far end, if one will do. Otherwise it's a spare perch, if a tree stands in the gap, or else other trees. The roost can't be moved, and chicks in the nest don't count.
+
+- Proved: the gap is the first in which a flier touches the ground. Moving its perch to the height that's picked gets every flier across that gap. A height is picked whenever one would do that, and no nearer one would. That says nothing of the later gaps, or that a spare perch will be enough.
+- Only tested: the choice between a spare perch and other trees, and the sentence that's made of it all. It's compared with trying every height, on generated flocks and perches.
+
 **A chick takes after both of its parents.**
 
 - Proved: a pairing is allowed exactly when two different adults aren't hungry, the nest is empty and rested, the roost has room and the larder can pay. Each egg gets its nerve from one of those two, and its feathers' length and its molt's pace and week too, give or take. Its molt order is the start of one parent's, and then the rest as the other has them. The egg that's chosen is the one that hatches, and a release loses no animal but the one with that id. Laying, hatching, releasing and planning a meal each leave the rest of the game as it was.
@@ -61,7 +67,7 @@ The game is saved in the browser after each change.
 - Proved: a week that's flown meets the goal for a week or a season aloft exactly when it's the first or the sixth in a row in which nobody touched the ground. A release meets no goal, and none of these takes one away.
 - Only tested: the other goals. The tests also play whole games, to check that a careful keeper can win, that a careless one doesn't, and that a starved flock can recover.
 
-**Where the proofs stop.** They cover the rules in rules/, and one thing about the page: it calls `keeper.release`, `nest.release` or `keeper.start_over` only after a yes in a dialog. The controls, the advice, the year's forecast and saving are only tested. A saved game is checked against its types' rules when it's loaded, but one that was edited by hand may hold what no play could reach.
+**Where the proofs stop.** They cover the rules in rules/, and one thing about the page: it calls `keeper.release`, `nest.release` or `keeper.start_over` only after a yes in a dialog. The controls, the advice's words and its other warnings, the year's forecast and saving are only tested. A saved game is checked against its types' rules when it's loaded, but one that was edited by hand may hold what no play could reach.
 
 The proofs say nothing of a call that panics, and assume that working out a glide, a journey and a week's forecast all return. That they do is tested by playing generated games.
 

@@ -1,5 +1,7 @@
 // What the player most needs to know before flying a week.
 import ./rules/game { Forecast, Game, Outing }
+import ./rules/journey { Stop }
+import ./rules/remedy { Remedy }
 
 pub data Advice { key text: Text, is_warning: Bool }
 
@@ -15,10 +17,8 @@ pub fn about(game: Game, forecast: Forecast) -> List<Advice> {
   outings = forecast.outings
   var found = List<Advice>()
   if names(outings.filter(outing => outing.is_grounded())) is some(who) {
-    found.push(Advice {
-      text: "{who} will touch the ground. {remedy(game, outings)}",
-      is_warning: true,
-    })
+    fix = remedy.for_week(game) else panic("whoever is grounded has a gap to mend")
+    found.push(Advice { text: "{who} will touch the ground. {explain(fix)}", is_warning: true })
   }
 
   if names(outings.filter(outing => outing.spoils_feathers())) is some(who) {
@@ -38,13 +38,17 @@ pub fn about(game: Game, forecast: Forecast) -> List<Advice> {
   found
 }
 
-fn remedy(game: Game, outings: [Outing]) -> Str {
-  if game.perches.spare() > 0 { return "Click a trunk to hang a perch in the widest gap." }
-  balks = outings.any(outing => outing.journey?.legs.any(leg => leg.outcome() == :climbed) == true)
-  if balks {
-    "Lower the perch that's out of reach, or narrow the gap."
-  } else {
-    "A bold glider falls short, so raise its perch clear of the ferns."
+fn name_of(stop: Stop) -> Str { stop.tree?.label else "Roost" }
+
+fn explain(fix: Remedy) -> Text {
+  (from, to) = (name_of(fix.from), name_of(fix.to))
+  match fix.cure {
+    :move_perch(perch) => {
+      verb = if perch.height * 100 < fix.to.height { "Lower" } else { "Raise" }
+      "{verb} the {to} perch to {perch.height} m."
+    }
+    :hang_perch => "Click a trunk between {from} and {to} to hang a perch."
+    :try_other_trees => "The gap from {from} to {to} is too wide. Try other trees."
   }
 }
 

@@ -1,6 +1,8 @@
 import ./playing { easy_round }
+import ./rules/animal { Animal }
 import ./rules/feather { Meal }
 import ./rules/forest { Perch, Perches, Tree }
+import ./rules/genes { Genes }
 import ./rules/nest
 
 fn texts(game: Game) -> List<Text> { about(game, game.forecast()).map(note => note.text) }
@@ -13,18 +15,15 @@ test "a draining larder is warned of a week ahead" {
 }
 
 test "perches that are too high are the thing to lower" {
-  expect texts(easy_round(21)) == [
-    "Soot, Plum and Fern will touch the ground. Lower the perch that's out of reach, or narrow the gap.",
-  ]
+  expect texts(easy_round(21))
+    == ["Soot, Plum and Fern will touch the ground. Lower the Ginkgo perch to 14 m."]
 }
 
 // Over the 35 m to the cypress, Soot drops 1.1 m more than it expects to.
 test "a crash in the ferns is warned of, and a higher perch is the remedy" {
   perches = Perches([Tree.ginkgo, :cypress, :nutmeg].map(tree => Perch { tree, height: 5 }))
   game = Game { ..Game(1), perches }
-  expect texts(game) == [
-    "Soot will touch the ground. A bold glider falls short, so raise its perch clear of the ferns.",
-  ]
+  expect texts(game) == ["Soot will touch the ground. Raise the Cypress perch to 6 m."]
 }
 
 // Fern is served first and has enough, and Plum has no feathers growing.
@@ -59,6 +58,34 @@ test "a perch is to be raised only if that grounds nobody else" {
 test "a gap that no height or spare perch can mend is too wide" {
   expect first_words([(:yew, 5), (:ginkgo, 5), (:plum_pine, 5)])
     == "Soot, Plum and Fern will touch the ground. The gap from Plum pine to Roost is too wide. Try other trees."
+}
+
+test "with no perches, the only gap goes all the way round" {
+  expect first_words([])
+    == "Soot, Plum and Fern will touch the ground. Click a trunk between Roost and Roost to hang a perch."
+}
+
+// Lean feathers in mid-molt glide 0.98 to 1. A wary animal trusts them for the 12 m from the
+// roost, where it has 17 m to fall, but not for the next 11 m, where it has 12.
+test "a spare perch isn't offered for a gap that has no tree in it" {
+  var game = Game {
+    ..Game(1),
+    perches: Perches([Tree.yew, :ginkgo].map(tree => Perch { tree, height: 5 })),
+  }
+
+  game.flock[0] = Animal.founder(0, "Soot", Genes { ..game.flock[0].genes, nerve: :wary })
+  for week in 0..28 { game.flock[0].live_week(week, :lean, false) }
+  expect texts(game)[0].ends_with(" The gap from Yew to Ginkgo is too wide. Try other trees.")
+}
+
+test "a chick in the nest, which has no feathers to glide on, doesn't change the advice" {
+  var game = Game(1)
+  game.perches.place(Perch { tree: :ginkgo, height: 21 })
+  nest.lay(edit game, 0, 1)
+  nest.hatch(edit game, 0)
+  expect game.flock.size == 4
+  expect texts(game)[0]
+    == "Soot, Plum and Fern will touch the ground. Lower the Ginkgo perch to 14 m."
 }
 
 // Whether anyone touches the ground in each gap of the week's round.

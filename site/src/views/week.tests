@@ -1,5 +1,5 @@
 import test_tabs { BoundingBox, css, open_tab, wait }
-import ../playing { date, easy_round, fly_weeks, open_game, press_at }
+import ../playing { date, easy_round, fly_weeks, open_game, point, press_at }
 import ../rules/game { Game }
 
 with test_tabs
@@ -7,10 +7,22 @@ with test_tabs
 test "the first screen says what to do, and doing it clears the warning" {
   tab = open_game(Game(1))
   expect tab.texts(css(".advice p"))
-    == ["Fern will touch the ground. Click a trunk to hang a perch in the widest gap."]
+    == ["Fern will touch the ground. Click a trunk between Redwood and Roost to hang a perch."]
   press_at(tab, 69.0, 12.0)
   tab.pointer_up()
   expect tab.has_text(css(".advice"), "All clear")
+}
+
+test "the advice follows a perch as it's dragged, and moves on to the next gap" {
+  tab = open_game(Game(1))
+  press_at(tab, 23.0, 12.0)
+  point(tab, 23.0, 21.0)
+  expect tab.texts(css(".advice p"))[0]
+    == "Soot, Plum and Fern will touch the ground. Lower the Ginkgo perch to 14 m."
+  point(tab, 23.0, 14.0)
+  tab.pointer_up()
+  expect tab.texts(css(".advice p"))[0]
+    == "Fern will touch the ground. Click a trunk between Redwood and Roost to hang a perch."
 }
 
 // The trees give 5, 5 and 6. Soot climbs under 24 m and needs 4, and the others climb more and

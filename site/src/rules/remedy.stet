@@ -1,0 +1,106 @@
+// What to do about the first gap of the round in which anyone touches the ground.
+import ./forest { Perch, Perches, Tree, lowest_perch }
+import ./game { Game }
+import ./journey { Leg, Stop }
+
+// `move_perch` has the perch at the gap's far end, at the height that it should have.
+pub type Cure = move_perch(Perch) | hang_perch | try_other_trees
+
+pub data Remedy { from: Stop, to: Stop, cure: Cure }
+
+// Whether every flier gets across the gap that ends at this tree, or at the roost if that's none.
+spec fn all_reach(game: Game, end: Tree?) -> Bool {
+  every member in game.flock {
+    if member.journey(game.perches) is some(trip) {
+      every leg in trip.legs { leg.to.tree != end or leg.clears_ferns() }
+    }
+  }
+}
+
+pub fn for_week(game: Game) -> Remedy? {
+  // There's a remedy exactly when somebody touches the ground, and it's for the first such gap.
+  claim every member in game.flock {
+    if member.journey(game.perches) is some(trip) {
+      every leg in trip.legs {
+        leg.clears_ferns() or (result is some(remedy) and remedy.from.x <= leg.from.x)
+      }
+    }
+  }
+
+  claim if result is some(remedy) { not all_reach(game, remedy.to.tree) }
+
+  // Moving the perch as it says gets every flier across that gap.
+  claim if result is some(remedy) and remedy.cure is :move_perch(perch) {
+    remedy.to.tree == perch.tree and all_reach(after_placing(game, perch), perch.tree)
+  }
+
+  // If any height would do that, it names one, and none that's nearer would do.
+  claim if result is some(remedy) and remedy.to.tree is some(tree) {
+    every other: Perch {
+      if other.tree == tree and all_reach(after_placing(game, other), tree) {
+        remedy.cure is :move_perch(perch)
+          and (perch.height * 100 - remedy.to.height).abs()
+            <= (other.height * 100 - remedy.to.height).abs()
+      }
+    }
+  }
+
+  Leg { from, to, .. } = try grounded_legs(game).min_by(leg => leg.from.x)
+  cure: Cure = if nearest_within_reach(game, to) is some(perch) {
+    :move_perch(perch)
+  } else if game.perches.spare() > 0 and Tree.all.any(tree => from.x < tree.x * 100 < to.x) {
+    :hang_perch
+  } else {
+    :try_other_trees
+  }
+
+  Remedy { from, to, cure }
+}
+
+// A chick in the nest has no journey, and so no legs.
+fn grounded_legs(game: Game) -> List<Leg> {
+  claim every member in game.flock {
+    if member.journey(game.perches) is some(trip) {
+      every leg in trip.legs { leg.clears_ferns() or result.has(leg) }
+    }
+  }
+
+  claim every leg in result { not all_reach(game, leg.to.tree) }
+
+  game.flock
+    .flat_map(member => member.journey(game.perches)?.legs else [])
+    .filter(leg => leg.touches_ground())
+}
+
+fn after_placing(game: Game, perch: Perch) -> Game {
+  var perches = game.perches
+  perches.place(perch)
+  Game { ..game, perches }
+}
+
+fn is_within_reach(game: Game, perch: Perch) -> Bool {
+  claim result == all_reach(after_placing(game, perch), perch.tree)
+
+  grounded_legs(after_placing(game, perch)).all(leg => leg.to.tree != perch.tree)
+}
+
+fn change_from(stop: Stop, perch: Perch) -> Int { (perch.height * 100 - stop.height).abs() }
+
+// It's none for the roost, which can't be moved.
+fn nearest_within_reach(game: Game, stop: Stop) -> Perch? {
+  claim if result is some(perch) { stop.tree == perch.tree and is_within_reach(game, perch) }
+  claim every other: Perch {
+    if stop.tree == other.tree and is_within_reach(game, other) {
+      result is some(perch) and change_from(stop, perch) <= change_from(stop, other)
+    }
+  }
+
+  tree = try stop.tree
+  choices =
+    List.filled_by(tree.top - lowest_perch + 1, step => Perch { tree, height: lowest_perch + step })
+  prove every other: Perch {
+    other.tree != tree or choices[other.height - lowest_perch] == other
+  }
+
+  choices.filter(perch => is_within_reach(game, perch)).min_by(perch => change_from(stop, perch))
+}
