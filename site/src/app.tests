@@ -1,5 +1,5 @@
-import test_tabs { BrowserTab, css, open_tab }
-import ./playing { easy_round, open_game }
+import test_tabs { BrowserTab, css, open_blank_tab, open_tab }
+import ./playing { date, easy_round, fly_weeks, open_game }
 import ./rules/nest
 
 with test_tabs
@@ -63,4 +63,26 @@ test "random play doesn't break the page" {
   set_time_limit(300s)
   tab = open_game(easy_round(8))
   expect tab.run_random_steps(60) succeeds
+}
+
+const notice = "Your saved game couldn't be read, so this is a new one."
+
+fn open_saved(text: Str) -> BrowserTab {
+  tab = open_blank_tab()
+  tab.store(:local, "game", text)
+  tab.set_frame_rate(4)
+  tab.visit("/")
+  tab
+}
+
+test "a save that can't be read gets a notice, which lasts through a week but not a reload" {
+  set_time_limit(120s)
+  tab = open_saved(`{"week": 7`)
+  expect date(tab) == "Year 1 · Spring 1" and tab.is_visible(notice)
+  fly_weeks(tab, 1)
+  expect tab.is_visible(notice)
+  tab.click("Download the old save")
+  expect tab.downloads().map(file => file.text()) == [`{"week": 7`]
+  tab.reload()
+  expect date(tab) == "Year 1 · Spring 2" and not tab.is_visible(notice)
 }
