@@ -8,11 +8,6 @@ It's a web page written in Stet. Stet's pages are experimental, and this one has
     stet prove          # proves the claims
     stet test           # runs the tests, some of them in Chromium
 
-## Open questions for the owner
-
-- **Should the player be told when a saved game can't be read?** Today a new game takes its place without a word, and the old text is kept in the browser under "game.unread". No play is known to make such a save, but a later version of the page could. The alternative is a notice, with a way to get the text back.
-- **May a killed browser lose the last minute of play?** The game is in the browser's ordinary storage, which allows that. Stet has a sturdier kind, to which saved games would have to be moved.
-
 ## Playing
 
 - **Hang perches** by clicking a trunk, and drag them to move them. The Perches tab does the same from a keyboard. Escape puts a held perch back, and flying the week hangs it where it is. A higher perch gathers more food, but is harder to reach.
@@ -22,7 +17,9 @@ It's a web page written in Stet. Stet's pages are experimental, and this one has
 - **Follow the advice** under the forest. It speaks of one gap at a time, so mending that one may bring up the next.
 - **Breed** in the Nest tab, and hatch the best of three eggs. Release an animal to make room.
 
-The game is saved in the browser after each change.
+The game is saved in the browser after each change. One limit is that a browser that's killed may lose the last minute of play.
+
+If the saved game can't be read, a new one starts with a notice, whose button downloads the old text exactly as it was. The notice stays until it's dismissed or the page is left, and comes back on a reload only if no move has replaced that text. A page that already has a game goes on with it, and shows no notice, if another tab saves something that it can't read.
 
 ## The rules that it keeps
 
@@ -84,4 +81,4 @@ The proofs say nothing of a call that panics, and assume that working out a glid
 
 In site/src, rules/ has the game, with no vars or views. keeper.stet holds the game that's being played, paint/ draws on the canvases, and views/ has the markup.
 
-The page uses Stet's look, data table, tabs, dialogs, toasts, tooltips, list keys and icons. It leaves out extra/zoomable and extra/gestures, since the whole forest stays in view and a drag moves a perch, and widgets/shortcuts, since its only shortcut is Escape, to put a held perch back.
+The page uses Stet's look, data table, tabs, dialogs, toasts, tooltips, list keys and icons. It leaves out extra/zoomable and extra/gestures, since the whole forest stays in view and a drag moves a perch, and widgets/shortcuts, since its only shortcut is Escape, to put a held perch back. The notice of an unreadable save is the look's alert and not a toast, since a toast goes away when its button is pressed.

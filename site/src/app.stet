@@ -8,6 +8,7 @@ import ./views/desk { Desk }
 import ./views/guide { GameButtons }
 import ./views/progress { Cheers, NextGoal }
 import ./views/specimen { Specimen }
+import ./views/unread { UnreadSave }
 import ./views/week { Almanac, FlightBar }
 import ./views/woods { Woods }
 
@@ -25,6 +26,7 @@ view Page() {
       <Almanac/>
       <GameButtons/>
     </header>
+    <UnreadSave/>
     <main class="board">
       <section class="sheet forest" aria-label="Forest"><Woods/><FlightBar/></section>
       <Desk/>

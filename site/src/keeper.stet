@@ -8,6 +8,8 @@ import ./rules/forest { Perch, Perches, Tree }
 import ./rules/game { Game }
 import ./rules/nest
 
+const save_key = "game"
+
 // A perch in the player's hand, and the others that stay where they are.
 data Drag { pointer: Int, held: Perch, others: Perches }
 
@@ -20,7 +22,10 @@ var replayed: Game? = none
 pub var flown_seconds = 0.0
 var is_flying_season = false
 
-live saved = storage.slot("game", Game(@first_seed), on.outside_change: settle())
+// The text of a save that a new game has stood in for. The next move replaces it in storage.
+pub var unread_save: Text? = none
+
+live saved = storage.slot(save_key, Game(@first_seed), on.outside_change: settle())
 
 // The page shows what a drag would do, but nothing is saved until the perch is hung.
 pub live current = if @drag is some(drag) {
@@ -40,6 +45,15 @@ pub live selected = @forecast.outings.first_where(outing => outing.animal.id == 
   else @forecast.outings[0]
 
 fn new_seed() -> u32 { u32(Random.below(1_000_000_000)) }
+
+// If the slot has read a game before, it goes on with that one, and there's no new game to explain.
+task keep_unread_save {
+  run while @saved.is_unreadable and @saved.found is none
+
+  @unread_save = Storage.get(:local, save_key)
+}
+
+pub fn dismiss_unread_save() { @unread_save = none }
 
 fn Drag.perches(self) -> Perches { Perches(@others.all() + [@held]) }
 
