@@ -2,6 +2,8 @@
 import test_tabs { BrowserTab, TestColor, css }
 import ../playing { fly_weeks, lopsided_soot, open_game }
 import ../rules/feather { Meal }
+import ../rules/game { Game }
+import ../rules/nest
 import ../rules/wings { Vane }
 
 with test_tabs
@@ -75,4 +77,19 @@ test "the close-up follows a molt in the animal's own order" {
   expect tab.count(css(".molt .gap:nth-child(-n+3)")) == 3
   expect tab.attribute(css(".molt .next"), "aria-label") == "Right arm 6"
   expect tab.has_text(css(".caption"), "Right arm 6 falls next.")
+}
+
+// Its first feathers are all one size for their sockets, so it's level.
+test "a hatchling has no balance and no feather to fall, until its first ones grow" {
+  set_time_limit(120s)
+  tab = open_game(Game(1))
+  tab.click("Nest")
+  tab.click("Lay a clutch for 12 food")
+  tab.click("Hatch egg 2")
+  expect tab.texts(css(".figures > :nth-child(2) dd > *")) == ["—", "no feathers"]
+  expect tab.texts(css(".caption")) == ["Its first feathers start this week."]
+
+  fly_weeks(tab, 1)
+  expect tab.count(css(".molt .growing")) == 24
+  expect tab.texts(css(".figures > :nth-child(2) dd > *")) == ["100%", "level"]
 }
