@@ -1,4 +1,5 @@
 // The wings that are drawn are the ones that are flown on.
+import json
 import test_tabs { BrowserTab, TestColor, css }
 import ../playing { fly_weeks, lopsided_soot, open_game }
 import ../rules/feather { Meal }
@@ -92,4 +93,32 @@ test "a hatchling has no balance and no feather to fall, until its first ones gr
   fly_weeks(tab, 1)
   expect tab.count(css(".molt .growing")) == 24
   expect tab.texts(css(".figures > :nth-child(2) dd > *")) == ["100%", "level"]
+}
+
+// The chick is followed from the egg to the end of its first molt.
+test "at every age, the close-up speaks only of feathers that the animal has" {
+  set_time_limit(180s)
+  var game = playing.easy_round(8)
+  nest.lay(edit game, 0, 1)
+  nest.hatch(edit game, 0)
+  tab = open_game(game)
+  tab.click("Look at {game.flock[3].name}")
+  while game.flock[3].plumage.molts_finished == 0 {
+    tab.store(:local, "game", json.encode(game))
+    has_feathers = tab.count(css(".molt .gap")) < 24
+    expect has_feathers == (game.flock[3].age > 0)
+    expect tab.texts(css(".figures b"))[1].ends_with("%") == has_feathers
+    expect (tab.texts(css(".figures small"))[1] == "no feathers") == not has_feathers
+
+    // The caption and the strip's marker name the same feather, and it's one that's there.
+    expect tab.count(css(".molt .next")) == Int(has_feathers)
+    expect tab.count(css(".molt .next.gap")) == 0
+    falling = tab.texts(css(".caption"))[0].cut_text(" falls next.")
+    expect (falling.1 is not none) == has_feathers
+    if has_feathers {
+      expect tab.attribute(css(".molt .next"), "aria-label") == falling.0
+    }
+
+    game.fly_week()
+  }
 }
