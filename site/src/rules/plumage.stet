@@ -88,6 +88,8 @@ fn is_growing(held: Feather?) -> Bool { not (held?.is_grown() else false) }
 
 fn is_weak(held: Feather?) -> Bool { held?.is_weak() else false }
 
+pub fn Plumage.is_bare(self) -> Bool { @feathers.all(held => held is none) }
+
 pub fn Plumage.growing_count(self) -> Int { @feathers.count(is_growing) }
 
 pub fn Plumage.weak_count(self) -> Int { @feathers.count(is_weak) }

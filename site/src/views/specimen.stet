@@ -76,7 +76,12 @@ view Figures(animal: Animal) {
       <dd><b>"{@wings.lift()}%"</b><small>"{animal.plumage.weak_count()} weak"</small></dd>
     </div>
     <div>
-      <dt>"Balance"</dt><dd><b>"{@wings.balance()}%"</b><small>{words.trim(@wings)}</small></dd>
+      <dt>"Balance"</dt>
+      if animal.plumage.is_bare() {
+        <dd><b>"—"</b><small>"no feathers"</small></dd>
+      } else {
+        <dd><b>"{@wings.balance()}%"</b><small>{words.trim(@wings)}</small></dd>
+      }
     </div>
     <div>
       <dt>"Glide"</dt>
@@ -102,7 +107,7 @@ view MoltStrip(plumage: Plumage, edit picked: Socket?) {
           class.gap={held is none}
           class.growing={held?.is_grown() == false}
           class.weak={held?.is_weak() == true}
-          class.next={turn == plumage.turn}
+          class.next={turn == plumage.turn and not plumage.is_bare()}
           aria-label={words.socket_name(socket)}
           aria-pressed={@picked == socket}
           on.pointerenter={@picked = socket}
@@ -113,6 +118,8 @@ view MoltStrip(plumage: Plumage, edit picked: Socket?) {
     <p class="caption" aria-live="polite">
       if @picked is some(socket) {
         "{words.socket_name(socket)}: {words.feather_state(plumage.feathers[socket])}"
+      } else if plumage.is_bare() {
+        "Its first feathers start this week."
       } else {
         "{words.socket_name(plumage.order.sockets[plumage.turn])} falls next. Point at a feather to see how it grew."
       }
