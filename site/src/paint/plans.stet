@@ -4,7 +4,7 @@ import ../rules/calendar { Season }
 import ../rules/forest { Perch }
 import ../rules/game { Outing }
 import ./motion
-import ./shapes { Pen, Point, line, oval, write }
+import ./shapes { Pen, Point, line, oval }
 import ./stage
 
 const morsel_colors = ["#d9622b", "#f0c04a", "#9c3d54"]
@@ -47,10 +47,4 @@ pub fn paint_perch(pen: Pen, perch: Perch, season: Season) {
   ]
   line(pen, "#4d351d", 8.0, tray)
   line(pen, "#e2b96f", 4.5, tray)
-
-  pen.fill_style = "rgb(251 247 236 / 0.94)"
-  pen.begin_path()
-  pen.round_rect(x - 64.0, y + 22.0, 128, 24, 12)
-  pen.fill()
-  write(pen, "{perch.height} m · {perch.food(season)} food", Point(x, y + 35.0), "#3a2c18", 14)
 }

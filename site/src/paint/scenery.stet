@@ -2,9 +2,9 @@
 import browser
 import random { Rng }
 import ../rules/calendar { Season }
-import ../rules/forest { Tree }
+import ../rules/forest
 import ./colors { Colors }
-import ./shapes { Pen, Point, line, mix, oval, polygon, write }
+import ./shapes { Pen, Point, line, mix, oval, polygon }
 import ./stage { ground, height, width }
 import ./trees
 
@@ -26,8 +26,6 @@ pub fn paint(pen: Pen, season: Season) {
   for i in 0..30 {
     oval(pen, F64(i) * 42.0, ground + 4.0, 40.0, 5.0 + rng.float() * 6.0)
   }
-
-  paint_names(pen)
 }
 
 fn fade(pen: Pen, top: F64, bottom: F64, top_color: Str, bottom_color: Str) {
@@ -133,12 +131,4 @@ fn paint_frond(pen: Pen, color: Str, x: F64, size: F64, lean: F64) {
   for step, point in stem {
     oval(pen, point.x, point.y, 10.0 - F64(step) * 0.85, 1.7, tilt: lean * F64(step) / 8.0)
   }
-}
-
-fn paint_names(pen: Pen) {
-  for tree in Tree.all {
-    write(pen, tree.label, stage.at(F64(tree.x), -1.4), "#f3eedb", 16)
-  }
-
-  for x in [0, forest.ring_length] { write(pen, "Roost", stage.at(F64(x), -1.4), "#f7d483", 16) }
 }

@@ -36,11 +36,3 @@ fn join(pen: Pen, points: [Point]) {
   pen.begin_path()
   for point in points { pen.line_to(point.x, point.y) }
 }
-
-pub fn write(pen: Pen, text: Str, at: Point, color: Str, size: Int) {
-  pen.font = "600 {size}px system-ui, sans-serif"
-  pen.text_align = :center
-  pen.text_baseline = :middle
-  pen.fill_style = color
-  pen.fill_text(text, at.x, at.y)
-}

@@ -9,9 +9,20 @@ import ../paint/shapes { Pen, Point }
 import ../paint/stage
 import ../paint/weather
 import ../rules/forest { Perch }
+import ./labels { PerchLabel, TreeNames }
 
 // Where a click would hang a perch.
 var aimed: Perch? = none
+
+// It's shown faintly there, unless that tree has a perch already.
+live previewed: Perch? = if @aimed is some(perch)
+    and not keeper.is_flying
+    and not keeper.is_dragging
+    and keeper.current.perches.on(perch.tree) is none {
+  perch
+} else {
+  none
+}
 
 var sharpness = if window.device_pixel_ratio > 1.0 { 2 } else { 1 }
 live pixels_across = stage.width.to_int_clamped() * @sharpness
@@ -47,9 +58,7 @@ fn paint_plans(pen: Pen) {
   if keeper.is_flying { return }
 
   fliers.paint_preview(pen, keeper.selected)
-  if @aimed is some(perch)
-      and not keeper.is_dragging
-      and keeper.current.perches.on(perch.tree) is none {
+  if @previewed is some(perch) {
     pen.global_alpha = 0.6
     plans.paint_perch(pen, perch, season)
     pen.global_alpha = 1
@@ -85,11 +94,7 @@ pub view Woods() {
   }
 
   task repaint_plans {
-    restart on keeper.current,
-      keeper.selected.animal.id,
-      keeper.is_flying,
-      keeper.is_dragging,
-      @aimed
+    restart on keeper.current, keeper.selected.animal.id, keeper.is_flying, @previewed
 
     await next_draw()
     pen = document.element("canvas#plans").get_context("2d") else return
@@ -100,6 +105,11 @@ pub view Woods() {
   <div class="woods">
     <canvas id="scenery" width={@pixels_across} height={@pixels_down} aria-hidden="true"></canvas>
     <canvas id="plans" width={@pixels_across} height={@pixels_down} aria-hidden="true"></canvas>
+    <TreeNames/>
+    for perch in keeper.current.perches.all() { <PerchLabel perch={perch} season={@season}/> }
+    if @previewed is some(perch) {
+      <PerchLabel perch={perch} season={@season} is_faint={true}/>
+    }
     <canvas
       id="forest"
       class.aimed={@aimed is not none and not keeper.is_flying}
