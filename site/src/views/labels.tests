@@ -1,5 +1,6 @@
-import test_tabs { BrowserTab, css }
+import test_tabs { BoundingBox, BrowserTab, css }
 import ../playing { open_game, point }
+import ../rules/forest { Perch, Perches, Tree }
 import ../rules/game { Game }
 
 with test_tabs
@@ -15,4 +16,44 @@ test "every tree is named, and each perch has a label, as does one that's aimed 
   expect perch_labels(tab) == ["12 m", "7 food", "10 m", "6 food", "12 m", "9 food"]
   point(tab, 23.0, 16.0)
   expect perch_labels(tab) == ["12 m", "7 food", "10 m", "6 food"]
+}
+
+fn hung_at(height: Int, trees: [Tree], week: Size = 0) -> Game {
+  Game { ..Game(1), week, perches: Perches(trees.map(tree => Perch { tree, height })) }
+}
+
+fn is_inside(inner: BoundingBox, outer: BoundingBox) -> Bool {
+  outer.x <= inner.x
+    and inner.x + inner.width <= outer.x + outer.width
+    and outer.y <= inner.y
+    and inner.y + inner.height <= outer.y + outer.height
+}
+
+// Each span is one line with no leading, so its height is the size of its type.
+fn expect_legible(tab: BrowserTab) {
+  words = tab.bounding_boxes(css(".names span, .perch-label span"))
+  expect words.size == 9 + 3 * 2
+  for word in words { expect word.height >= 10.0 }
+
+  woods = tab.bounding_box(css(".woods"))
+  labels = tab.bounding_boxes(css(".names span, .perch-label"))
+  for boxes in [words, labels] {
+    for i, one in boxes {
+      expect is_inside(one, woods)
+      for other in boxes[..i] { expect not one.overlaps(other) }
+    }
+  }
+
+  // The whole forest is in view, and has kept its shape.
+  picture = tab.bounding_box(css("#forest"))
+  expect is_inside(picture, woods)
+    and (picture.width / picture.height - 1200.0 / 520.0).abs() < 0.01
+  expect not tab.overflows_horizontally(css("html, .forest"))
+}
+
+test "on a phone, three low perches side by side can be read, and so can every tree's name" {
+  tab = open_game(hung_at(5, [:yew, :ginkgo, :plum_pine]))
+  tab.resize(390, 800)
+  expect perch_labels(tab) == ["5 m", "5 food", "5 m", "3 food", "5 m", "3 food"]
+  expect_legible(tab)
 }
