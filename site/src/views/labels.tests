@@ -57,3 +57,29 @@ test "on a phone, three low perches side by side can be read, and so can every t
   expect perch_labels(tab) == ["5 m", "5 food", "5 m", "3 food", "5 m", "3 food"]
   expect_legible(tab)
 }
+
+// Neighbors at one height are the most crowded. The lowest perches are nearest to the names, and
+// high ones in a tree's best season have the longest labels.
+test "at every width from a phone's up, each label can be read, and is on its own tree" {
+  set_time_limit(180s)
+  game = each(
+    hung_at(5, [:cypress, :larch, :nutmeg]),
+    hung_at(17, [:yew, :ginkgo, :plum_pine]),
+    hung_at(18, [:plum_pine, :redwood, :cypress], week: 6),
+    hung_at(17, [:cypress, :larch, :nutmeg], week: 12),
+  )
+
+  tab = open_game(game)
+  for width in List.filled_by(19, step => 390 + 40 * step) + [1200, 1300, 1700] {
+    tab.resize(width, 800)
+    expect_legible(tab)
+
+    forest = tab.bounding_box(css("#forest"))
+    trunks =
+      [0] + Tree.all.map(tree => tree.x) + [92] + game.perches.all().map(perch => perch.tree.x)
+    for i, label in tab.bounding_boxes(css(".names span, .perch-label")) {
+      trunk = forest.x + forest.width * (4.0 + F64(trunks[i])) / 100.0
+      expect (label.x + label.width / 2.0 - trunk).abs() < 4.0
+    }
+  }
+}
