@@ -17,6 +17,8 @@ It's a web page written in Stet. Stet's pages are experimental, and this one has
 - **Follow the advice** under the forest. It speaks of one gap at a time, so mending that one may bring up the next.
 - **Breed** in the Nest tab, and hatch the best of three eggs. Release an animal to make room.
 
+On a screen that's 390 px wide or more, the whole forest is in view, and its names and labels are in type of at least 10 px, with none over another. Where there's little room, a perch's label takes two lines and the names take two rows. That's tested at 22 widths, in one font.
+
 The game is saved in the browser after each change. One limit is that a browser that's killed may lose the last minute of play.
 
 If the saved game can't be read, a new one starts with a notice, whose button downloads the old text exactly as it was. The notice stays until it's dismissed or the page is left, and comes back on a reload only if no move has replaced that text. A page that already has a game goes on with it, and shows no notice, if another tab saves something that it can't read.
@@ -75,10 +77,12 @@ The proofs say nothing of a call that panics, and assume that working out a glid
 - Lift is the sum of the vanes' areas, with no allowance for overlap. Balance comes from how that area is spread from left to right, and between the arms and the legs.
 - Any two adults can breed, and nothing dies.
 - The goals for a week and a season aloft count the weeks in which somebody flew and nobody touched the ground. A chick in the nest counts neither way, and releasing an animal doesn't undo its weeks on the ground.
+- A chick with no feathers has no balance to show, and no feather that falls next. As for any animal, a socket that's picked in the molt order stays picked, with its own caption, when the pointer leaves.
+- With no perches, the round's one gap is "between Roost and Roost".
 - The animals are drawn far larger than life, so that their gaps show.
 
 ## The code
 
-In site/src, rules/ has the game, with no vars or views. keeper.stet holds the game that's being played, paint/ draws on the canvases, and views/ has the markup.
+In site/src, rules/ has the game, with no vars or views. keeper.stet holds the game that's being played, paint/ draws on the canvases, and views/ has the markup, which includes the forest's labels.
 
 The page uses Stet's look, data table, tabs, dialogs, toasts, tooltips, list keys and icons. It leaves out extra/zoomable and extra/gestures, since the whole forest stays in view and a drag moves a perch, and widgets/shortcuts, since its only shortcut is Escape, to put a held perch back. The notice of an unreadable save is the look's alert and not a toast, since a toast goes away when its button is pressed.

@@ -8,7 +8,7 @@ pub data Colors {
   haze: Text,
   hills: Text,
   woods: Text,
-  soil: Text,
+  soil: Literal,
   needles: Text,
   leaves: Text,
 }

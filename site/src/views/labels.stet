@@ -1,4 +1,5 @@
 // The forest's words, which are markup that lies over its canvases.
+import ../paint/colors
 import ../paint/shapes { Point }
 import ../paint/stage
 import ../rules/calendar { Season }
@@ -7,8 +8,8 @@ import ../rules/forest { Perch, Tree }
 // A length on the stage, as a percentage of the forest's width.
 fn share(length: F64) -> F64 { length * 100.0 / stage.width }
 
-pub view TreeNames() {
-  <div class="names" aria-hidden="true">
+pub view TreeNames(season: Season) {
+  <div class="names" aria-hidden="true" style.background-color={colors.of(season).soil}>
     <Name meters={0} text="Roost"/>
     for tree in Tree.all { <Name meters={tree.x} text={tree.label}/> }
     <Name meters={forest.ring_length} text="Roost"/>

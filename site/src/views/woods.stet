@@ -105,7 +105,7 @@ pub view Woods() {
   <div class="woods">
     <canvas id="scenery" width={@pixels_across} height={@pixels_down} aria-hidden="true"></canvas>
     <canvas id="plans" width={@pixels_across} height={@pixels_down} aria-hidden="true"></canvas>
-    <TreeNames/>
+    <TreeNames season={@season}/>
     for perch in keeper.current.perches.all() { <PerchLabel perch={perch} season={@season}/> }
     if @previewed is some(perch) {
       <PerchLabel perch={perch} season={@season} is_faint={true}/>
