@@ -1,5 +1,5 @@
 // What to do about the first gap of the round in which anyone touches the ground.
-import ./forest { Perch, Perches, Tree, lowest_perch }
+import ./forest { Perch, Tree, lowest_perch }
 import ./game { Game }
 import ./journey { Leg, Stop }
 
@@ -8,12 +8,20 @@ pub type Cure = move_perch(Perch) | hang_perch | try_other_trees
 
 pub data Remedy { from: Stop, to: Stop, cure: Cure }
 
-// Whether every flier gets across the gap that ends at this tree, or at the roost if that's none.
-spec fn all_reach(game: Game, end: Tree?) -> Bool {
+// Whether every flier gets across the gap that ends at this tree.
+spec fn all_reach(game: Game, end: Tree) -> Bool {
   every member in game.flock {
     if member.journey(game.perches) is some(trip) {
       every leg in trip.legs { leg.to.tree != end or leg.clears_ferns() }
     }
+  }
+}
+
+// Whether some flier goes from one of these stops to the other, and touches the ground on the way.
+spec fn grounds_anyone(game: Game, from: Stop, to: Stop) -> Bool {
+  any member in game.flock {
+    member.journey(game.perches) is some(trip)
+      and any leg in trip.legs { leg.from == from and leg.to == to and not leg.clears_ferns() }
   }
 }
 
@@ -27,7 +35,7 @@ pub fn for_week(game: Game) -> Remedy? {
     }
   }
 
-  claim if result is some(remedy) { not all_reach(game, remedy.to.tree) }
+  claim if result is some(remedy) { grounds_anyone(game, remedy.from, remedy.to) }
 
   // Moving the perch as it says gets every flier across that gap.
   claim if result is some(remedy) and remedy.cure is :move_perch(perch) {
@@ -65,7 +73,7 @@ fn grounded_legs(game: Game) -> List<Leg> {
     }
   }
 
-  claim every leg in result { not all_reach(game, leg.to.tree) }
+  claim every leg in result { grounds_anyone(game, leg.from, leg.to) }
 
   game.flock
     .flat_map(member => member.journey(game.perches)?.legs else [])
