@@ -1,6 +1,6 @@
 # Four Wings to Feather
 
-A game about raising microraptors, which glide on the feathers of both their arms and their legs. Each week your flock goes round a lake, from its roost to the perches that you've hung and home again. Molting leaves gaps in their wings, and what they eat decides what grows back. You win when four chicks that you've hatched have each been off the ground for a year of 24 weeks.
+A game about raising microraptors, which glide on the feathers of both their arms and their legs. Each week your flock goes round a lake, from its roost to the perches that you've hung and home again. Molting leaves gaps in their wings, and what they eat decides what grows back. You win when four chicks that you've hatched have each been off the ground for a year of 24 weeks. After that, there are the gales to ride out.
 
 It's a web page written in Stet. Stet's pages are experimental, and this one has only been tried in Chromium.
 
@@ -13,6 +13,7 @@ It's a web page written in Stet. Stet's pages are experimental, and this one has
 - **Hang perches** by clicking a trunk, and drag them to move them. The Perches tab does the same from a keyboard. Escape puts a held perch back, and flying the week hangs it where it is. A higher perch gathers more food, but is harder to reach.
 - **Choose meals** in the Flock tab. Feasts grow long feathers, and one lean week weakens every feather that's growing.
 - **Look ahead** by the bars in the Flock tab. Point at one, or Tab to them and use the arrows, for its week and its glide.
+- **Watch the wind** beside the date, and in the marks under the bars. "Fly the season" stops before each spell.
 - **Fly the week.** The paths on the forest show just what will happen, and a dashed red one touches the ground.
 - **Follow the advice** under the forest. It speaks of one gap at a time, so mending that one may bring up the next.
 - **Breed** in the Nest tab, and hatch the best of three eggs. Release an animal to make room.
@@ -35,10 +36,14 @@ If the saved game can't be read, a new one starts with a notice, whose button do
 - Proved: in each week that's flown, every growing feather grows on the meal that was served, whatever was planned. It becomes weak in a hungry week, and in no other, and only three feasts give it the full length.
 - Only tested: the lengths that other meals give, and a feather's width.
 
-**An animal attempts only a glide that it estimates it can finish, and otherwise climbs.**
+**An animal attempts only a glide that it estimates it can finish in that week's wind, and otherwise climbs.**
 
 - Proved: its estimate comes from its own wings and the nerve that it was born with. It goes from the roost to each perch in turn, and home. On each leg it leaps only from a height on its own tree that its estimate says is enough, and goes no higher than it thinks it must. It climbs exactly when the estimate says that the treetop is too low. Its real glide decides where it arrives, and only a bold animal ever falls short.
 - Only tested: that the picture follows the legs.
+
+**The wind that's shown for a week is the wind that's flown in it, and no move or reload changes it.** Year 1 is calm. From Year 2, each season has one spell of two weeks in a row, from the east or from the west. They're breezes in Year 2, and gales after that. The weeks and the directions are luck, settled when the game starts.
+
+**Wind changes the length of a glide, and a calm week is flown by the gaps' true lengths.** An east wind is against the flock for the 46 m out to the Redwood, and behind it on the way home. A west wind is the reverse. A meter against them counts as 1.25 m in a breeze and 1.5 m in a gale, and one behind them as 0.75 m and 0.5 m. The estimate and the real glide both use that length, and crossing the ground doesn't.
 
 **The wings drawn are the ones used to calculate its flight.** A `Wings` holds only a list of vanes, which both the painter and the flight sums read.
 
@@ -50,7 +55,7 @@ If the saved game can't be read, a new one starts with a notice, whose button do
 - Proved: the flock never eats more than there is, and what it doesn't eat is stored until the larder is full. Nobody gets more than was planned, or less while there's food left. Nobody gets more than it needs while another that was meant to have enough goes hungry. No animal on Enough or Feast goes hungry if the food given to hungry animals that week would have fed it in full.
 - Only tested: what the perches gather, what a journey costs in food, and that the youngest is served first. The three rounds are compared with a plain model on generated flocks.
 
-**The advice names a fix for the first gap in which anyone touches the ground.** That's another height for the perch at the gap's far end, if one will do. Otherwise it's a spare perch, if a tree stands in the gap, or else other trees. The roost can't be moved, and chicks in the nest don't count.
+**The advice names a fix for the first gap in which anyone touches the ground.** That's another height for the perch at the gap's far end, if one will do. Otherwise it's a spare perch, if a tree stands in the gap, or else other trees. The roost can't be moved, and chicks in the nest don't count. While anyone is grounded, the larder's warning doesn't say to raise a perch.
 
 - Proved: the gap is the first in which a flier touches the ground. Moving its perch to the height that's picked gets every flier across that gap. A height is picked whenever one would do that, and no nearer one would. That says nothing of the later gaps, or that a spare perch will be enough.
 - Only tested: the choice between a spare perch and other trees, and the sentence that's made of it all. It's compared with trying every height, on generated flocks and perches.
@@ -66,6 +71,8 @@ If the saved game can't be read, a new one starts with a notice, whose button do
 - Proved: a week that's flown meets the goal for a week or a season aloft exactly when it's the first or the sixth in a row in which nobody touched the ground. A release meets no goal, and none of these takes one away.
 - Only tested: the other goals. The tests also play whole games, to check that a careful keeper can win, that a careless one doesn't, and that a starved flock can recover.
 
+**Storm riders is met by four chicks that have each flown 8 gale weeks in their present runs aloft.** Touching the ground in any week sets an animal's count to 0. A game that was saved before there was wind has it too, with every count at 0.
+
 **Where the proofs stop.** They cover the rules in rules/, and one thing about the page: it calls `keeper.release`, `nest.release` or `keeper.start_over` only after a yes in a dialog. The controls, the advice's words and its other warnings, the year's forecast and saving are only tested. A saved game is checked against its types' rules when it's loaded, but one that was edited by hand may hold what no play could reach.
 
 The proofs say nothing of a call that panics, and assume that working out a glide, a journey and a week's forecast all return. That they do is tested by playing generated games.
@@ -78,7 +85,6 @@ The proofs say nothing of a call that panics, and assume that working out a glid
 - Any two adults can breed, and nothing dies.
 - The goals for a week and a season aloft count the weeks in which somebody flew and nobody touched the ground. A chick in the nest counts neither way, and releasing an animal doesn't undo its weeks on the ground.
 - A chick with no feathers has no balance to show, and no feather that falls next. As for any animal, a socket that's picked in the molt order stays picked, with its own caption, when the pointer leaves.
-- With no perches, the round's one gap is "between Roost and Roost".
 - The animals are drawn far larger than life, so that their gaps show.
 
 ## The code
