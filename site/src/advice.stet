@@ -47,6 +47,7 @@ fn explain(fix: Remedy) -> Text {
       verb = if perch.height * 100 < fix.to.height { "Lower" } else { "Raise" }
       "{verb} the {to} perch to {perch.height} m."
     }
+    :hang_perch if fix.from.tree is none and fix.to.tree is none => "Click a trunk to hang a perch."
     :hang_perch => "Click a trunk between {from} and {to} to hang a perch."
     :try_other_trees => "The gap from {from} to {to} is too wide. Try other trees."
   }
@@ -54,6 +55,11 @@ fn explain(fix: Remedy) -> Text {
 
 fn shortage(game: Game, forecast: Forecast) -> Str? {
   if forecast.outings.any(outing => outing.portion < outing.appetite.wanted()) {
+    // Whoever is grounded has a fix already, which may be to lower a perch.
+    if forecast.outings.any(outing => outing.is_grounded()) {
+      return "The larder can't cover these meals."
+    }
+
     return "The larder can't cover these meals. Raise a perch, or try a richer tree."
   }
 

@@ -60,9 +60,29 @@ test "a gap that no height or spare perch can mend is too wide" {
     == "Soot, Plum and Fern will touch the ground. The gap from Plum pine to Roost is too wide. Try other trees."
 }
 
-test "with no perches, the only gap goes all the way round" {
-  expect first_words([])
-    == "Soot, Plum and Fern will touch the ground. Click a trunk between Roost and Roost to hang a perch."
+// Walking the whole ring costs them 21 of the larder's 24.
+test "with no perches, any trunk will do" {
+  expect texts(Game { ..Game(1), perches: Perches([]) }) == [
+    "Soot, Plum and Fern will touch the ground. Click a trunk to hang a perch.",
+    "At this rate, the larder runs out next week.",
+  ]
+}
+
+test "the larder's warning says to raise a perch only if nobody is grounded" {
+  var too_high = Game { ..Game(1), larder: 0 }
+  too_high.perches.place(Perch { tree: :ginkgo, height: 21 })
+  expect texts(too_high) == [
+    "Soot, Plum and Fern will touch the ground. Lower the Ginkgo perch to 14 m.",
+    "The larder can't cover these meals.",
+  ]
+
+  // Only Fern is grounded here.
+  expect texts(Game { ..Game(1), larder: 0 })[1..] == ["The larder can't cover these meals."]
+
+  var feasting = Game { ..easy_round(10), larder: 0 }
+  for id in 0..3 { feasting.plan_meal(id, :feast) }
+  expect texts(feasting)
+    == ["The larder can't cover these meals. Raise a perch, or try a richer tree."]
 }
 
 // Lean feathers in mid-molt glide 0.98 to 1. A wary animal trusts them for the 12 m from the
