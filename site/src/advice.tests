@@ -1,9 +1,10 @@
-import ./playing { easy_round }
+import ./playing { east_breeze, east_gale, easy_round, spring_in, west_gale }
 import ./rules/animal { Animal }
 import ./rules/feather { Meal }
 import ./rules/forest { Perch, Perches, Tree }
 import ./rules/genes { Genes }
 import ./rules/nest
+import ./rules/weather { Wind }
 
 fn texts(game: Game) -> List<Text> { about(game, game.forecast()).map(note => note.text) }
 
@@ -108,6 +109,19 @@ test "a chick in the nest, which has no feathers to glide on, doesn't change the
     == "Soot, Plum and Fern will touch the ground. Lower the Ginkgo perch to 14 m."
 }
 
+test "the fix is for this week's wind" {
+  expect texts(spring_in(east_gale, [(:ginkgo, 10), (:redwood, 10), (:larch, 10)]))
+    == ["Fern will touch the ground. Lower the Redwood perch to 9 m."]
+  expect texts(spring_in(east_gale, [(:ginkgo, 10), (:redwood, 5), (:larch, 10)]))
+    == ["Soot will touch the ground. Raise the Redwood perch to 6 m."]
+
+  past_the_redwood = [(Tree.ginkgo, 10), (:cypress, 10), (:nutmeg, 10)]
+  expect texts(spring_in(east_breeze, past_the_redwood))
+    == ["Fern will touch the ground. Lower the Cypress perch to 8 m."]
+  expect texts(spring_in(west_gale, past_the_redwood))
+    == ["Plum and Fern will touch the ground. Lower the Nutmeg perch to 7 m."]
+}
+
 // Whether anyone touches the ground in each gap of the week's round.
 fn troubles(game: Game) -> List<Bool> {
   journeys = game.forecast().outings.filter_map(outing => outing.journey)
@@ -160,12 +174,13 @@ type Week = Int where 0 <= it <= 30
 type Hung = List<Perch> where 1 <= it.size <= 3
 
 // The flock is at some point in its molts, and may have a chick in the nest or just out of it.
-test "the advice is what trying each height would find, for any flock and perches" (
+test "the advice is what trying each height would find, for any flock, perches and wind" (
   seed: u32,
   weeks: Week,
   hatching_week: Week,
   meal: Meal,
   hung: Hung,
+  wind: Wind?,
 ) {
   set_time_limit(120s)
   var game = Game(seed)
@@ -180,5 +195,9 @@ test "the advice is what trying each height would find, for any flock and perche
     if week < weeks { game.fly_week() }
   }
 
-  expect_advice_that_works(Game { ..game, perches: Perches(hung) })
+  expect_advice_that_works(Game {
+    ..spring_in(wind, []),
+    flock: game.flock,
+    perches: Perches(hung),
+  })
 }

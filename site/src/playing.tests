@@ -4,6 +4,7 @@ import test_tabs { BrowserTab, css, open_tab }
 import ./rules/feather { Meal }
 import ./rules/forest { Perch, Perches, Tree }
 import ./rules/game { Game }
+import ./rules/weather { Wind }
 
 pub fn open_game(game: Game) -> BrowserTab {
   tab = open_tab("/")
@@ -59,4 +60,27 @@ pub fn lopsided_soot() -> Game {
   }
 
   game
+}
+
+pub const east_breeze = Wind { from: :east, strength: :breeze }
+pub const west_breeze = Wind { from: :west, strength: :breeze }
+pub const east_gale = Wind { from: :east, strength: :gale }
+pub const west_gale = Wind { from: :west, strength: :gale }
+
+// A new game's flock and larder, in Spring 3 with this wind. That's its spell's second week.
+pub fn spring_in(wind: Wind?, heights: [(Tree, Int)]) -> Game {
+  perches = Perches(heights.map(((tree, height)) => Perch { tree, height }))
+  week = match wind?.strength {
+    none => 2
+    some(:breeze) => 26
+    some(:gale) => 50
+  }
+
+  for seed in u32(0)..1000 {
+    if weather.wind_in(seed, week - 1) == wind and weather.wind_in(seed, week) == wind {
+      return Game { ..Game(seed), week, perches }
+    }
+  }
+
+  panic("one seed in ten has that spell")
 }

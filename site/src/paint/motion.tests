@@ -4,6 +4,7 @@ import ../rules/forest { Perch, Perches, Tree }
 import ../rules/journey { Crossing, Nerve, Stop }
 import ../rules/molt_order
 import ../rules/plumage { Plumage }
+import ../rules/weather { Wind }
 import ../rules/wings { Reach, Wings }
 
 // Each move's gait and where it ends, from a perch at 10 m to one at 8 m that's 30 m on.
@@ -45,10 +46,15 @@ test "any trip is unbroken, and is red and meets the ground just if the animal d
   nerve: Nerve,
   hung: List<(Tree, u8)>,
   rank: Rank,
+  wind: Wind?,
 ) {
   wings = Wings(Plumage(molt_order.in_pairs, Feather.grown_on(meal)), reach)
-  journey =
-    Journey(wings, nerve, Perches(hung.map(((tree, height)) => Perch.nearest(tree, height % 25))))
+  journey = Journey(
+    wings,
+    nerve,
+    Perches(hung.map(((tree, height)) => Perch.nearest(tree, height % 25))),
+    wind,
+  )
   path = trip(journey, rank)
   expect path[0].from == resting_place(rank, 0) and path.last()?.to == resting_place(rank, 92)
   for i in 1..path.size { expect path[i].from == path[i - 1].to }

@@ -7,6 +7,7 @@ import ./forest { Perches }
 import ./genes { Genes }
 import ./journey { Journey, estimate }
 import ./plumage { Plumage, has_grown_on }
+import ./weather { Wind }
 import ./wings { Glide, Wings }
 
 pub const adult_age = 8
@@ -80,16 +81,17 @@ pub fn Animal.is_nestling(self) -> Bool {
   @age < weeks_to_grow
 }
 
-pub fn Animal.journey(self, perches: Perches) -> Journey? {
+pub fn Animal.journey(self, perches: Perches, wind: Wind?) -> Journey? {
   claim (result is none) == @is_nestling()
   claim if result is some(journey) { identical(journey.wings, @wings()) }
-  claim if result is some(journey) { journey.goes_round(perches.all()) }
+  claim if result is some(journey) { journey.goes_round(perches.all()) and journey.wind == wind }
 
-  // It attempts only the glides that its own estimate allows, by the nerve that it was born with.
+  // It attempts only the glides that its own estimate allows in this wind, by the nerve that it was
+  // born with.
   claim if result is some(journey) { journey.nerve == @genes.nerve }
   claim if result is some(journey) {
     every leg in journey.legs {
-      leg.follows_estimate(estimate(@wings().glide(), @genes.nerve))
+      leg.follows_estimate(estimate(@wings().glide(), @genes.nerve), wind)
     }
   }
 
@@ -98,7 +100,7 @@ pub fn Animal.journey(self, perches: Perches) -> Journey? {
     every leg in journey.legs { leg.outcome() is :glided | :climbed }
   }
 
-  if @is_nestling() { none } else { Journey(@wings(), @genes.nerve, perches) }
+  if @is_nestling() { none } else { Journey(@wings(), @genes.nerve, perches, wind) }
 }
 
 // Whether the socket is among the next week's worth in the inherited order.
@@ -176,16 +178,32 @@ pub fn Animal.grown_up(self, from_week: Size) -> Animal {
   future
 }
 
-pub data Outlook { week: Size, glide: Glide, is_grounded: Bool, is_growing: Bool }
+pub data Outlook { week: Size, wind: Wind?, glide: Glide, is_grounded: Bool, is_growing: Bool }
 
 // This week and the rest of a year, if the animal always gets its planned meal and no perch moves.
-pub fn Animal.year_ahead(self, from_week: Size, perches: Perches) -> List<Outlook> {
+// It has the winds of the game with this seed, or calm air if there's no seed.
+pub fn Animal.year_ahead(self, from_week: Size, perches: Perches, seed: u32?) -> List<Outlook> {
+  claim result.size == 24
+  claim every ahead, outlook in result {
+    outlook.week == from_week + ahead
+      and outlook.wind
+        == (if seed is some(known) { weather.wind_in(known, outlook.week) } else { none })
+  }
+
   var future = copy self, weeks = List<Outlook>()
   for week in from_week..from_week + weeks_in_year {
-    journey = future.journey(perches)
+    wind = if seed is some(known) { weather.wind_in(known, week) } else { none }
+    journey = future.journey(perches, wind)
     is_grounded = journey?.is_airborne() == false
     glide = journey?.wings.glide() else 0
-    weeks.push(Outlook { week, glide, is_grounded, is_growing: future.plumage.growing_count() > 0 })
+    weeks.push(Outlook {
+      week,
+      wind,
+      glide,
+      is_grounded,
+      is_growing: future.plumage.growing_count() > 0,
+    })
+
     future.live_week(week, @plan, not is_grounded)
   }
 

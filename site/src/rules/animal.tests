@@ -37,7 +37,7 @@ test "a slow molter always has one gap" {
 // From the top of the ginkgo, these perches take a glide of 23 m in a drop of 9.
 test "the year ahead dips during the molt" {
   perches = Perches([Tree.ginkgo, :redwood, :larch].map(tree => Perch { tree, height: 12 }))
-  year = Animal.founder(1, "Soot", genes.long_winged).year_ahead(0, perches)
+  year = Animal.founder(1, "Soot", genes.long_winged).year_ahead(0, perches, none)
   expect year.filter(week => week.is_growing).map(week => week.week)
     == [2, 3, 4, 5, 6, 7, 8, 9, 10, 11]
   expect year[3].is_grounded and not year[0].is_grounded
@@ -47,8 +47,8 @@ test "the year ahead dips during the molt" {
 test "a chick that has just missed its molting week shows a whole molt once it's grown up" {
   parent = Animal.founder(1, "Soot", genes.long_winged)
   chick = Animal.hatchling(2, "Pip", parent.genes, parent, parent)
-  expect chick.year_ahead(1, Perches([])).count(week => week.is_growing) == 3
-  expect chick.grown_up(1).year_ahead(1, Perches([])).count(week => week.is_growing) == 10
+  expect chick.year_ahead(1, Perches([]), none).count(week => week.is_growing) == 3
+  expect chick.grown_up(1).year_ahead(1, Perches([]), none).count(week => week.is_growing) == 10
 }
 
 // With one perch in the redwood, the way home takes 46 m in a drop of 13, which is 3.54 to 1. These
@@ -57,7 +57,7 @@ test "of three animals with the same wings, only the wary one refuses a narrow g
   perches = Perches([Perch { tree: :redwood, height: 7 }])
   ways_home = Nerve.all.map(nerve => {
     animal = Animal.founder(1, "Plum", Genes { ..genes.even_molter, nerve })
-    animal.journey(perches)?.legs[1].outcome()
+    animal.journey(perches, none)?.legs[1].outcome()
   })
 
   expect ways_home == [:climbed, :glided, :fell_short]

@@ -9,6 +9,7 @@ import ./goals { Goal }
 import ./journey { Journey }
 import ./meals { Appetite }
 import ./plumage { has_grown_on }
+import ./weather { Wind }
 
 pub const larder_size = 40
 
@@ -20,7 +21,7 @@ pub const largest_flock = 6
 pub type Flock = List<Animal> where smallest_flock <= it.size <= largest_flock
 
 pub data Game {
-  // Eggs are the only luck, and they follow from this, so reloading the page can't change them.
+  // Eggs and winds are the only luck. They follow from this, so a reload can't change them.
   seed: u32,
   week: Size = 0,
   larder: Larder,
@@ -53,6 +54,8 @@ pub fn Game.new(seed: u32) -> Game {
 }
 
 pub fn Game.season(self) -> Season { calendar.season_of(@week) }
+
+pub fn Game.wind(self) -> Wind? { weather.wind_in(@seed, @week) }
 
 pub fn Game.plan_meal(edit self, id: Int, plan: Meal) {
   claim @flock.size == old @flock.size
@@ -131,16 +134,19 @@ pub fn Game.forecast(self) -> Forecast {
     }
   }
 
-  // Each animal flies on its own wings, as they are this week.
+  // Each animal flies on its own wings, as they are this week, and in this week's wind.
   claim result.outings.size == @flock.size
   claim every i, outing in result.outings { identical(outing.animal, @flock[i]) }
   claim every i, outing in result.outings {
     if outing.journey is some(trip) { identical(trip.wings, @flock[i].wings()) }
   }
 
-  claim every i, outing in result.outings { identical(outing.journey, @flock[i].journey(@perches)) }
+  claim every i, outing in result.outings {
+    identical(outing.journey, @flock[i].journey(@perches, @wind()))
+  }
 
-  journeys = @flock.map(member => member.journey(@perches))
+  wind = @wind()
+  journeys = @flock.map(member => member.journey(@perches, wind))
   appetites = List.filled_by(@flock.size, i => Appetite {
     need: meals.need_for(journeys[i]),
     plan: @flock[i].plan,
@@ -190,12 +196,16 @@ pub fn Game.fly_week(edit self) {
   // other week ends the run.
   claim every i, before in old @flock {
     @flock[i].weeks_aloft
-      == (if stays_aloft(before.journey(old @perches)) { before.weeks_aloft + 1 } else { 0 })
+      == (if stays_aloft(before.journey(old @perches, old @wind())) {
+        before.weeks_aloft + 1
+      } else {
+        0
+      })
   }
 
   // The flock's run ends if anyone touches the ground. A chick in the nest counts neither way.
   spec is_clear = every before in old @flock {
-    before.is_nestling() or stays_aloft(before.journey(old @perches))
+    before.is_nestling() or stays_aloft(before.journey(old @perches, old @wind()))
   }
 
   spec has_flier = any before in old @flock { not before.is_nestling() }

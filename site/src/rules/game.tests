@@ -1,6 +1,7 @@
+import ../playing { east_breeze, east_gale, spring_in, west_gale }
 import ./feather { Feather }
 import ./forest { Tree }
-import ./journey { Outcome }
+import ./journey { Leg, Outcome }
 import ./nest
 
 // It takes a glide of 46 m in a drop of 13, which is 3.54 to 1.
@@ -124,7 +125,7 @@ fn make_and_log(edit game: Game, move: Move, edit log: List<Bool>) {
   :fly(weeks) = move else return make(edit game, move)
   for _ in 0..=weeks % 6 {
     game.larder = 40
-    legs = game.flock.flat_map(member => member.journey(game.perches)?.legs else [])
+    legs = game.flock.flat_map(member => member.journey(game.perches, game.wind())?.legs else [])
     if not legs.is_empty() {
       log.push(legs.all(leg => leg.outcome() is :glided | :fell_short))
     }
@@ -153,19 +154,25 @@ test "a week and a season aloft are met just when those weeks have been flown" (
   }
 }
 
-test "the year ahead comes true, if the planned meals are served" (seed: u32, moves: Moves) {
+test "the year ahead comes true, if the planned meals are served" (
+  seed: u32,
+  week: u8,
+  moves: Moves,
+) {
   set_time_limit(120s)
-  var game = game_with_chick(seed)
+  var game = Game { ..game_with_chick(seed), week }
   for move in moves { make(edit game, move) }
 
   // A full larder feeds any two animals.
   while game.flock.size > 2 { make(edit game, :release(0)) }
-  year = game.flock[1].year_ahead(game.week, game.perches)
+  year = game.flock[1].year_ahead(game.week, game.perches, game.seed)
   expect year.size == 24
   for outlook in year {
     game.larder = 40
     outing = game.forecast().outings[1]
     expect (outlook.week, outlook.is_grounded) == (game.week, outing.is_grounded())
+    expect outlook.wind == game.wind()
+      and (outing.journey is none or outing.journey?.wind == outlook.wind)
     expect outlook.glide == (outing.journey?.wings.glide() else 0)
     game.fly_week()
   }
@@ -205,4 +212,66 @@ test "an animal that can't have a whole meal is passed over for an older one tha
   expect portions(week) == [4, 0, 5] and hungry_names(week) == ["Plum"]
   expect portions(first_week(1, perches, [:enough; 3])) == [0, 5, 5]
   expect portions(first_week(7, perches, [:feast; 3])) == [4, 5, 7]
+}
+
+fn needs(week: Forecast) -> List<Int> { week.outings.map(outing => outing.appetite.need) }
+
+fn grounded(week: Forecast) -> List<Bool> { week.outings.map(outing => outing.is_grounded()) }
+
+// Each animal's leg across this gap.
+fn legs_at(gap: Int, week: Forecast) -> List<Leg> {
+  week.outings.filter_map(outing => outing.journey?.legs[gap])
+}
+
+test "an east breeze carries Fern home, and a west gale grounds everyone" {
+  heights = [(Tree.ginkgo, 12), (:redwood, 10)]
+  calm = spring_in(none, heights).forecast()
+  expect grounded(calm) == [false, false, true] and legs_at(2, calm)[2].crossing == :climb
+
+  breezy = spring_in(east_breeze, heights).forecast()
+  expect grounded(breezy) == [false; 3] and needs(breezy) == [4, 5, 5]
+  expect legs_at(2, breezy)[2].crossing == :glide(2135, 1000)
+
+  var game = spring_in(west_gale, heights)
+  expect legs_at(2, game.forecast()).map(leg => leg.outcome()) == [Outcome.climbed; 3]
+  expect needs(game.forecast()) == [6, 6, 6]
+  game.fly_week()
+  expect game.larder == 19
+}
+
+test "the three tall trees are safe in a west gale, but need a lower perch in an east one" {
+  heights = [(Tree.ginkgo, 10), (:redwood, 10), (:larch, 10)]
+  expect grounded(spring_in(west_gale, heights).forecast()) == [false; 3]
+
+  var game = spring_in(east_gale, heights)
+  expect grounded(game.forecast()) == [false, false, true]
+  expect legs_at(1, game.forecast())[2].crossing == :climb
+  game.perches.place(Perch { tree: :redwood, height: 9 })
+  expect grounded(game.forecast()) == [false; 3] and needs(game.forecast()) == [4, 5, 5]
+}
+
+test "a bold animal falls further short in a headwind, though its glide is the same" {
+  (wind, arrival, outcome) = each<(Wind?, Int, Outcome)>(
+    (none, 430, :fell_short),
+    (east_breeze, 408, :fell_short),
+    (east_gale, 390, :crashed),
+  )
+
+  week = spring_in(wind, [(:ginkgo, 10), (:redwood, 5), (:larch, 10)]).forecast()
+  leg = legs_at(1, week)[0]
+  :glide(launch, met_at) = leg.crossing else panic("Soot leaps")
+  expect met_at == arrival and leg.outcome() == outcome
+  expect grounded(week)[0] == (outcome == :crashed)
+  expect wind != east_gale or launch == 1244
+  expect week.outings[0].journey?.wings == Game(1).flock[0].wings()
+}
+
+test "no move changes the wind of any week" (seed: u32, moves: Moves) {
+  set_time_limit(120s)
+  var game = Game { ..game_with_chick(seed), week: 22 }
+  foretold = List.filled_by(270, week => Game { ..game, week }.wind())
+  for move in moves {
+    make(edit game, move)
+    expect game.wind() == foretold[game.week]
+  }
 }

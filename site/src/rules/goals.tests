@@ -15,7 +15,7 @@ fn highest_perches(game: Game, trees: [Tree]) -> Perches? {
   loop {
     perches = Perches(List.filled_by(3, i => Perch { tree: trees[i], height: heights[i] }))
     failed_legs = fliers.filter_map(
-      ((wings, nerve)) => Journey(wings, nerve, perches).legs
+      ((wings, nerve)) => Journey(wings, nerve, perches, game.wind()).legs
         .find_where(leg => leg.touches_ground())
     )
     leg = failed_legs.first() else return perches
@@ -49,7 +49,7 @@ fn tend(edit game: Game) {
 }
 
 fn worst_glide(member: Animal, week: Size) -> Int {
-  member.year_ahead(week, Perches([]))[3..].map(outlook => outlook.glide).min() else 0
+  member.year_ahead(week, Perches([]), none)[3..].map(outlook => outlook.glide).min() else 0
 }
 
 fn breed(edit game: Game) {

@@ -1,9 +1,11 @@
 // How an animal gets from the roost to each perch, and home again. Lengths are in centimeters.
 import json { Json }
 import ./forest { Perch, Perches, Tree }
+import ./weather { Wind }
 import ./wings { Glide, Wings }
 
 const fern_height = forest.fern_height * 100
+const turn_for_home = Tree.redwood.x * 100
 
 // `belief` is how far an animal thinks that it glides, as a percentage of the truth.
 pub table Nerve | label: Str | belief: Int {
@@ -55,48 +57,76 @@ pub fn Leg.touches_ground(self) -> Bool {
   @outcome() is :crashed | :climbed
 }
 
+// What a gap counts as to a glider. The way out is the first 46 m, and the way home is the rest.
+spec fn counted_length(from: Stop, to: Stop, wind: Wind?) -> Int {
+  blowing = wind else return to.x - from.x
+  out = max(0, min(to.x, 4600) - from.x)
+  home = max(0, to.x - max(from.x, 4600))
+  quarters = match (blowing.from, blowing.strength) {
+    (:east, :breeze) => 5 * out + 3 * home
+    (:east, :gale) => 6 * out + 2 * home
+    (:west, :breeze) => 3 * out + 5 * home
+    (:west, :gale) => 2 * out + 6 * home
+  }
+
+  (quarters + 3) / 4
+}
+
+// Every tree stands on a whole meter, so nothing is really rounded here.
+fn glide_length(from: Stop, to: Stop, wind: Wind?) -> Int {
+  require from.x < to.x
+  claim result == counted_length(from, to, wind) and result > 0
+
+  blowing = wind else return to.x - from.x
+  out = min(to.x, turn_for_home) - min(from.x, turn_for_home)
+  home = to.x - from.x - out
+  (out * blowing.meter_in(:way_out) + home * blowing.meter_in(:way_home)).ceil_div(100)
+}
+
 // Whether a glide of this ratio, from this height, gets all the way to the next stop.
-spec fn carries(ratio: Int, launch: Int, from: Stop, to: Stop) -> Bool {
-  (launch - to.height) * ratio >= (to.x - from.x) * 100
+spec fn carries(ratio: Int, launch: Int, from: Stop, to: Stop, wind: Wind?) -> Bool {
+  (launch - to.height) * ratio >= counted_length(from, to, wind) * 100
 }
 
 // A glide starts from a place on the animal's own tree, and one that it believes is high enough. It
 // climbs exactly when it believes that even the treetop is too low.
-pub spec fn Leg.follows_estimate(self, believed: Int) -> Bool {
+pub spec fn Leg.follows_estimate(self, believed: Int, wind: Wind?) -> Bool {
   match @crossing {
     :glide(launch, _) =>
-      @from.height <= launch <= @from.top and carries(believed, launch, @from, @to)
-    :climb => not carries(believed, @from.top, @from, @to)
+      @from.height <= launch <= @from.top and carries(believed, launch, @from, @to, wind)
+    :climb => not carries(believed, @from.top, @from, @to, wind)
   }
 }
 
-fn plan_leg(from: Stop, to: Stop, glide: Glide, nerve: Nerve) -> Leg {
+fn plan_leg(from: Stop, to: Stop, glide: Glide, nerve: Nerve, wind: Wind?) -> Leg {
   require from.x < to.x
   claim result.from == from and result.to == to
 
   // An animal attempts only a glide that it estimates it can finish, from a place on its own tree.
   claim if result.crossing is :glide(launch, _) {
-    from.height <= launch <= from.top and carries(estimate(glide, nerve), launch, from, to)
+    from.height <= launch <= from.top and carries(estimate(glide, nerve), launch, from, to, wind)
   }
 
   // It climbs exactly when it estimates that even the treetop is too low.
-  claim (result.crossing is :climb) == not carries(estimate(glide, nerve), from.top, from, to)
+  claim (result.crossing is :climb) == not carries(estimate(glide, nerve), from.top, from, to, wind)
 
   // It goes no higher up its tree than it thinks that it has to.
   claim if result.crossing is :glide(launch, _) {
-    launch == from.height or not carries(estimate(glide, nerve), launch - 1, from, to)
+    launch == from.height or not carries(estimate(glide, nerve), launch - 1, from, to, wind)
   }
 
   // Its real wings, and not its estimate, decide whether it gets there.
   claim if result.crossing is :glide(launch, _) {
-    (result.outcome() == :glided) == carries(glide, launch, from, to)
+    (result.outcome() == :glided) == carries(glide, launch, from, to, wind)
   }
 
   // It lands on the perch, or else as high up the trunk as its real wings carry it.
   claim if result.crossing is :glide(launch, arrival) {
     arrival == to.height
       or (arrival < to.height
-        and (launch - arrival - 1) * glide < (to.x - from.x) * 100 <= (launch - arrival) * glide)
+        and (launch - arrival - 1) * glide
+          < counted_length(from, to, wind) * 100
+          <= (launch - arrival) * glide)
   }
 
   // Only a bold animal ever comes to grief.
@@ -104,7 +134,7 @@ fn plan_leg(from: Stop, to: Stop, glide: Glide, nerve: Nerve) -> Leg {
 
   believed = estimate(glide, nerve)
   if believed == 0 { return Leg { from, to, crossing: :climb } }
-  distance = to.x - from.x
+  distance = glide_length(from, to, wind)
   launch = max(from.height, to.height + height_lost(distance, believed))
   if launch > from.top { return Leg { from, to, crossing: :climb } }
 
@@ -144,10 +174,11 @@ fn stops(perches: Perches) -> List<Stop> {
 pub type Journey {
   pub readonly wings: Wings,
   pub readonly nerve: Nerve,
+  pub readonly wind: Wind?,
   pub readonly legs: List<Leg>,
 }
   claim every leg in @legs {
-    leg.from.x < leg.to.x and leg == plan_leg(leg.from, leg.to, @wings.glide(), @nerve)
+    leg.from.x < leg.to.x and leg == plan_leg(leg.from, leg.to, @wings.glide(), @nerve, @wind)
   }
 
 spec fn Stop.is_at(self, perch: Perch) -> Bool {
@@ -170,11 +201,11 @@ pub spec fn Journey.goes_round(self, perches: [Perch]) -> Bool {
     and every i, perch in perches { @legs[i].to.is_at(perch) and @legs[i + 1].from.is_at(perch) }
 }
 
-pub fn Journey.new(wings: Wings, nerve: Nerve, perches: Perches) -> Journey {
-  claim identical(result.wings, wings) and result.nerve == nerve
+pub fn Journey.new(wings: Wings, nerve: Nerve, perches: Perches, wind: Wind?) -> Journey {
+  claim identical(result.wings, wings) and result.nerve == nerve and result.wind == wind
   claim result.legs.size == perches.all().size + 1
   claim result.goes_round(perches.all())
-  claim every leg in result.legs { leg.follows_estimate(estimate(wings.glide(), nerve)) }
+  claim every leg in result.legs { leg.follows_estimate(estimate(wings.glide(), nerve), wind) }
   claim nerve == :bold or every leg in result.legs { leg.outcome() is :glided | :climbed }
 
   route = stops(perches)
@@ -184,10 +215,10 @@ pub fn Journey.new(wings: Wings, nerve: Nerve, perches: Perches) -> Journey {
     invariant legs.size == i - 1
     invariant every at, leg in legs { leg.from == route[at] and leg.to == route[at + 1] }
 
-    legs.push(plan_leg(route[i - 1], route[i], glide, nerve))
+    legs.push(plan_leg(route[i - 1], route[i], glide, nerve, wind))
   }
 
-  Journey { wings, nerve, legs }
+  Journey { wings, nerve, wind, legs }
 }
 
 pub fn Journey.is_airborne(self) -> Bool {
@@ -197,7 +228,7 @@ pub fn Journey.is_airborne(self) -> Bool {
   not @legs.any(leg => leg.touches_ground())
 }
 
-// The height that's climbed. Crossing the ground counts for half its length.
+// The height that's climbed. Crossing the ground counts for half its length, in any wind.
 fn Leg.effort(self) -> Int {
   match @crossing {
     :climb => (@to.x - @from.x) / 2 + @to.height

@@ -1,3 +1,4 @@
+import ../playing { east_breeze, east_gale, west_breeze, west_gale }
 import ./feather { Feather }
 import ./forest { Perch }
 import ./molt_order
@@ -6,7 +7,7 @@ import ./plumage { Plumage }
 // The gap is 30 m, and there's 15 m of height to spend, so it takes a glide of 2 to 1.
 fn across(glide: Glide, nerve: Nerve, height: Int = 500) -> Leg {
   from = Stop { tree: none, x: 0, height: 1000, top: height + 1500 }
-  plan_leg(from, Stop { tree: none, x: 3000, height, top: 2000 }, glide, nerve)
+  plan_leg(from, Stop { tree: none, x: 3000, height, top: 2000 }, glide, nerve, none)
 }
 
 test "an animal climbs only as high as it thinks that it needs to" {
@@ -38,14 +39,39 @@ test "effort counts the climbs at both ends" {
 test "a journey goes from the roost by every perch and back" {
   wings = Wings(Plumage(molt_order.in_pairs, Feather.grown_on(:feast)), 100)
   perches = Perches([Perch { tree: :larch, height: 8 }, Perch { tree: :ginkgo, height: 12 }])
-  journey = Journey(wings, :sure, perches)
+  journey = Journey(wings, :sure, perches, none)
   expect journey.legs.map(leg => (leg.from.x, leg.to.x)) == [(0, 2300), (2300, 6900), (6900, 9200)]
   expect journey.is_airborne()
-  expect not Journey(wings, :sure, Perches([])).is_airborne()
+  expect not Journey(wings, :sure, Perches([]), none).is_airborne()
 }
 
 test "a glide that just brushes the ferns hasn't crashed" {
   leg = across(200, :bold)
   expect Leg { ..leg, crossing: :glide(1805, 400) }.outcome() == :fell_short
   expect Leg { ..leg, crossing: :glide(1805, 399) }.outcome() == :crashed
+}
+
+fn gap_lengths(trees: [Tree], wind: Wind?) -> List<Int> {
+  route = stops(Perches(trees.map(tree => Perch { tree, height: 10 })))
+  List.filled_by(route.size - 1, gap => glide_length(route[gap], route[gap + 1], wind))
+}
+
+test "a gap counts for more against the wind, and for less with it" {
+  expect gap_lengths([:ginkgo, :redwood], none) == [2300, 2300, 4600]
+  expect gap_lengths([:ginkgo, :redwood], east_breeze) == [2875, 2875, 3450]
+  expect gap_lengths([:ginkgo, :redwood], west_breeze) == [1725, 1725, 5750]
+  expect gap_lengths([:ginkgo, :redwood], east_gale) == [3450, 3450, 2300]
+  expect gap_lengths([:ginkgo, :redwood], west_gale) == [1150, 1150, 6900]
+}
+
+test "a gap that passes the redwood counts each part by its own half" {
+  expect gap_lengths([:ginkgo, :cypress, :nutmeg], east_breeze) == [2875, 3775, 1650, 900]
+  expect gap_lengths([:ginkgo, :cypress, :nutmeg], west_gale) == [1150, 2950, 3300, 1800]
+  expect gap_lengths([], east_gale) == [9200]
+}
+
+test "crossing the ground costs the same in any wind" (wind: Wind?) {
+  bare = Wings(Plumage(molt_order.in_pairs, none), 100)
+  journey = Journey(bare, :sure, Perches([Perch { tree: :ginkgo, height: 12 }]), wind)
+  expect journey.legs.map(leg => leg.effort()) == [1150 + 1200, 3450 + 1000]
 }

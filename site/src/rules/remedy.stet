@@ -11,7 +11,7 @@ pub data Remedy { from: Stop, to: Stop, cure: Cure }
 // Whether every flier gets across the gap that ends at this tree.
 spec fn all_reach(game: Game, end: Tree) -> Bool {
   every member in game.flock {
-    if member.journey(game.perches) is some(trip) {
+    if member.journey(game.perches, game.wind()) is some(trip) {
       every leg in trip.legs { leg.to.tree != end or leg.clears_ferns() }
     }
   }
@@ -20,7 +20,7 @@ spec fn all_reach(game: Game, end: Tree) -> Bool {
 // Whether some flier goes from one of these stops to the other, and touches the ground on the way.
 spec fn grounds_anyone(game: Game, from: Stop, to: Stop) -> Bool {
   any member in game.flock {
-    member.journey(game.perches) is some(trip)
+    member.journey(game.perches, game.wind()) is some(trip)
       and any leg in trip.legs { leg.from == from and leg.to == to and not leg.clears_ferns() }
   }
 }
@@ -28,7 +28,7 @@ spec fn grounds_anyone(game: Game, from: Stop, to: Stop) -> Bool {
 pub fn for_week(game: Game) -> Remedy? {
   // There's a remedy exactly when somebody touches the ground, and it's for the first such gap.
   claim every member in game.flock {
-    if member.journey(game.perches) is some(trip) {
+    if member.journey(game.perches, game.wind()) is some(trip) {
       every leg in trip.legs {
         leg.clears_ferns() or (result is some(remedy) and remedy.from.x <= leg.from.x)
       }
@@ -68,7 +68,7 @@ pub fn for_week(game: Game) -> Remedy? {
 // A chick in the nest has no journey, and so no legs.
 fn grounded_legs(game: Game) -> List<Leg> {
   claim every member in game.flock {
-    if member.journey(game.perches) is some(trip) {
+    if member.journey(game.perches, game.wind()) is some(trip) {
       every leg in trip.legs { leg.clears_ferns() or result.has(leg) }
     }
   }
@@ -76,7 +76,7 @@ fn grounded_legs(game: Game) -> List<Leg> {
   claim every leg in result { grounds_anyone(game, leg.from, leg.to) }
 
   game.flock
-    .flat_map(member => member.journey(game.perches)?.legs else [])
+    .flat_map(member => member.journey(game.perches, game.wind())?.legs else [])
     .filter(leg => leg.touches_ground())
 }
 

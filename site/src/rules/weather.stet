@@ -13,10 +13,30 @@ pub table Direction | label: Str {
   west              | "West"
 }
 
-pub type Strength = breeze | gale
+// `push` is how much it lengthens a meter against it, and shortens one with it, as a percentage.
+pub table Strength | push: Int {
+  breeze           | 25
+  gale             | 50
+}
+
+// The round turns for home at the redwood.
+pub table Half | label: Str {
+  way_out      | "the way out"
+  way_home     | "the way home"
+}
 
 // Calm air is a `Wind?` that's none.
 pub data Wind { from: Direction, strength: Strength }
+
+// The half of the round in which it's against the flock. It's behind them in the other.
+pub fn Wind.headwind_half(self) -> Half {
+  if @from == :east { :way_out } else { :way_home }
+}
+
+// What a meter counts as in this half, in centimeters.
+pub fn Wind.meter_in(self, half: Half) -> Int {
+  if half == @headwind_half() { 100 + @strength.push } else { 100 - @strength.push }
+}
 
 pub data Spell { first_week: Int, wind: Wind }
 

@@ -16,7 +16,7 @@ pub view Nursery() {
       for egg, future in clutch key egg { <Egg egg={egg} chick={future}/> }
     </div>
     <Legend>
-      "The bars show a year of its glides as an adult, on feasts and with these perches."
+      "The bars show a year of its glides as an adult, on feasts, with these perches and in calm air."
     </Legend>
   } else {
     // The choice starts over whenever an animal comes or goes.
@@ -32,7 +32,7 @@ view Egg(egg: Int, chick: Animal) {
     </header>
     <Traits genes={chick.genes}/>
     // Its first molt may be most of a year away, so its first year could flatter it.
-    <YearAhead id="egg-year-{egg}" animal={chick.grown_up(keeper.current.week)}/>
+    <YearAhead id="egg-year-{egg}" animal={chick.grown_up(keeper.current.week)} feels_wind={false}/>
   </section>
 }
 

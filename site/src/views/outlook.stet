@@ -9,9 +9,10 @@ import ./words
 const tallest = 580
 
 // Tab stops at one bar, and the arrows move along the rest. `id` tells the page's charts apart.
-pub view YearAhead(id: HtmlName, animal: Animal) {
+pub view YearAhead(id: HtmlName, animal: Animal, feels_wind: Bool = true) {
   var cursor: Size = 0
-  live weeks = animal.year_ahead(keeper.current.week, keeper.current.perches)
+  live seed: u32? = if feels_wind { keeper.current.seed } else { none }
+  live weeks = animal.year_ahead(keeper.current.week, keeper.current.perches, @seed)
   live grounded = @weeks.count(week => week.is_grounded)
 
   fn step(event: KeyEvent) {

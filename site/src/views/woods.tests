@@ -106,7 +106,7 @@ test "an animal in the air has the same gaps as its close-up" {
   tab = open_game(game)
   tab.click("Fly the week")
   wait(3250ms)
-  journey = game.flock[rank].journey(game.perches) else panic("a founder has fledged")
+  journey = game.flock[rank].journey(game.perches, game.wind()) else panic("a founder has fledged")
   (move, share) =
     motion.progress(motion.trip(journey, rank), seconds) else panic("it isn't home yet")
   expect move.gait == :gliding
@@ -119,7 +119,8 @@ test "the faint likeness on a path has the gaps of the animal that's selected" {
   tab = open_game(game)
   for rank, painted in [[false, true], [true, true]] {
     tab.click("Look at {game.flock[rank].name}")
-    journey = game.flock[rank].journey(game.perches) else panic("a founder has fledged")
+    journey =
+      game.flock[rank].journey(game.perches, game.wind()) else panic("a founder has fledged")
     glide = motion.moves(journey).first_where(move => move.gait == :gliding) else panic("it glides")
     expect wingtips(tab, "#plans", glide, 0.28, reaches[rank]) == painted
   }
