@@ -2,6 +2,7 @@
 import ./rules/game { Forecast, Game, Outing }
 import ./rules/journey { Stop }
 import ./rules/remedy { Remedy }
+import ./rules/weather { Wind }
 
 pub data Advice { key text: Text, is_warning: Bool }
 
@@ -35,7 +36,17 @@ pub fn about(game: Game, forecast: Forecast) -> List<Advice> {
     })
   }
 
+  spell = weather.current_or_next(game.seed, game.week)
+  if spell.first_week == game.week {
+    found.push(Advice { text: announce(spell.wind), is_warning: false })
+  }
+
   found
+}
+
+fn announce(wind: Wind) -> Text {
+  article = if wind.from == :east { "An" } else { "A" }
+  "{article} {wind.from.name} {wind.strength.name} is against them on {wind.headwind_half().label}."
 }
 
 fn name_of(stop: Stop) -> Str { stop.tree?.label else "Roost" }

@@ -1,10 +1,9 @@
-import ./playing { east_breeze, east_gale, easy_round, spring_in, west_gale }
+import ./playing { east_breeze, east_gale, easy_round, spring_in, west_breeze, west_gale }
 import ./rules/animal { Animal }
 import ./rules/feather { Meal }
 import ./rules/forest { Perch, Perches, Tree }
 import ./rules/genes { Genes }
 import ./rules/nest
-import ./rules/weather { Wind }
 
 fn texts(game: Game) -> List<Text> { about(game, game.forecast()).map(note => note.text) }
 
@@ -120,6 +119,40 @@ test "the fix is for this week's wind" {
     == ["Fern will touch the ground. Lower the Cypress perch to 8 m."]
   expect texts(spring_in(west_gale, past_the_redwood))
     == ["Plum and Fern will touch the ground. Lower the Nutmeg perch to 7 m."]
+}
+
+test "a spell's first week adds which way it's against them" {
+  (wind, said) = each(
+    (east_breeze, "An east breeze is against them on the way out."),
+    (west_breeze, "A west breeze is against them on the way home."),
+    (east_gale, "An east gale is against them on the way out."),
+    (west_gale, "A west gale is against them on the way home."),
+  )
+
+  second_week = spring_in(wind, [(:ginkgo, 10), (:redwood, 10), (:larch, 10)])
+  expect texts(Game { ..second_week, week: second_week.week - 1 }) == texts(second_week) + [said]
+}
+
+// Some of these seeds have a spell that starts just as the same wind ends, in the season before.
+test "every spell is announced, in its first week and no other" {
+  var back_to_back = 0
+  for seed in u32(0)..50 {
+    for week in 18..72 {
+      (last, now, next) = (
+        weather.wind_in(seed, week - 1),
+        weather.wind_in(seed, week),
+        weather.wind_in(seed, week + 1),
+      )
+
+      is_first =
+        now is not none and next is not none and week % 6 != 5 and (last is none or week % 6 == 0)
+      game = Game { ..easy_round(8), seed, week }
+      expect texts(game).any(text => text.contains(" is against them ")) == is_first
+      if is_first and last == now { back_to_back += 1 }
+    }
+  }
+
+  expect back_to_back > 0
 }
 
 // Whether anyone touches the ground in each gap of the week's round.

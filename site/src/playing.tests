@@ -46,6 +46,8 @@ pub fn fly_weeks(tab: BrowserTab, weeks: Int) {
 
 pub fn date(tab: BrowserTab) -> Text { tab.texts(css(".date"))[0] }
 
+pub fn wind_report(tab: BrowserTab) -> Text { tab.texts(css(".wind"))[0] }
+
 pub fn serve(tab: BrowserTab, name: Str, meal: Meal) {
   tab.click(css("[aria-label=\"{name}'s meal\"] button:nth-child({Int(meal) + 1})"))
 }

@@ -1,4 +1,9 @@
 .date { font: 700 1.2rem var(--font-heading) }
+
+/* It's as wide as its longest words, so that the page doesn't wrap anew from week to week. */
+.wind { min-width: 14.5em }
+.blowing { font-weight: 700 }
+
 .larder { display: grid; line-height: 1.25; min-width: 13.5rem; padding-left: 16px; border-left: 1px solid #bfb397 }
 
 .flight-bar { display: flex; flex-wrap: wrap; align-items: center; gap: 8px; padding: 6px 14px; min-height: 56px }

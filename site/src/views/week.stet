@@ -1,12 +1,16 @@
-// The date, the larder and the buttons that move time on.
+// The date, the wind, the larder and the buttons that move time on.
 import icons { Icon }
 import ../keeper
 import ../rules/calendar
 import ../rules/game { larder_size }
+import ./words
 
 pub view Almanac() {
   <p class="date">
     "Year {calendar.year_of(keeper.current.week)} · {calendar.name_of(keeper.current.week)}"
+  </p>
+  <p class="wind" class.blowing={keeper.current.wind() is not none}>
+    {words.wind_report(keeper.current)}
   </p>
   <p class="larder">
     <b>"Larder {keeper.current.larder} of {larder_size}"</b>

@@ -1,5 +1,5 @@
 import test_tabs { BoundingBox, css, open_tab, wait }
-import ../playing { date, easy_round, fly_weeks, open_game, point, press_at }
+import ../playing { date, easy_round, fly_weeks, open_game, point, press_at, wind_report }
 import ../rules/game { Game }
 
 with test_tabs
@@ -142,4 +142,28 @@ test "at every width, the buttons that fly stay out of Skip's column" {
   }
 
   expect crowded.is_empty()
+}
+
+// Seed 1 has an east breeze in Autumn 3 and 4 of Year 2. Nobody molts in the weeks before it.
+test "flying the season stops before a spell, and flies it only when pressed again" {
+  set_time_limit(180s)
+  tab = open_game(Game { ..easy_round(8), week: 36, goals_met: [:week_aloft] })
+  expect wind_report(tab) == "Calm. East breeze in 2 weeks"
+  tab.click("Fly the season")
+  wait(15s)
+  expect date(tab) == "Year 2 · Autumn 3" and not tab.is_visible("Skip")
+  expect wind_report(tab) == "East breeze"
+  expect tab.texts(css(".advice p")) == ["An east breeze is against them on the way out."]
+
+  tab.click("Fly the season")
+  wait(20s)
+  expect date(tab) == "Year 2 · Winter 1" and wind_report(tab) == "East breeze"
+}
+
+test "the wind that's shown during a flight is the one that's being flown" {
+  tab = open_game(Game { ..easy_round(8), week: 27 })
+  tab.click("Fly the week")
+  expect wind_report(tab) == "West breeze"
+  tab.click("Skip")
+  expect wind_report(tab) == "Calm. West breeze in 6 weeks"
 }

@@ -3,9 +3,10 @@ import ../rules/anatomy { Socket }
 import ../rules/animal { Animal }
 import ../rules/calendar
 import ../rules/feather { Feather, weeks_to_grow }
-import ../rules/game { Outing }
+import ../rules/game { Game, Outing }
 import ../rules/genes { Genes }
 import ../rules/journey { Journey, Nerve }
+import ../rules/weather { Wind }
 import ../rules/wings { Wings }
 
 pub fn ratio(glide: Int) -> Text { "{glide / 100}.{glide % 100 / 10}" }
@@ -46,6 +47,15 @@ pub table judgment(nerve: Nerve) -> Str {
   :wary => "Wary: underrates its glide"
   :sure => "Sure: knows its glide"
   :bold => "Bold: overrates its glide"
+}
+
+pub fn wind_name(wind: Wind) -> Text { "{wind.from.label} {wind.strength.name}" }
+
+// This week's wind, or in a calm week the next spell.
+pub fn wind_report(game: Game) -> Text {
+  if game.wind() is some(wind) { return wind_name(wind) }
+  next = weather.current_or_next(game.seed, game.week)
+  "Calm. {wind_name(next.wind)} in {(next.first_week - game.week).with_noun("week", "weeks")}"
 }
 
 pub fn week_of(outing: Outing) -> Text {
