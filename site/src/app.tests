@@ -1,6 +1,6 @@
 import json
 import test_tabs { BrowserTab, css, open_blank_tab, open_tab }
-import ./playing { date, easy_round, fly_weeks, open_game, serve }
+import ./playing { date, easy_round, fly_weeks, open_game, serve, wind_report }
 import ./rules/game { Game }
 import ./rules/nest
 
@@ -144,4 +144,38 @@ test "only Dismiss takes the notice away, and a first visit has none" {
   tab.click("Dismiss")
   fly_weeks(tab, 1)
   expect not tab.is_visible(notice) and not tab.is_visible("Download the old save")
+}
+
+// Nothing is saved under "game" until the first move, so the new game's luck has to be kept apart.
+test "a new game's wind is the same after a reload and in another tab, even before any move" {
+  set_time_limit(180s)
+  is_spoiled = each(false, true)
+  tab = if is_spoiled { open_saved("spoiled") } else { open_tab("/") }
+  foretold = wind_report(tab)
+  expect foretold.starts_with("Calm. ") and foretold.contains(" breeze in 2")
+  for _ in 0..4 {
+    tab.reload()
+    expect wind_report(tab) == foretold and tab.is_visible(notice) == is_spoiled
+  }
+
+  expect wind_report(open_tab("/")) == foretold
+  serve(tab, "Soot", :feast)
+  tab.reload()
+  expect wind_report(tab) == foretold
+}
+
+test "starting over draws new winds, and a reload keeps them" {
+  set_time_limit(180s)
+  tab = open_tab("/")
+  var reports = Set<Text>()
+  for _ in 0..4 {
+    tab.click("New game")
+    tab.click("Start over")
+    foretold = wind_report(tab)
+    tab.reload()
+    expect wind_report(tab) == foretold
+    reports.add(foretold)
+  }
+
+  expect reports.size > 1
 }

@@ -13,7 +13,7 @@ const save_key = "game"
 // A perch in the player's hand, and the others that stay where they are.
 data Drag { pointer: Int, held: Perch, others: Perches }
 
-var first_seed = new_seed()
+var drawn_seed = new_seed()
 var drag: Drag? = none
 var selected_id = 0
 
@@ -25,7 +25,9 @@ var is_flying_season = false
 // The text of a save that a new game has stood in for. The next move replaces it in storage.
 pub var unread_save: Text? = none
 
-live saved = storage.slot(save_key, Game(@first_seed), on.outside_change: settle())
+// A first game isn't saved until its first move, but its winds are on show before that.
+live first_seed = storage.slot("first_seed", @drawn_seed, shows_notice: false)
+live saved = storage.slot(save_key, Game(@first_seed.value), on.outside_change: settle())
 
 // The page shows what a drag would do, but nothing is saved until the perch is hung.
 pub live current = if @drag is some(drag) {
@@ -45,6 +47,12 @@ pub live selected = @forecast.outings.first_where(outing => outing.animal.id == 
   else @forecast.outings[0]
 
 fn new_seed() -> u32 { u32(Random.below(1_000_000_000)) }
+
+task keep_first_seed {
+  run while @saved.found is none and @first_seed.found is none
+
+  @first_seed.set(@drawn_seed)
+}
 
 // If the slot has read a game before, it goes on with that one, and there's no new game to explain.
 task keep_unread_save {
