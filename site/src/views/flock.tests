@@ -1,5 +1,5 @@
-import test_tabs { css, role, wait }
-import ../playing { easy_round, fly_weeks, open_game, serve }
+import test_tabs { BrowserTab, css, role, wait }
+import ../playing { east_gale, easy_round, fly_weeks, open_game, serve, spring_in }
 import ../rules/forest { Perch, Perches }
 import ../rules/game { Game }
 
@@ -67,4 +67,43 @@ test "the keyboard can read a week of the year ahead" {
   for _ in 0..11 { tab.press("right") }
   wait(500ms)
   expect tab.texts(role(:tooltip)) == ["Summer 6: 1.8 to 1"]
+}
+
+// What's said of the bars that match, in the year ahead of the animal in this row.
+fn bars(tab: BrowserTab, row: Int, matching: Str, attribute: Str) -> List<Text> {
+  var found = List<Text>()
+  for place in 1..=24 {
+    bar = css("tbody tr:nth-child({row}) .year {matching}:nth-child({place})")
+    if tab.count(bar) == 1 and tab.attribute(bar, attribute) is some(text) { found.push(text) }
+  }
+
+  found
+}
+
+// Seed 1 has two west breezes, then two east breezes, and then an east gale.
+test "windy weeks are marked by their direction, and their tips end with the wind" {
+  set_time_limit(120s)
+  tab = open_game(Game { ..easy_round(8), week: 27 })
+  expect bars(tab, 1, ".west", "data-tip") == [
+    "Spring 4: 4.0 to 1, west breeze",
+    "Summer 5: 4.0 to 1, west breeze",
+    "Summer 6: 4.0 to 1, west breeze",
+  ]
+  expect bars(tab, 1, ".east", "data-tip") == [
+    "Autumn 3: 4.0 to 1, east breeze",
+    "Autumn 4: 4.0 to 1, east breeze",
+    "Winter 1: 4.0 to 1, east breeze",
+    "Winter 2: 4.0 to 1, east breeze",
+    "Spring 2: 4.0 to 1, east gale",
+    "Spring 3: 3.3 to 1, east gale",
+  ]
+  expect tab.count(css(".legend .east, .legend .west")) == 2
+}
+
+// The second gap takes 23 m in a drop of 8, which a gale makes 34.5 m.
+test "each bar is grounded by its own week's wind" {
+  set_time_limit(120s)
+  tab = open_game(spring_in(east_gale, [(:ginkgo, 10), (:redwood, 13), (:larch, 10)]))
+  expect bars(tab, 2, "", "aria-label")[..2]
+    == ["Spring 3: 3.6 to 1, east gale, grounded", "Spring 4: 3.6 to 1"]
 }

@@ -15,7 +15,7 @@ pub view Nursery() {
     <div class="cards">
       for egg, future in clutch key egg { <Egg egg={egg} chick={future}/> }
     </div>
-    <Legend>
+    <Legend has_wind={false}>
       "The bars show a year of its glides as an adult, on feasts, with these perches and in calm air."
     </Legend>
   } else {

@@ -84,3 +84,21 @@ test "however the flock changes, both parents are in it" {
     expect ids.has(tab.value("First parent")) and ids.has(tab.value("Second parent"))
   }
 }
+
+// At these perches, a gale would ground the chicks in weeks that calm air doesn't.
+test "an egg's bars stay in calm air, and their legend says so" {
+  set_time_limit(120s)
+  var game = easy_round(13)
+  nest.lay(edit game, 0, 1)
+  var grounded = List<Int>()
+  for week in [0, 48] {
+    tab = open_game(Game { ..game, week })
+    expect tab.count(css(".year .east, .year .west")) == (if week == 0 { 0 } else { 3 * 8 })
+    tab.click("Nest")
+    expect tab.count(css(".east, .west")) == 0 and tab.has_text(css(".legend"), "in calm air")
+    grounded.push(tab.count(css(".year .grounded")))
+    tab.close()
+  }
+
+  expect grounded[0] == grounded[1] and grounded[0] < 3 * 24
+}

@@ -1,12 +1,18 @@
 // A bar for each of an animal's next 24 weeks, as tall as its glide.
 import widgets/list_keys
 import ../keeper
-import ../rules/animal { Animal }
+import ../rules/animal { Animal, Outlook }
 import ../rules/calendar
 import ./words
 
 // A glide of this ratio fills the chart's height.
 const tallest = 580
+
+fn tip_for(outlook: Outlook) -> Text {
+  glide = "{calendar.name_of(outlook.week)}: {words.ratio(outlook.glide)} to 1"
+  wind = outlook.wind else return glide
+  "{glide}, {words.wind_name(wind).lower_ascii()}"
+}
 
 // Tab stops at one bar, and the arrows move along the rest. `id` tells the page's charts apart.
 pub view YearAhead(id: HtmlName, animal: Animal, feels_wind: Bool = true) {
@@ -30,7 +36,7 @@ pub view YearAhead(id: HtmlName, animal: Animal, feels_wind: Bool = true) {
     on.keydown={step(event)}
   >
     for place, outlook in @weeks key place {
-      tip = "{calendar.name_of(outlook.week)}: {words.ratio(outlook.glide)} to 1"
+      tip = tip_for(outlook)
       <span
         id="{id}-{place}"
         role="img"
@@ -38,6 +44,8 @@ pub view YearAhead(id: HtmlName, animal: Animal, feels_wind: Bool = true) {
         tabindex={if place == @cursor { 0 } else { -1 }}
         class.growing={outlook.is_growing}
         class.grounded={outlook.is_grounded}
+        class.east={outlook.wind?.from == :east}
+        class.west={outlook.wind?.from == :west}
         class.season-start={outlook.week % calendar.weeks_in_season == 0}
         style.background-size="100% {max(8, outlook.glide * 100 / tallest)}%"
         data-tip={tip}
@@ -47,11 +55,15 @@ pub view YearAhead(id: HtmlName, animal: Animal, feels_wind: Bool = true) {
   </div>
 }
 
-pub view Legend(children: view()) {
+pub view Legend(children: view(), has_wind: Bool = true) {
   <p class="legend">
     children()
     <span><i></i>"Fully feathered"</span>
     <span><i class="growing"></i>"Growing feathers"</span>
     <span><i class="grounded"></i>"Grounded"</span>
+    if has_wind {
+      <span><i class="east"></i>"East wind"</span>
+      <span><i class="west"></i>"West wind"</span>
+    }
   </p>
 }
