@@ -36,6 +36,7 @@ pub live current = if @drag is some(drag) {
   @replayed else @saved.value
 }
 
+pub live wind = @current.wind()
 pub live forecast = @current.forecast()
 pub live notes = advice.about(@current, @forecast)
 live week_seconds = motion.week_seconds(@forecast.outings)

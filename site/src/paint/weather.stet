@@ -3,6 +3,8 @@ import browser
 import random
 import ../rules/animal { Animal }
 import ../rules/calendar { Season }
+import ../rules/weather { Wind }
+import ./gusts
 import ./shapes { Pen, mix, oval }
 import ./stage { ground, width }
 
@@ -16,25 +18,28 @@ table flurry_of(season: Season) -> Flurry {
   :winter => Flurry { color: "#ffffff", count: 70, length: 2.2, breadth: 2.2, fall: 36.0 }
 }
 
-pub fn paint(pen: Pen, season: Season, clock: F64) {
+pub fn paint(pen: Pen, season: Season, wind: Wind?, clock: F64) {
   flurry = flurry_of(season)
   var rng = random.new(7)
   pen.fill_style = flurry.color
   for _ in 0..flurry.count {
     time = clock * mix(0.6, 1.3, rng.float()) + rng.float() * 100.0
-    x = (rng.float() * width + time * 9.0 + time.sin() * 14.0).floor_mod(width)
+    start = rng.float() * width
+    x = if wind is some(blowing) { gusts.carried(blowing, start, time) } else { (start + time * 9.0 + time.sin() * 14.0).floor_mod(width) }
     oval(pen, x, (time * flurry.fall).floor_mod(ground), flurry.length, flurry.breadth, tilt: time)
   }
 }
 
 // One feather rocks down from the roost for each of the animal's empty sockets.
-pub fn paint_shed_feathers(pen: Pen, animal: Animal, clock: F64) {
+pub fn paint_shed_feathers(pen: Pen, animal: Animal, wind: Wind?, clock: F64) {
   if animal.is_nestling() { return }
+  is_blown_back = wind?.headwind_half() == :way_out
   var rng = random.new(animal.id)
   for _ in 0..animal.plumage.feathers.count(held => held is none) {
     share = (clock / 9.0 + rng.float()).floor_mod(1.0)
     swing = (share * 22.0).sin()
-    at = stage.at(2.0 + share * mix(3.0, 8.0, rng.float()) + swing, mix(19.0, 3.0, share))
+    drift = if is_blown_back { 1.0 - share } else { share }
+    at = stage.at(2.0 + drift * mix(3.0, 8.0, rng.float()) + swing, mix(19.0, 3.0, share))
     pen.fill_style = "hsl({animal.genes.hue} 50% 30% / {min(share, 1.0 - share) * 8.0})"
     oval(pen, at.x, at.y, 11.0, 2.6, tilt: -swing * 0.6)
   }

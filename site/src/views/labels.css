@@ -1,11 +1,11 @@
 /* A cqw is a hundredth of the forest's width. The words shrink with it, but only so far. */
-.names, .perch-label { font-weight: 600; line-height: 1; white-space: nowrap }
+.names, .perch-label, .wind-label { font-weight: 600; line-height: 1; white-space: nowrap }
 
 .names { position: relative; font-size: max(11px, 1.33cqw); color: #f3eedb }
 .names span { position: absolute; top: -1.47cqw; translate: -50% -50% }
 .names span:is(:first-child, :last-child) { color: #f7d483 }
 
-.perch-label {
+.perch-label, .wind-label {
   position: absolute;
   display: flex;
   gap: 0.3em;
@@ -17,6 +17,11 @@
   font-size: max(10px, 1.17cqw);
 }
 .faint { opacity: 0.6 }
+
+/* Each is over the middle of its half, and above the highest perch. */
+.wind-label { top: 1cqw; left: 27cqw; align-items: center; font-size: max(11px, 1.33cqw) }
+.wind-label.home { left: 73cqw }
+.wind-label :global(svg) { width: 1em; height: 1em; stroke-width: 3 }
 
 /* The closest trees are 11cqw apart, which is now too little for a perch's label on one line. */
 @container (max-width: 860px) {

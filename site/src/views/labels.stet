@@ -1,9 +1,11 @@
 // The forest's words, which are markup that lies over its canvases.
+import icons { Icon }
 import ../paint/colors
 import ../paint/shapes { Point }
 import ../paint/stage
 import ../rules/calendar { Season }
 import ../rules/forest { Perch, Tree }
+import ../rules/weather { Half, Wind }
 
 // A length on the stage, as a percentage of the forest's width.
 fn share(length: F64) -> F64 { length * 100.0 / stage.width }
@@ -32,4 +34,21 @@ pub view PerchLabel(perch: Perch, season: Season, is_faint: Bool = false) {
   >
     <span>"{perch.height} m"</span><i>"·"</i><span>"{perch.food(season)} food"</span>
   </div>
+}
+
+pub view WindLabels(wind: Wind) {
+  for half in Half.all {
+    is_headwind = half == wind.headwind_half()
+    name = if is_headwind { "Headwind" } else { "Tailwind" }
+    <div
+      class="wind-label"
+      class.home={half == :way_home}
+      role="img"
+      aria-label="{name} on {half.label}"
+    >
+      if is_headwind { <Icon name={icons.arrow_left}/> }
+      <span>{name}</span>
+      if not is_headwind { <Icon name={icons.arrow_right}/> }
+    </div>
+  }
 }

@@ -1,5 +1,7 @@
 import test_tabs { BoundingBox, BrowserTab, css }
-import ../playing { open_game, point }
+import ../playing {
+  east_breeze, east_gale, fly_weeks, open_game, point, spring_in, west_breeze, west_gale,
+}
 import ../rules/forest { Perch, Perches, Tree }
 import ../rules/game { Game }
 
@@ -30,13 +32,13 @@ fn is_inside(inner: BoundingBox, outer: BoundingBox) -> Bool {
 }
 
 // Each span is one line with no leading, so its height is the size of its type.
-fn expect_legible(tab: BrowserTab) {
-  words = tab.bounding_boxes(css(".names span, .perch-label span"))
-  expect words.size == 9 + 3 * 2
+fn expect_legible(tab: BrowserTab, wind_labels: Int = 0) {
+  words = tab.bounding_boxes(css(".names span, .perch-label span, .wind-label span"))
+  expect words.size == 9 + 3 * 2 + wind_labels
   for word in words { expect word.height >= 10.0 }
 
   woods = tab.bounding_box(css(".woods"))
-  labels = tab.bounding_boxes(css(".names span, .perch-label"))
+  labels = tab.bounding_boxes(css(".names span, .perch-label, .wind-label"))
   for boxes in [words, labels] {
     for i, one in boxes {
       expect is_inside(one, woods)
@@ -58,6 +60,8 @@ test "on a phone, three low perches side by side can be read, and so can every t
   expect_legible(tab)
 }
 
+const widths: List<Int> = List.filled_by(19, step => 390 + 40 * step) + [1200, 1300, 1700]
+
 // Neighbors at one height are the most crowded. The lowest perches are nearest to the names, and
 // high ones in a tree's best season have the longest labels.
 test "at every width from a phone's up, each label can be read, and is on its own tree" {
@@ -70,7 +74,7 @@ test "at every width from a phone's up, each label can be read, and is on its ow
   )
 
   tab = open_game(game)
-  for width in List.filled_by(19, step => 390 + 40 * step) + [1200, 1300, 1700] {
+  for width in widths {
     tab.resize(width, 800)
     expect_legible(tab)
 
@@ -81,5 +85,35 @@ test "at every width from a phone's up, each label can be read, and is on its ow
       trunk = forest.x + forest.width * (4.0 + F64(trunks[i])) / 100.0
       expect (label.x + label.width / 2.0 - trunk).abs() < 4.0
     }
+  }
+}
+
+test "the halves are labeled by the wind, until it drops" {
+  set_time_limit(120s)
+  (wind, out, home) = each(
+    (east_breeze, "Headwind", "Tailwind"),
+    (west_breeze, "Tailwind", "Headwind"),
+    (east_gale, "Headwind", "Tailwind"),
+    (west_gale, "Tailwind", "Headwind"),
+  )
+
+  tab = open_game(spring_in(wind, [(:redwood, 10)]))
+  expect tab.texts(css(".wind-label span")) == [out, home]
+  fly_weeks(tab, 1)
+  expect tab.count(css(".wind-label")) == 0
+}
+
+// The perches are as high as they go, and two of them are right under the wind's labels.
+test "at every width, the wind's labels can be read, and each is over its own half" {
+  set_time_limit(180s)
+  tab = open_game(spring_in(east_gale, [(:ginkgo, 21), (:redwood, 23), (:larch, 22)]))
+  for width in widths {
+    tab.resize(width, 800)
+    expect_legible(tab, wind_labels: 2)
+
+    forest = tab.bounding_box(css("#forest"))
+    redwood = forest.x + forest.width / 2.0
+    labels = tab.bounding_boxes(css(".wind-label"))
+    expect labels[0].x + labels[0].width < redwood < labels[1].x
   }
 }

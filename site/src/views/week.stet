@@ -9,7 +9,7 @@ pub view Almanac() {
   <p class="date">
     "Year {calendar.year_of(keeper.current.week)} · {calendar.name_of(keeper.current.week)}"
   </p>
-  <p class="wind" class.blowing={keeper.current.wind() is not none}>
+  <p class="wind" class.blowing={keeper.wind is not none}>
     {words.wind_report(keeper.current)}
   </p>
   <p class="larder">

@@ -1,4 +1,4 @@
 .woods { position: relative; container-type: inline-size }
-#plans, #forest { position: absolute; inset: 0; touch-action: none }
+#air, #plans, #forest { position: absolute; inset: 0; touch-action: none }
 .aimed { cursor: pointer }
 .held { cursor: grabbing }

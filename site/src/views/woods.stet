@@ -1,15 +1,16 @@
 // The forest is three canvases, one on top of another, so that only what moves is painted each
-// frame.
+// frame. A windy week has a fourth, for the air, which lies under the paths and the labels.
 import browser
 import ../keeper
 import ../paint/fliers
+import ../paint/gusts
 import ../paint/plans
 import ../paint/scenery
 import ../paint/shapes { Pen, Point }
 import ../paint/stage
 import ../paint/weather
 import ../rules/forest { Perch }
-import ./labels { PerchLabel, TreeNames }
+import ./labels { PerchLabel, TreeNames, WindLabels }
 
 // Where a click would hang a perch.
 var aimed: Perch? = none
@@ -33,20 +34,27 @@ fn wipe(pen: Pen) {
   pen.scale(@sharpness, @sharpness)
 }
 
-fn animate(canvas: HTMLCanvasElement) {
+fn animate(canvas: HTMLCanvasElement, paint_frame: fn(Pen, F64)) {
   pen = canvas.get_context("2d") else return
-  is_calm = Window.matches_media("(prefers-reduced-motion: reduce)")
+  is_still = Window.matches_media("(prefers-reduced-motion: reduce)")
   var clock = 0.0
   loop {
     wipe(pen)
-    weather.paint(pen, keeper.current.season(), clock)
-    for rank, outing in keeper.forecast.outings {
-      weather.paint_shed_feathers(pen, outing.animal, clock)
-      fliers.paint(pen, outing, rank, keeper.flown_seconds, clock)
-    }
-
+    paint_frame(pen, clock)
     now = await Window.next_frame()
-    if not is_calm { clock = now / 1000.0 }
+    if not is_still { clock = now / 1000.0 }
+  }
+}
+
+fn paint_air(pen: Pen, clock: F64) {
+  if keeper.wind is some(wind) { gusts.paint(pen, wind, clock) }
+}
+
+fn paint_life(pen: Pen, clock: F64) {
+  weather.paint(pen, keeper.current.season(), keeper.wind, clock)
+  for rank, outing in keeper.forecast.outings {
+    weather.paint_shed_feathers(pen, outing.animal, keeper.wind, clock)
+    fliers.paint(pen, outing, rank, keeper.flown_seconds, clock)
   }
 }
 
@@ -104,8 +112,18 @@ pub view Woods() {
 
   <div class="woods">
     <canvas id="scenery" width={@pixels_across} height={@pixels_down} aria-hidden="true"></canvas>
+    if keeper.wind is not none {
+      <canvas
+        id="air"
+        width={@pixels_across}
+        height={@pixels_down}
+        aria-hidden="true"
+        on.mount={await animate(element, paint_air)}
+      ></canvas>
+    }
     <canvas id="plans" width={@pixels_across} height={@pixels_down} aria-hidden="true"></canvas>
     <TreeNames season={@season}/>
+    if keeper.wind is some(wind) { <WindLabels wind={wind}/> }
     for perch in keeper.current.perches.all() { <PerchLabel perch={perch} season={@season}/> }
     if @previewed is some(perch) {
       <PerchLabel perch={perch} season={@season} is_faint={true}/>
@@ -123,7 +141,7 @@ pub view Woods() {
       on.pointerup={keeper.finish_drag(event.id)}
       on.pointercancel={keeper.cancel_drag()}
       on.pointerleave={@aimed = none}
-      on.mount={await animate(element)}
+      on.mount={await animate(element, paint_life)}
     ></canvas>
   </div>
 }

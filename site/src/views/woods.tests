@@ -1,9 +1,10 @@
 import json
 import test_tabs { BrowserTab, TestColor, css, wait }
+import ../paint/gusts
 import ../paint/motion { Move }
 import ../paint/shapes { Point }
 import ../paint/stage
-import ../playing { open_game, point, press_at }
+import ../playing { east_breeze, fly_weeks, open_game, point, press_at, spring_in, west_gale }
 import ../rules/game { Game }
 import ../rules/nest
 
@@ -185,4 +186,25 @@ test "a key does the same to the game whether a perch is still held or has been 
 
   expect games[0] == games[1] and games[0] != json.encode(Game(1))
   expect shown[0] == shown[1]
+}
+
+// With reduced motion, the picture stays as it is at time 0. A barb trails behind each tip.
+test "the arrows over each half point the way that its air moves, until the wind drops" {
+  set_time_limit(180s)
+  (wind, out, home) = each((east_breeze, -1.0, 1.0), (west_gale, 1.0, -1.0))
+  tab = open_game(spring_in(wind, [(:redwood, 10)]))
+  tab.set_reduced_motion(true)
+  tab.reload()
+  wait(500ms)
+  plain = gusts.all(wind, 0.0).filter(gust => gust.opacity == 1.0)
+  expect plain.any(gust => gust.tip.x < 600.0) and plain.any(gust => gust.tip.x > 600.0)
+  for gust in plain {
+    heading = if gust.tip.x < 600.0 { out } else { home }
+    expect opacity(tab, "#air", gust.tip.x - heading * 10.3, gust.tip.y - 6.0) > 150
+  }
+
+  // Only a gale darkens the sky.
+  expect (opacity(tab, "#air", 450.0, 20.0) > 0) == (wind == west_gale)
+  fly_weeks(tab, 1)
+  expect tab.count(css("#air")) == 0
 }
