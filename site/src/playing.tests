@@ -1,9 +1,12 @@
 // Steps that the page tests share.
 import json
 import test_tabs { BrowserTab, css, open_tab }
+import ./rules/animal { Animal }
 import ./rules/feather { Meal }
 import ./rules/forest { Perch, Perches, Tree }
 import ./rules/game { Game }
+import ./rules/genes { Genes }
+import ./rules/journey { Nerve }
 import ./rules/weather { Wind }
 
 pub fn open_game(game: Game) -> BrowserTab {
@@ -85,4 +88,17 @@ pub fn spring_in(wind: Wind?, heights: [(Tree, Int)]) -> Game {
   }
 
   panic("one seed in ten has that spell")
+}
+
+// A well-bred chick, whose present run has this many calm weeks and then this many of gale.
+pub fn rider(id: Int, calm_weeks: Int, gale_weeks: Int, nerve: Nerve = :sure) -> Animal {
+  founder = Animal.founder(0, "Soot", genes.long_winged)
+  fine = Genes { ..genes.slow_molter, reach: 120, nerve }
+  name = ["Pip", "Wisp", "Flint", "Moss", "Ember"][id]
+  var chick = Animal.hatchling(id, name, fine, founder, founder).grown_up(0)
+  for week in 0..calm_weeks + gale_weeks {
+    chick.live_week(week, :feast, true, is_gale: week >= calm_weeks)
+  }
+
+  chick
 }

@@ -25,6 +25,8 @@ pub type Animal {
   pub readonly is_hungry: Bool = false,
   // Counts the weeks flown since it last touched the ground.
   pub readonly weeks_aloft: Size = 0,
+  // Counts the weeks of gale among those.
+  pub readonly gale_weeks: Size = 0,
 }
   // Its feathers are replaced in the order that it inherited.
   claim @plumage.order == @genes.order
@@ -33,6 +35,7 @@ pub Animal is Json
 
 pub fn Animal.founder(id: Int, name: Str, genes: Genes) -> Animal {
   claim result.genes == genes and result.generation == 1 and result.weeks_aloft == 0
+  claim result.gale_weeks == 0
 
   Animal {
     id,
@@ -47,6 +50,7 @@ pub spec fn Animal.is_new_chick_of(self, one: Animal, other: Animal) -> Bool {
   @generation == max(one.generation, other.generation) + 1
     and @age == 0
     and @weeks_aloft == 0
+    and @gale_weeks == 0
     and every held in @plumage.feathers { held is none }
 }
 
@@ -125,7 +129,7 @@ pub spec fn Animal.has_molted_from(self, before: Animal, week: Size) -> Bool {
 }
 
 // Feathers fall at the end of a week, so that the next one is planned with its gaps in plain view.
-pub fn Animal.live_week(edit self, week: Size, meal: Meal, is_airborne: Bool) {
+pub fn Animal.live_week(edit self, week: Size, meal: Meal, is_airborne: Bool, is_gale: Bool = false) {
   claim @genes == old @genes
   claim identical(self, Animal {
     ..old self,
@@ -133,10 +137,12 @@ pub fn Animal.live_week(edit self, week: Size, meal: Meal, is_airborne: Bool) {
     plumage: @plumage,
     is_hungry: @is_hungry,
     weeks_aloft: @weeks_aloft,
+    gale_weeks: @gale_weeks,
   })
 
   claim @age == old @age + 1
   claim @weeks_aloft == (if is_airborne { old @weeks_aloft + 1 } else { 0 })
+  claim @gale_weeks == (if is_airborne { old @gale_weeks + Int(is_gale) } else { 0 })
 
   // It never loses a grown feather, or has one change, unless that feather's turn has come.
   claim every socket, before in old @plumage.feathers {
@@ -154,6 +160,7 @@ pub fn Animal.live_week(edit self, week: Size, meal: Meal, is_airborne: Bool) {
   @plumage.grow(meal)
   @is_hungry = meal == :lean
   @weeks_aloft = if is_airborne { @weeks_aloft + 1 } else { 0 }
+  @gale_weeks = if is_airborne { @gale_weeks + Int(is_gale) } else { 0 }
   @age += 1
 
   is_molt_due = (week + 1) % weeks_in_year == @genes.molt_week and not @is_nestling()

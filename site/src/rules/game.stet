@@ -203,6 +203,21 @@ pub fn Game.fly_week(edit self) {
       })
   }
 
+  // Only a gale week aloft adds to its count of them, which ends with its run and never exceeds it.
+  spec was_gale = old @wind() is some(wind) and wind.strength == :gale
+  claim every i, before in old @flock {
+    @flock[i].gale_weeks
+      == (if stays_aloft(before.journey(old @perches, old @wind())) {
+        before.gale_weeks + Int(was_gale)
+      } else {
+        0
+      })
+  }
+
+  claim every i, before in old @flock {
+    before.gale_weeks > before.weeks_aloft or @flock[i].gale_weeks <= @flock[i].weeks_aloft
+  }
+
   // The flock's run ends if anyone touches the ground. A chick in the nest counts neither way.
   spec is_clear = every before in old @flock {
     before.is_nestling() or stays_aloft(before.journey(old @perches, old @wind()))
@@ -225,10 +240,13 @@ pub fn Game.fly_week(edit self) {
 
   claim every goal in old @goals_met { @goals_met.has(goal) }
   claim @goals_met.has(:year_aloft) == (old @goals_met.has(:year_aloft) or goals.is_winning(@flock))
+  claim @goals_met.has(:storm_riders)
+    == (old @goals_met.has(:storm_riders) or goals.has_ridden_gales(@flock))
 
   forecast = @forecast()
+  is_gale = @wind()?.strength == :gale
   for i, outing in forecast.outings {
-    @flock[i].live_week(@week, outing.meal(), outing.is_airborne())
+    @flock[i].live_week(@week, outing.meal(), outing.is_airborne(), is_gale: is_gale)
   }
 
   if forecast.outings.any(outing => outing.is_grounded()) {

@@ -1,4 +1,5 @@
 // These play whole games, to check that the last goal can be met, and that it takes some care.
+import ../playing { rider }
 import ./feather { Meal }
 import ./forest { Perch, Perches, Tree }
 import ./game { Game }
@@ -229,4 +230,69 @@ test "a perfect feather takes a feast in all three weeks" {
   var chick = Animal.hatchling(1, "Pip", founder.genes, founder, founder)
   for week, meal in [:feast, :feast, last_meal] { chick.live_week(week, meal, false) }
   expect Goal.perfect_feather.is_met([founder, chick], 0) == (last_meal == :feast)
+}
+
+fn gale_counts(game: Game) -> List<Size> { game.flock.map(member => member.gale_weeks) }
+
+// Seed 1 is calm in week 48, and has an east gale in weeks 49 and 50.
+fn before_a_gale(take flock: List<Animal>) -> Game {
+  Game { ..Game(1), week: 48, larder: 40, flock, perches: low_round() }
+}
+
+test "a calm week aloft keeps the counts, and the eighth gale week meets Storm riders" {
+  var game = before_a_gale(List.filled_by(4, id => rider(id, 0, 7)))
+  game.fly_week()
+  expect gale_counts(game) == [7; 4] and not game.goals_met.has(:storm_riders)
+  game.fly_week()
+  expect gale_counts(game) == [8; 4] and game.goals_met.has(:storm_riders)
+}
+
+// The lone perch takes 4.18 to 1. These chicks glide 4.35, which the wary one takes for 3.91.
+test "a climb in a calm week starts that chick's count over" {
+  var game =
+    before_a_gale(List.filled_by(3, id => rider(id, 0, 7)) + [rider(3, 0, 7, nerve: :wary)])
+  game.perches = Perches([Perch { tree: :redwood, height: 11 }])
+  game.fly_week()
+  expect gale_counts(game) == [7, 7, 7, 0]
+
+  game.perches = low_round()
+  game.fly_week()
+  expect gale_counts(game) == [8, 8, 8, 1] and not game.goals_met.has(:storm_riders)
+}
+
+test "a founder can't make up the number of storm riders" {
+  var founder = Animal.founder(9, "Soot", genes.long_winged)
+  for week in 0..8 { founder.live_week(week, :enough, true, is_gale: true) }
+  chicks = List.filled_by(3, id => rider(id, 0, 8))
+  expect founder.gale_weeks == 8 and not Goal.storm_riders.is_met(chicks + [founder], 0)
+  expect Goal.storm_riders.is_met(chicks + [rider(3, 0, 8)], 0)
+  expect riders([founder] + chicks).map(chick => chick.id) == [0, 1, 2]
+}
+
+test "a week of breeze, or a gale week in the nest, adds nothing to a count" {
+  flier = rider(0, 0, 7)
+  flock = [flier, Animal.hatchling(1, "Wisp", flier.genes, flier, flier)]
+  (week, strength, count) = each((26, "breeze", 7), (49, "gale", 8))
+  var game = Game { ..before_a_gale(flock), week }
+  expect game.wind()?.strength.name == strength
+  game.fly_week()
+  expect gale_counts(game) == [count, 0]
+}
+
+test "a keeper who goes on tending the flock rides out the gales" {
+  set_time_limit(120s)
+  var game = play(each(1, 2), true)
+  while game.week < 5 * weeks_in_year and not game.goals_met.has(:storm_riders) {
+    tend(edit game)
+    game.fly_week()
+  }
+
+  expect game.goals_met.has(:storm_riders)
+}
+
+test "one who leaves the perches where they were at the win doesn't" {
+  set_time_limit(120s)
+  var game = play(each(1, 2), true)
+  while game.week < 5 * weeks_in_year { game.fly_week() }
+  expect not game.goals_met.has(:storm_riders)
 }

@@ -125,6 +125,10 @@ pub fn hatch(edit game: Game, egg: Int) {
     old game.goals_met.has(:year_aloft) or goals.is_winning(game.flock)
   }
 
+  claim if game.goals_met.has(:storm_riders) {
+    old game.goals_met.has(:storm_riders) or goals.has_ridden_gales(game.flock)
+  }
+
   chick = game.clutch.get(egg) else return
   if game.flock.size == largest_flock { return }
   game.flock.push(chick)

@@ -3,9 +3,8 @@ import icons { Icon }
 import widgets/dialog
 import widgets/toasts
 import ../keeper
-import ../rules/animal { Animal }
 import ../rules/calendar { weeks_in_year }
-import ../rules/goals { Goal, family_size }
+import ../rules/goals { Goal, family_size, gale_weeks_to_ride }
 
 pub view GoalList() {
   <ul class="goals">
@@ -24,15 +23,17 @@ pub view GoalList() {
 
 pub view NextGoal() {
   met = keeper.current.goals_met
+  has_won = met.has(:year_aloft)
+  next = Goal.all.first_where(goal => not met.has(goal) and (goal == :storm_riders or not has_won))
 
   <section class="sheet next-goal" aria-label="Next goal">
-    if met.has(:year_aloft) {
-      <h3>"Your family flew all year"</h3>
-    } else if Goal.all.first_where(goal => not met.has(goal)) is some(goal) {
+    if next is some(goal) {
       <h3>"Next: {goal.title}"</h3>
       <p>{goal.task}</p>
+    } else {
+      <h3>"Your family rode out the gales"</h3>
     }
-    <Family/>
+    if has_won { <Riders/> } else { <Family/> }
   </section>
 }
 
@@ -40,16 +41,32 @@ view Family() {
   family = goals.family(keeper.current.flock)
 
   <small>"A family is {family_size} of your chicks, each {weeks_in_year} weeks aloft."</small>
+  <Counts
+    counts={family.map(chick => Count { name: chick.name, weeks: chick.weeks_aloft })}
+    target={weeks_in_year}
+  />
+}
+
+view Riders() {
+  riders = goals.riders(keeper.current.flock)
+
+  <small>"Each chick's gale weeks since it last touched the ground."</small>
+  <Counts
+    counts={riders.map(chick => Count { name: chick.name, weeks: chick.gale_weeks })}
+    target={gale_weeks_to_ride}
+  />
+}
+
+data Count { name: Text, weeks: Size }
+
+view Counts(counts: [Count], target: Int) {
   <div class="family">
     for place in 0..family_size {
-      member: read Animal? = family.get(place)
+      count: read Count? = counts.get(place)
       <label>
-        <progress
-          max={weeks_in_year}
-          value={min(member?.weeks_aloft else 0, weeks_in_year)}
-        ></progress>
+        <progress max={target} value={min(count?.weeks else 0, target)}></progress>
         <small>
-          if member is some(chick) { "{chick.name} {chick.weeks_aloft}" } else { "Unhatched" }
+          if count is some(chick) { "{chick.name} {chick.weeks}" } else { "Unhatched" }
         </small>
       </label>
     }

@@ -1,5 +1,6 @@
-import test_tabs { css, wait }
-import ../playing { date, easy_round, fly_weeks, open_game }
+import json
+import test_tabs { css, open_blank_tab, wait }
+import ../playing { date, easy_round, fly_weeks, open_game, rider, wind_report }
 import ../rules/animal { Animal }
 import ../rules/game { Game }
 import ../rules/genes { Genes }
@@ -36,8 +37,9 @@ test "the 24th week aloft wins, and stops a season's flight" {
   expect not tab.is_visible("Keep flying")
   tab.click("Fly the season")
   wait(7s)
+  expect tab.texts(css(".victory .family small")) == ["Pip 24", "Wisp 24", "Flint 24", "Moss 24"]
   tab.click("Keep flying")
-  expect date(tab) == "Year 2 · Spring 4" and tab.is_visible("Your family flew all year")
+  expect date(tab) == "Year 2 · Spring 4" and tab.is_visible("Next: Storm riders")
 }
 
 test "a new game is confirmed first, and ends a flight that's under way" {
@@ -57,4 +59,60 @@ test "the guide opens and closes" {
   expect tab.is_visible("Keeping microraptors")
   tab.click("Back to the forest")
   expect not tab.is_visible("Keeping microraptors")
+}
+
+// Seed 1 has an east gale in week 49. Pip has the longest run, but the fewest gales.
+test "after the win, the panel has the highest counts, and says when the gales are ridden out" {
+  set_time_limit(120s)
+  flock = [rider(0, 30, 2), rider(1, 0, 7), rider(2, 0, 9), rider(3, 0, 7), rider(4, 0, 8)]
+  tab = open_game(Game { ..easy_round(8), week: 49, flock, goals_met: [:year_aloft] })
+
+  // The win came as another tab's move, so it's being cheered.
+  tab.click("Keep flying")
+  expect tab.texts(css(".next-goal :is(h3, p)")) == [
+    "Next: Storm riders",
+    "Have four of your chicks each fly 8 gale weeks without touching the ground.",
+  ]
+
+  expect tab.texts(css(".family small")) == ["Flint 9", "Ember 8", "Wisp 7", "Moss 7"]
+  fly_weeks(tab, 1)
+  expect tab.texts(css(".next-goal h3")) == ["Your family rode out the gales"]
+  expect tab.texts(css(".family small")) == ["Flint 10", "Ember 9", "Wisp 8", "Moss 8"]
+  expect tab.is_visible("Goal met: Storm riders")
+  tab.click("Goals")
+  expect tab.texts(css(".goals b")).last() == "Storm riders"
+}
+
+// Eight gale weeks can come in as few as 16.
+test "riding out the gales before the win leaves the panel on the win" {
+  flock = List.filled_by(4, id => rider(id, 8, 8))
+  goals_met = Goal.all.filter(goal => goal != :year_aloft)
+  tab = open_game(Game { ..easy_round(8), week: 70, flock, goals_met })
+  expect tab.texts(css(".next-goal h3")) == ["Next: Airborne all year"]
+  expect tab.texts(css(".family small")) == ["Pip 16", "Wisp 16", "Flint 16", "Moss 16"]
+}
+
+test "a game that was won before there was wind opens as it was, with every count at 0" {
+  set_time_limit(120s)
+  flock = List.filled_by(4, id => rider(id, 60, 0))
+  won = Game { ..easy_round(8), week: 100, flock, goals_met: [:week_aloft, :chick, :year_aloft] }
+  saved = json.encode(won).replace(`,"gale_weeks":0`, "")
+  expect not saved.contains("gale") and json.try_decode<Game>(saved) == won
+
+  tab = open_blank_tab()
+  tab.store(:local, "game", saved)
+  tab.visit("/")
+  var winds = Set<(Text, Int, Int)>()
+  for _ in 0..3 {
+    expect date(tab) == "Year 5 · Spring 5" and tab.count(css(".alert, dialog")) == 0
+    expect tab.texts(css(".aloft")) == ["60 wk"; 4] and tab.is_visible("Next: Storm riders")
+    expect tab.texts(css(".family small")) == ["Pip 0", "Wisp 0", "Flint 0", "Moss 0"]
+    expect tab.count(css(".year .east, .year .west")) >= 4 * 6
+    winds.add((wind_report(tab), tab.count(css(".year .east")), tab.count(css(".year .west"))))
+    tab.reload()
+  }
+
+  expect winds.size == 1
+  tab.click("Goals")
+  expect tab.texts(css(".met b")) == ["Off the ground", "Something hatched", "Airborne all year"]
 }
