@@ -43,6 +43,10 @@ view Guide(on.close) {
       "An animal climbs until it thinks that it can reach the next perch, and leaps. If even the treetop looks too low, it climbs down and crosses the ground, which costs food. A bold one lands low, and may crash in the ferns."
     </p>
     <p>
+      <b>"Wind. "</b>
+      "Each season has two weeks of wind: breezes in Year 2, and gales from Year 3 on. An east wind is against the flock on the way out to the Redwood, and behind it on the way home. A west wind is the reverse. A headwind lengthens a glide and a tailwind shortens it, by a quarter in a breeze and by half in a gale. The next spell is beside the date and marked under the bars, so move the perches to meet it."
+    </p>
+    <p>
       <b>"Molting. "</b>
       "Once a year, all 24 feathers fall in an inherited order. The gaps cost lift, and lopsided gaps cost balance too. Lower the perches before the bars turn red."
     </p>

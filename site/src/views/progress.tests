@@ -57,6 +57,7 @@ test "the guide opens and closes" {
   tab = open_game(Game(1))
   tab.click("How to play")
   expect tab.is_visible("Keeping microraptors")
+  expect tab.has_text(css(".guide"), "An east wind is against the flock on the way out")
   tab.click("Back to the forest")
   expect not tab.is_visible("Keeping microraptors")
 }
