@@ -1,3 +1,4 @@
+.today { display: flex; flex-wrap: wrap; align-items: baseline; gap: 0 16px }
 .date { font: 700 1.2rem var(--font-heading) }
 
 /* It's as wide as its longest words, so that the page doesn't wrap anew from week to week. */
@@ -15,7 +16,7 @@
 
 @media (max-width: 600px) {
   .date { font-size: 1rem }
-  .larder { min-width: 0 }
+  .larder { min-width: 0; padding-left: 0; border-left: 0 }
 }
 
 @media (max-width: 380px) {

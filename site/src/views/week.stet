@@ -6,12 +6,12 @@ import ../rules/game { larder_size }
 import ./words
 
 pub view Almanac() {
-  <p class="date">
-    "Year {calendar.year_of(keeper.current.week)} · {calendar.name_of(keeper.current.week)}"
-  </p>
-  <p class="wind" class.blowing={keeper.wind is not none}>
-    {words.wind_report(keeper.current)}
-  </p>
+  <div class="today">
+    <p class="date">
+      "Year {calendar.year_of(keeper.current.week)} · {calendar.name_of(keeper.current.week)}"
+    </p>
+    <p class="wind" class.blowing={keeper.wind is not none}>{words.wind_report(keeper.current)}</p>
+  </div>
   <p class="larder">
     <b>"Larder {keeper.current.larder} of {larder_size}"</b>
     <small>

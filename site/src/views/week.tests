@@ -167,3 +167,14 @@ test "the wind that's shown during a flight is the one that's being flown" {
   tab.click("Skip")
   expect wind_report(tab) == "Calm. West breeze in 6 weeks"
 }
+
+test "at every width from a phone's up, the wind is beside the date" {
+  set_time_limit(180s)
+  tab = open_game(Game(1))
+  for width in List.filled_by(12, step => 390 + 80 * step) {
+    tab.resize(width, 800)
+    (day, wind) = (tab.bounding_box(css(".date")), tab.bounding_box(css(".wind")))
+    expect wind.x >= day.x + day.width and wind.y < day.y + day.height
+    expect not tab.overflows_horizontally(css("html"))
+  }
+}
