@@ -44,7 +44,7 @@ view Guide(on.close) {
     </p>
     <p>
       <b>"Wind. "</b>
-      "Each season has two weeks of wind: breezes in Year 2, and gales from Year 3 on. An east wind is against the flock on the way out to the Redwood, and behind it on the way home. A west wind is the reverse. A headwind lengthens a glide and a tailwind shortens it, by a quarter in a breeze and by half in a gale. The next spell is beside the date and marked under the bars, so move the perches to meet it."
+      "Year 1 is calm. After that, each season has two weeks of wind: breezes in Year 2, and gales from Year 3 on. An east wind is against the flock on the way out to the Redwood, and behind it on the way home. A west wind is the reverse. A gap counts as longer in a headwind and shorter in a tailwind, by a quarter in a breeze and by half in a gale. The next spell is beside the date and marked under the bars, so move the perches to meet it."
     </p>
     <p>
       <b>"Molting. "</b>
