@@ -25,7 +25,12 @@ pub fn paint(pen: Pen, season: Season, wind: Wind?, clock: F64) {
   for _ in 0..flurry.count {
     time = clock * mix(0.6, 1.3, rng.float()) + rng.float() * 100.0
     start = rng.float() * width
-    x = if wind is some(blowing) { gusts.carried(blowing, start, time) } else { (start + time * 9.0 + time.sin() * 14.0).floor_mod(width) }
+    x = if wind is some(blowing) {
+      gusts.carried(blowing, start, time)
+    } else {
+      (start + time * 9.0 + time.sin() * 14.0).floor_mod(width)
+    }
+
     oval(pen, x, (time * flurry.fall).floor_mod(ground), flurry.length, flurry.breadth, tilt: time)
   }
 }

@@ -129,7 +129,13 @@ pub spec fn Animal.has_molted_from(self, before: Animal, week: Size) -> Bool {
 }
 
 // Feathers fall at the end of a week, so that the next one is planned with its gaps in plain view.
-pub fn Animal.live_week(edit self, week: Size, meal: Meal, is_airborne: Bool, is_gale: Bool = false) {
+pub fn Animal.live_week(
+  edit self,
+  week: Size,
+  meal: Meal,
+  is_airborne: Bool,
+  is_gale: Bool = false,
+) {
   claim @genes == old @genes
   claim identical(self, Animal {
     ..old self,

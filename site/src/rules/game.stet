@@ -145,6 +145,11 @@ pub fn Game.forecast(self) -> Forecast {
     identical(outing.journey, @flock[i].journey(@perches, @wind()))
   }
 
+  // That's the wind that was foretold for this week, and nothing else in the game sways it.
+  claim every outing in result.outings {
+    if outing.journey is some(trip) { trip.wind == weather.wind_in(@seed, @week) }
+  }
+
   wind = @wind()
   journeys = @flock.map(member => member.journey(@perches, wind))
   appetites = List.filled_by(@flock.size, i => Appetite {

@@ -77,6 +77,10 @@ fn glide_length(from: Stop, to: Stop, wind: Wind?) -> Int {
   require from.x < to.x
   claim result == counted_length(from, to, wind) and result > 0
 
+  // In calm air a gap is its true length. No wind makes it more than half longer or shorter.
+  claim wind is not none or result == to.x - from.x
+  claim to.x - from.x <= 2 * result <= 3 * (to.x - from.x) + 1
+
   blowing = wind else return to.x - from.x
   out = min(to.x, turn_for_home) - min(from.x, turn_for_home)
   home = to.x - from.x - out
