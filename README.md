@@ -8,19 +8,23 @@ It's a web page written in Stet. Stet's pages are experimental, and this one has
     stet prove          # proves the claims
     stet test           # runs the tests, some of them in Chromium
 
+## An open question
+
+While anyone is grounded, the larder's warning is only "The larder can't cover these meals." I took that to drop "Raise a perch, or try a richer tree", and nothing else. So if the meals are covered but the larder is draining, a grounded flock still gets "At this rate, the larder runs out next week." A new game with no perches shows it. Should that line be hidden too?
+
 ## Playing
 
 - **Hang perches** by clicking a trunk, and drag them to move them. The Perches tab does the same from a keyboard. Escape puts a held perch back, and flying the week hangs it where it is. A higher perch gathers more food, but is harder to reach.
 - **Choose meals** in the Flock tab. Feasts grow long feathers, and one lean week weakens every feather that's growing.
 - **Look ahead** by the bars in the Flock tab. Point at one, or Tab to them and use the arrows, for its week and its glide.
-- **Watch the wind** beside the date, and in the marks under the bars. "Fly the season" stops before each spell.
+- **Watch the wind** beside the date, and in the marks under the bars. "Fly the season" stops before each spell. In a windy week, arrows in the forest show the headwind and the tailwind.
 - **Fly the week.** The paths on the forest show just what will happen, and a dashed red one touches the ground.
 - **Follow the advice** under the forest. It speaks of one gap at a time, so mending that one may bring up the next.
 - **Breed** in the Nest tab, and hatch the best of three eggs. Release an animal to make room.
 
 On a screen that's 390 px wide or more, the whole forest is in view, and its names and labels are in type of at least 10 px, with none over another. Where there's little room, a perch's label takes two lines and the names take two rows. That's tested at 22 widths, in one font.
 
-The game is saved in the browser after each change. One limit is that a browser that's killed may lose the last minute of play.
+The game is saved in the browser after each change. Until a first game's first move, only its seed is kept, under "first_seed". One limit is that a browser that's killed may lose the last minute of play.
 
 If the saved game can't be read, a new one starts with a notice, whose button downloads the old text exactly as it was. The notice stays until it's dismissed or the page is left, and comes back on a reload only if no move has replaced that text. A page that already has a game goes on with it, and shows no notice, if another tab saves something that it can't read.
 
@@ -38,12 +42,18 @@ If the saved game can't be read, a new one starts with a notice, whose button do
 
 **An animal attempts only a glide that it estimates it can finish in that week's wind, and otherwise climbs.**
 
-- Proved: its estimate comes from its own wings and the nerve that it was born with. It goes from the roost to each perch in turn, and home. On each leg it leaps only from a height on its own tree that its estimate says is enough, and goes no higher than it thinks it must. It climbs exactly when the estimate says that the treetop is too low. Its real glide decides where it arrives, and only a bold animal ever falls short.
+- Proved, in every wind: its estimate comes from its own wings and the nerve that it was born with. It goes from the roost to each perch in turn, and home. On each leg it leaps only from a height on its own tree that its estimate says is enough, and goes no higher than it thinks it must. It climbs exactly when the estimate says that the treetop is too low. Its real glide decides where it arrives, and only a bold animal ever falls short.
 - Only tested: that the picture follows the legs.
 
 **The wind that's shown for a week is the wind that's flown in it, and no move or reload changes it.** Year 1 is calm. From Year 2, each season has one spell of two weeks in a row, from the east or from the west. They're breezes in Year 2, and gales after that. The weeks and the directions are luck, settled when the game starts.
 
-**Wind changes the length of a glide, and a calm week is flown by the gaps' true lengths.** An east wind is against the flock for the 46 m out to the Redwood, and behind it on the way home. A west wind is the reverse. A meter against them counts as 1.25 m in a breeze and 1.5 m in a gale, and one behind them as 0.75 m and 0.5 m. The estimate and the real glide both use that length, and crossing the ground doesn't.
+- Proved: the spells keep to that calendar. A week's wind depends only on the game's seed and the week, and flying, planning a meal, laying, hatching and releasing all keep the seed. Every flier goes round in that wind, and each week of the year ahead has it too. The spell that's foretold comes in just the week that's named, and it's calm until then.
+- Only tested: that the luck gives every week and direction, that a reload keeps the seed, and that "Fly the season" stops. So are the words, the marks and the arrows that show the wind, and that each bar is grounded by its own week's wind.
+
+**Wind changes what a gap counts as, and a calm week is flown by the gaps' true lengths.** An east wind is against the flock for the 46 m out to the Redwood, and behind it on the way home. A west wind is the reverse. A meter against them counts as 1.25 m in a breeze and 1.5 m in a gale, and one behind them as 0.75 m and 0.5 m. The estimate and the real glide both use that length, and crossing the ground doesn't.
+
+- Proved: every launch, landing and choice to climb goes by that length, with each part of a gap counted by its own half. In calm air it's the gap's true length. The wings and what the perches gather are the same in any wind.
+- Only tested: that crossing the ground costs the same in any wind.
 
 **The wings drawn are the ones used to calculate its flight.** A `Wings` holds only a list of vanes, which both the painter and the flight sums read.
 
@@ -57,8 +67,8 @@ If the saved game can't be read, a new one starts with a notice, whose button do
 
 **The advice names a fix for the first gap in which anyone touches the ground.** That's another height for the perch at the gap's far end, if one will do. Otherwise it's a spare perch, if a tree stands in the gap, or else other trees. The roost can't be moved, and chicks in the nest don't count. While anyone is grounded, the larder's warning doesn't say to raise a perch.
 
-- Proved: the gap is the first in which a flier touches the ground. Moving its perch to the height that's picked gets every flier across that gap. A height is picked whenever one would do that, and no nearer one would. That says nothing of the later gaps, or that a spare perch will be enough.
-- Only tested: the choice between a spare perch and other trees, and the sentence that's made of it all. It's compared with trying every height, on generated flocks and perches.
+- Proved, in that week's wind: the gap is the first in which a flier touches the ground. Moving its perch to the height that's picked gets every flier across that gap. A height is picked whenever one would do that, and no nearer one would. That says nothing of the later gaps, or that a spare perch will be enough.
+- Only tested: the choice between a spare perch and other trees, and the sentence that's made of it all. It's compared with trying every height, on generated flocks, perches and winds.
 
 **A chick takes after both of its parents.**
 
@@ -73,7 +83,10 @@ If the saved game can't be read, a new one starts with a notice, whose button do
 
 **Storm riders is met by four chicks that have each flown 8 gale weeks in their present runs aloft.** Touching the ground in any week sets an animal's count to 0. A game that was saved before there was wind has it too, with every count at 0.
 
-**Where the proofs stop.** They cover the rules in rules/, and one thing about the page: it calls `keeper.release`, `nest.release` or `keeper.start_over` only after a yes in a dialog. The controls, the advice's words and its other warnings, the year's forecast and saving are only tested. A saved game is checked against its types' rules when it's loaded, but one that was edited by hand may hold what no play could reach.
+- Proved: a gale week aloft adds 1 to an animal's count, any other week aloft leaves it, and a week that isn't aloft sets it to 0. A chick starts with none. The week that gives four chicks a count of 8 meets the goal, and no week, hatching or release meets it without them.
+- Only tested: the panel and its choice of four chicks, and that an older save opens. Whole games check that a careful keeper can meet the goal, and that one who stops tending the flock at the win doesn't.
+
+**Where the proofs stop.** They cover the rules in rules/, and one thing about the page: it calls `keeper.release`, `nest.release` or `keeper.start_over` only after a yes in a dialog. The controls, the advice's words and its other warnings, the glides in the year's forecast and saving are only tested. A saved game is checked against its types' rules when it's loaded, but one that was edited by hand may hold what no play could reach.
 
 The proofs say nothing of a call that panics, and assume that working out a glide, a journey and a week's forecast all return. That they do is tested by playing generated games.
 
@@ -85,6 +98,8 @@ The proofs say nothing of a call that panics, and assume that working out a glid
 - Any two adults can breed, and nothing dies.
 - The goals for a week and a season aloft count the weeks in which somebody flew and nobody touched the ground. A chick in the nest counts neither way, and releasing an animal doesn't undo its weeks on the ground.
 - A chick with no feathers has no balance to show, and no feather that falls next. As for any animal, a socket that's picked in the molt order stays picked, with its own caption, when the pointer leaves.
+- Storm riders can be met before the win, since 8 gale weeks can come in 16. The panel then stays on the earlier goals until the win.
+- The forest is drawn as the flock goes round it, from left to right, so a headwind always blows to the left. Under the bars, an east wind's mark points left and a west wind's points right.
 - The animals are drawn far larger than life, so that their gaps show.
 
 ## The code
