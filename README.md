@@ -8,14 +8,18 @@ It's a web page written in Stet. Stet's pages are experimental, and this one has
     stet prove          # proves the claims
     stet test           # runs the tests, some of them in Chromium
 
-## An open question
+## Open questions
 
-While anyone is grounded, the larder's warning is only "The larder can't cover these meals." I took that to drop "Raise a perch, or try a richer tree", and nothing else. So if the meals are covered but the larder is draining, a grounded flock still gets "At this rate, the larder runs out next week." A new game with no perches shows it. Should that line be hidden too?
+"Molt now" is meant for any animal that has left the nest, and the yearly molt is meant to come in its usual week. But starting from the first feather in the middle of a molt would shed some sockets twice while others wait, which the first rule below forbids. I kept that rule, in two places. Is each as you want it?
+
+- **"Molt now" is disabled while the animal has feathers still to shed in a molt,** and the close-up says why. An animal that molts one a week, like Fern, takes the whole year over it. So once it has begun, its button works in only one week of each year, which for Fern is Spring 1.
+- **If the yearly week comes while a molt that you started has feathers still to shed, that molt goes on, and stands for the year's.** No second one follows it. The next year's comes in its usual week.
 
 ## Playing
 
 - **Hang perches** by clicking a trunk, and drag them to move them. The Perches tab does the same from a keyboard. Escape puts a held perch back, and flying the week hangs it where it is. A higher perch gathers more food, but is harder to reach.
 - **Choose meals** in the Flock tab. Feasts grow long feathers, and one lean week weakens every feather that's growing.
+- **Start a molt early** with "Molt now" in the close-up, for 6 food. It replaces all 24 feathers, weak or sound.
 - **Look ahead** by the bars in the Flock tab. Point at one, or Tab to them and use the arrows, for its week and its glide.
 - **Watch the wind** beside the date, and in the marks under the bars. "Fly the season" stops before each spell. In a windy week, arrows in the forest show the headwind and the tailwind.
 - **Fly the week.** The paths on the forest show just what will happen, and a dashed red one touches the ground.
@@ -34,6 +38,8 @@ If the saved game can't be read, a new one starts with a notice, whose button do
 
 - Proved: an animal molts in the order in its genes, starting in its inherited week once it has left the nest, and at its inherited pace. No socket is skipped or shed twice while another waits. A grown feather stays as it is until its turn comes.
 - Checked whenever an order is made or loaded: it names each of the 24 sockets once. It's proved that crossing any two orders passes this check.
+
+**A molt that you start costs exactly 6 food, and nothing is paid unless feathers fall.** The first week's worth in the animal's order fall at once, and no time passes. From there it goes on like any molt. It can't be started for a chick in the nest or an animal in the middle of a molt, while a week is being flown, or with less than 6 in the larder. It changes no run aloft, gale count or goal, and no other animal.
 
 **Good meals grow long, sound feathers, and a hungry week leaves weak ones.**
 
@@ -65,7 +71,7 @@ If the saved game can't be read, a new one starts with a notice, whose button do
 - Proved: the flock never eats more than there is, and what it doesn't eat is stored until the larder is full. Nobody gets more than was planned, or less while there's food left. Nobody gets more than it needs while another that was meant to have enough goes hungry. No animal on Enough or Feast goes hungry if the food given to hungry animals that week would have fed it in full.
 - Only tested: what the perches gather, what a journey costs in food, and that the youngest is served first. The three rounds are compared with a plain model on generated flocks.
 
-**The advice names a fix for the first gap in which anyone touches the ground.** That's another height for the perch at the gap's far end, if one will do. Otherwise it's a spare perch, if a tree stands in the gap, or else other trees. The roost can't be moved, and chicks in the nest don't count. While anyone is grounded, the larder's warning doesn't say to raise a perch.
+**The advice names a fix for the first gap in which anyone touches the ground.** That's another height for the perch at the gap's far end, if one will do. Otherwise it's a spare perch, if a tree stands in the gap, or else other trees. The roost can't be moved, and chicks in the nest don't count. While anyone is grounded, the larder's warning doesn't say to raise a perch, but it may still say that the larder runs out next week.
 
 - Proved, in that week's wind: the gap is the first in which a flier touches the ground. Moving its perch to the height that's picked gets every flier across that gap. A height is picked whenever one would do that, and no nearer one would. That says nothing of the later gaps, or that a spare perch will be enough.
 - Only tested: the choice between a spare perch and other trees, and the sentence that's made of it all. It's compared with trying every height, on generated flocks, perches and winds.
