@@ -170,18 +170,43 @@ pub fn Animal.live_week(
   @age += 1
 
   is_molt_due = (week + 1) % weeks_in_year == @genes.molt_week and not @is_nestling()
-  if is_molt_due or @plumage.turn > 0 {
-    spec grown = @plumage
-    for fallen in 0..@genes.pace {
-      invariant @plumage.turn == (grown.turn + fallen) % socket_count
-      invariant every socket in 0..socket_count {
-        @plumage.feathers[socket]
-          == (if (old self).is_among_next(fallen, socket) { none } else { grown.feathers[socket] })
-      }
+  if is_molt_due or @is_molting() { @shed_due_feathers() }
+}
 
-      @plumage.shed_next()
+// Whether a molt has begun, and has feathers still to shed.
+pub fn Animal.is_molting(self) -> Bool { @plumage.turn > 0 }
+
+fn Animal.shed_due_feathers(edit self) {
+  for fallen in 0..@genes.pace {
+    invariant @plumage.turn == (old @plumage.turn + fallen) % socket_count
+    invariant every socket in 0..socket_count {
+      @plumage.feathers[socket]
+        == (if (old self).is_among_next(fallen, socket) {
+          none
+        } else {
+          (old @plumage.feathers)[socket]
+        })
     }
+
+    @plumage.shed_next()
   }
+}
+
+// Starting over in the middle of a molt would shed some sockets twice while others wait.
+pub fn Animal.can_start_molt(self) -> Bool {
+  // Between molts, only a save that was edited by hand could lack these.
+  has_first_feathers = every turn in 0..@genes.pace {
+    @plumage.feathers[@genes.order.sockets[turn]] is not none
+  }
+
+  not @is_nestling() and not @is_molting() and has_first_feathers
+}
+
+// The first feathers fall now, and `live_week` sheds the rest.
+pub fn Animal.start_molt(edit self) {
+  require @can_start_molt()
+
+  @shed_due_feathers()
 }
 
 // The animal two years on, by which time it has been through a whole molt on its planned meal.

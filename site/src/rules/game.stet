@@ -12,6 +12,7 @@ import ./plumage { has_grown_on }
 import ./weather { Wind }
 
 pub const larder_size = 40
+pub const molt_cost = 6
 
 pub type Larder = Int where 0 <= it <= larder_size
 
@@ -70,6 +71,18 @@ pub fn Game.plan_meal(edit self, id: Int, plan: Meal) {
   for edit member in @flock {
     if member.id == id { member.plan = plan }
   }
+}
+
+pub fn Game.can_start_molt(self, id: Int) -> Bool {
+  @larder >= molt_cost and @member(id)?.can_start_molt() == true
+}
+
+// Does nothing unless the molt can be started.
+pub fn Game.start_molt(edit self, id: Int) {
+  at = @flock.find_where(member => member.id == id) else return
+  if not @can_start_molt(id) { return }
+  @flock[at].start_molt()
+  @larder -= molt_cost
 }
 
 // One animal's week. A nestling has no journey.
