@@ -118,6 +118,8 @@ pub fn hatch(egg: Int) {
   @saved.change(it => nest.hatch(edit it, egg))
 }
 
+pub fn start_molt(id: Int) { @saved.change(it => it.start_molt(id)) }
+
 pub fn release(id: Int) { @saved.change(it => nest.release(edit it, id)) }
 
 pub fn start_over() {

@@ -30,3 +30,4 @@ dt, small, .caption { color: var(--muted-foreground) }
 /* Two lines are kept for the caption, so that the page holds still while it changes. */
 .caption { font-size: 0.8rem; min-height: 2lh }
 .traits { display: grid; grid-template-columns: auto 1fr; gap: 2px 12px; font-size: 0.82rem }
+.choices { display: grid; grid-template-columns: 1fr 1fr; gap: 2px 8px; text-align: center }

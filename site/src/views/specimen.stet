@@ -6,7 +6,8 @@ import ../paint/plate
 import ../paint/shapes { Point }
 import ../rules/anatomy { Socket }
 import ../rules/animal { Animal }
-import ../rules/genes { Genes }
+import ../rules/game { molt_cost }
+import ../rules/genes { Genes, Pace }
 import ../rules/journey
 import ../rules/nest
 import ../rules/plumage { Plumage }
@@ -42,14 +43,37 @@ pub view Specimen(animal: Animal) {
     <Figures animal={animal}/>
     <MoltStrip plumage={animal.plumage} picked={edit @picked}/>
     <Traits genes={animal.genes}/>
-    <button
-      class="small ghost"
-      disabled={keeper.is_flying or not nest.can_release(keeper.current)}
-      on.click={ask_to_release(animal.id, animal.name)}
-    >
-      "Release {animal.name}"
-    </button>
+    <div class="choices">
+      <button
+        class="small ghost"
+        disabled={keeper.is_flying or not keeper.current.can_start_molt(animal.id)}
+        on.click={ask_to_molt(animal.id, animal.name, animal.genes.pace)}
+      >
+        "Molt now"
+      </button>
+      <button
+        class="small ghost"
+        disabled={keeper.is_flying or not nest.can_release(keeper.current)}
+        on.click={ask_to_release(animal.id, animal.name)}
+      >
+        "Release {animal.name}"
+      </button>
+      if animal.is_molting() { <small>"{animal.name} is molting already."</small> }
+    </div>
   </aside>
+}
+
+action ask_to_molt(id: Int, name: Text, pace: Pace) {
+  skip if running
+
+  if await dialog.confirm(
+    "Start {name}'s molt?",
+    detail: "{pace.with_noun("feather falls", "feathers fall")} now, and it costs {molt_cost} food.",
+    accept: "Molt",
+    decline: "Wait",
+  ) {
+    keeper.start_molt(id)
+  }
 }
 
 action ask_to_release(id: Int, name: Text) {

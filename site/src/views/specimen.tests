@@ -1,7 +1,7 @@
 // The wings that are drawn are the ones that are flown on.
 import json
-import test_tabs { BrowserTab, TestColor, css }
-import ../playing { fly_weeks, lopsided_soot, open_game }
+import test_tabs { BrowserTab, TestColor, css, open_tab }
+import ../playing { date, easy_round, fly_weeks, lopsided_soot, open_game }
 import ../rules/feather { Meal }
 import ../rules/game { Game }
 import ../rules/nest
@@ -42,7 +42,7 @@ test "each socket is painted as far out as its vane reaches" {
 // A vane is widest 70% of the way along. Nothing overlaps the outer edge of a wing's last one.
 test "a vane is painted as wide as it's flown, whether it's sound or weak" {
   set_time_limit(120s)
-  var game = playing.easy_round(8)
+  var game = easy_round(8)
   game.plan_meal(0, each(Meal.enough, :lean))
   game.flock[0] = game.flock[0].grown_up(0)
   tab = open_game(game)
@@ -70,7 +70,7 @@ test "a weak feather is pale, and pointing at it tells its story" {
 
 // Plum has shed both arms' tips and one more on the left. That costs 6 for roll and 7 for pitch.
 test "the close-up follows a molt in the animal's own order" {
-  var game = playing.easy_round(10)
+  var game = easy_round(10)
   for _ in 0..9 { game.fly_week() }
   tab = open_game(game)
   tab.click("Look at Plum")
@@ -98,7 +98,7 @@ test "a hatchling has no balance and no feather to fall, until its first ones gr
 // The chick is followed from the egg to the end of its first molt.
 test "at every age, the close-up speaks only of feathers that the animal has" {
   set_time_limit(180s)
-  var game = playing.easy_round(8)
+  var game = easy_round(8)
   nest.lay(edit game, 0, 1)
   nest.hatch(edit game, 0)
   tab = open_game(game)
@@ -120,5 +120,149 @@ test "at every age, the close-up speaks only of feathers that the animal has" {
     }
 
     game.fly_week()
+  }
+}
+
+// The sockets of the strip that have this class, from left to right.
+fn sockets(tab: BrowserTab, class: Str) -> List<Text> {
+  var found = List<Text>()
+  for place in 1..=24 {
+    socket = css(".molt .{class}:nth-child({place})")
+    if tab.count(socket) == 1 and tab.attribute(socket, "aria-label") is some(name) {
+      found.push(name)
+    }
+  }
+
+  found
+}
+
+fn larder(tab: BrowserTab) -> Text { tab.texts(css(".larder b"))[0] }
+
+fn start_molt(tab: BrowserTab, name: Str) {
+  tab.click("Look at {name}")
+  tab.click("Molt now")
+  tab.click("Molt")
+}
+
+test "a molt is asked about first, and then shows at once and after a reload" {
+  set_time_limit(120s)
+  tab = open_tab("/")
+  tab.click("Look at Plum")
+  before = tab.screen()
+  tab.click("Molt now")
+  expect tab.is_visible("Start Plum's molt?")
+  expect tab.is_visible("3 feathers fall now, and it costs 6 food.")
+  tab.click("Wait")
+  expect tab.screen() == before and tab.stored(:local, "game") is none
+  expect tab.texts(css(".glide")) == ["4.0", "3.6", "3.3"]
+
+  start_molt(tab, "Plum")
+  for _ in 0..2 {
+    expect date(tab) == "Year 1 · Spring 1" and larder(tab) == "Larder 18 of 40"
+    expect sockets(tab, "gap") == ["Left arm 7", "Right arm 7", "Left arm 6"]
+    expect tab.texts(css(".glide")) == ["4.0", "2.6", "3.3"]
+    expect tab.texts(css(".figures b"))[2] == "2.6 : 1"
+    expect tab.texts(css(".segmented button:nth-child(2)")) == ["Enough 4", "Enough 7", "Enough 6"]
+    expect tab.attribute(css("#year-1-0"), "aria-label") == "Spring 1: 2.6 to 1, grounded"
+    expect tab.texts(css(".advice p")) == [
+      "Plum and Fern will touch the ground. Click a trunk between Redwood and Roost to hang a perch.",
+      "A molt has begun for Plum. Feasts now grow the longest feathers.",
+    ]
+
+    tab.reload()
+    tab.click("Look at Plum")
+  }
+}
+
+test "the close-up's picture loses the feathers as soon as the molt is started" {
+  set_time_limit(120s)
+  tab = open_game(Game(1))
+  start_molt(tab, "Plum")
+  for whole in Game(1).flock[1].wings().vanes {
+    expect (color(tab, whole, whole.length - 10).a == 0) == (whole.socket is 5 | 6 | 13)
+  }
+}
+
+test "a started molt goes on like any other, and the yearly one still comes" {
+  set_time_limit(180s)
+  tab = open_game(easy_round(8))
+  start_molt(tab, "Plum")
+  fly_weeks(tab, 1)
+  expect date(tab) == "Year 1 · Spring 2" and larder(tab) == "Larder 20 of 40"
+  expect tab.texts(css(".glide"))[1] == "2.0"
+  expect sockets(tab, "gap") == ["Right arm 6", "Left arm 5", "Right arm 5"]
+  first_three: List<Text> = ["Left arm 7", "Right arm 7", "Left arm 6"]
+  for socket in first_three {
+    tab.click(socket)
+    expect tab.is_visible("{socket}: sound, 1 of 3 weeks grown. Meals: enough.")
+  }
+
+  fly_weeks(tab, 6)
+  expect date(tab) == "Year 1 · Summer 2"
+  expect sockets(tab, "gap") == ["Right leg 2", "Left leg 1", "Right leg 1"]
+  fly_weeks(tab, 1)
+  expect sockets(tab, "gap").is_empty()
+  fly_weeks(tab, 1)
+  expect date(tab) == "Year 1 · Summer 4" and sockets(tab, "gap") == first_three
+}
+
+test "Escape leaves a slow molter its one feather" {
+  tab = open_tab("/")
+  tab.click("Look at Fern")
+  tab.click("Molt now")
+  expect tab.is_visible("Start Fern's molt?")
+  expect tab.is_visible("1 feather falls now, and it costs 6 food.")
+  tab.press("escape")
+  expect not tab.is_visible("Start Fern's molt?")
+  expect larder(tab) == "Larder 24 of 40" and sockets(tab, "gap").is_empty()
+}
+
+test "Molt now needs 6 in the larder" {
+  tab = open_game(Game { ..Game(1), larder: 5 })
+  tab.click("Look at Plum")
+  expect tab.is_disabled("Molt now")
+  tab.store(:local, "game", json.encode(Game { ..Game(1), larder: 6 }))
+  start_molt(tab, "Plum")
+  expect larder(tab) == "Larder 0 of 40" and sockets(tab, "gap").size == 3
+}
+
+test "Molt now is disabled for a chick that's 2 weeks old" {
+  var game = easy_round(8)
+  nest.lay(edit game, 0, 1)
+  nest.hatch(edit game, 0)
+  for _ in 0..2 { game.fly_week() }
+  tab = open_game(Game { ..game, larder: 40 })
+  tab.click("Look at Pip")
+  expect tab.is_disabled("Molt now")
+  tab.click("Look at Plum")
+  expect tab.is_enabled("Molt now")
+}
+
+test "Molt now is disabled for everyone while a week is being flown" {
+  tab = open_game(easy_round(8))
+  tab.click("Look at {each("Soot", "Plum", "Fern")}")
+  expect tab.is_enabled("Molt now")
+  tab.click("Fly the week")
+  expect tab.is_disabled("Molt now")
+}
+
+test "Molt now is disabled in the middle of a molt, and the close-up says why" {
+  tab = open_game(Game(1))
+  expect not tab.is_visible("Soot is molting already.")
+  start_molt(tab, "Soot")
+  expect tab.is_disabled("Molt now") and tab.is_visible("Soot is molting already.")
+  fly_weeks(tab, 1)
+  tab.click("Look at Fern")
+  expect tab.is_disabled("Molt now") and tab.is_visible("Fern is molting already.")
+}
+
+test "a molt that two tabs agree to is paid for once" {
+  set_time_limit(120s)
+  (one, other) = (open_game(Game(1)), open_tab("/"))
+  for tab in [one, other] { tab.click("Molt now") }
+  for tab in [one, other] { tab.click("Molt") }
+  for tab in [one, other] {
+    expect larder(tab) == "Larder 18 of 40"
+    expect sockets(tab, "gap") == ["Left arm 1", "Left arm 2", "Left arm 3"]
   }
 }
