@@ -48,7 +48,7 @@ view Guide(on.close) {
     </p>
     <p>
       <b>"Molting. "</b>
-      "Once a year, all 24 feathers fall in an inherited order. The gaps cost lift, and lopsided gaps cost balance too. Lower the perches before the bars turn red."
+      "Once a year, all 24 feathers fall in an inherited order. The gaps cost lift, and lopsided gaps cost balance too. Lower the perches before the bars turn red. To replace feathers early, press “Molt now” in the close-up, which costs 6 food and works between molts. The yearly molt still comes, unless yours is under way in that week."
     </p>
     <p>
       <b>"Meals. "</b>

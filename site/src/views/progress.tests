@@ -58,6 +58,7 @@ test "the guide opens and closes" {
   tab.click("How to play")
   expect tab.is_visible("Keeping microraptors")
   expect tab.has_text(css(".guide"), "An east wind is against the flock on the way out")
+  expect tab.has_text(css(".guide"), "press “Molt now” in the close-up, which costs 6 food")
   tab.click("Back to the forest")
   expect not tab.is_visible("Keeping microraptors")
 }
