@@ -36,10 +36,13 @@ If the saved game can't be read, a new one starts with a notice, whose button do
 
 **Each socket holds at most one feather, replaced in that animal's inherited order.** A socket's type has no room for a second feather.
 
-- Proved: an animal molts in the order in its genes, starting in its inherited week once it has left the nest, and at its inherited pace. No socket is skipped or shed twice while another waits. A grown feather stays as it is until its turn comes.
+- Proved: an animal molts in the order in its genes, and at its inherited pace. Once it has left the nest, a molt starts in its inherited week unless one is under way, and no other week starts one by itself. No socket is skipped or shed twice while another waits. A grown feather stays as it is until its turn comes.
 - Checked whenever an order is made or loaded: it names each of the 24 sockets once. It's proved that crossing any two orders passes this check.
 
 **A molt that you start costs exactly 6 food, and nothing is paid unless feathers fall.** The first week's worth in the animal's order fall at once, and no time passes. From there it goes on like any molt. It can't be started for a chick in the nest or an animal in the middle of a molt, while a week is being flown, or with less than 6 in the larder. It changes no run aloft, gale count or goal, and no other animal.
+
+- Proved: the larder loses 6 if a feather falls, and otherwise nothing. Just those first feathers fall, and the rest of the game is as it was. It's refused in the nest, in the middle of a molt and with less than 6, and after any week that's flown, nothing else stands in its way. A refusal changes nothing.
+- Only tested: the button and its question, that it's disabled during a flight, and that the page shows the gaps at once. Molts that are started in generated weeks are compared with a plain queue.
 
 **Good meals grow long, sound feathers, and a hungry week leaves weak ones.**
 
@@ -53,7 +56,7 @@ If the saved game can't be read, a new one starts with a notice, whose button do
 
 **The wind that's shown for a week is the wind that's flown in it, and no move or reload changes it.** Year 1 is calm. From Year 2, each season has one spell of two weeks in a row, from the east or from the west. They're breezes in Year 2, and gales after that. The weeks and the directions are luck, settled when the game starts.
 
-- Proved: the spells keep to that calendar. A week's wind depends only on the game's seed and the week, and flying, planning a meal, laying, hatching and releasing all keep the seed. Every flier goes round in that wind, and each week of the year ahead has it too. The spell that's foretold comes in just the week that's named, and it's calm until then.
+- Proved: the spells keep to that calendar. A week's wind depends only on the game's seed and the week, and flying, planning a meal, starting a molt, laying, hatching and releasing all keep the seed. Every flier goes round in that wind, and each week of the year ahead has it too. The spell that's foretold comes in just the week that's named, and it's calm until then.
 - Only tested: that the luck gives every week and direction, that a reload keeps the seed, and that "Fly the season" stops. So are the words, the marks and the arrows that show the wind, and that each bar is grounded by its own week's wind.
 
 **Wind changes what a gap counts as, and a calm week is flown by the gaps' true lengths.** An east wind is against the flock for the 46 m out to the Redwood, and behind it on the way home. A west wind is the reverse. A meter against them counts as 1.25 m in a breeze and 1.5 m in a gale, and one behind them as 0.75 m and 0.5 m. The estimate and the real glide both use that length, and crossing the ground doesn't.
@@ -92,7 +95,7 @@ If the saved game can't be read, a new one starts with a notice, whose button do
 - Proved: a gale week aloft adds 1 to an animal's count, any other week aloft leaves it, and a week that isn't aloft sets it to 0. A chick starts with none. The week that gives four chicks a count of 8 meets the goal, and no week, hatching or release meets it without them.
 - Only tested: the panel and its choice of four chicks, and that an older save opens. Whole games check that a careful keeper can meet the goal, and that one who stops tending the flock at the win doesn't.
 
-**Where the proofs stop.** They cover the rules in rules/, and one thing about the page: it calls `keeper.release`, `nest.release` or `keeper.start_over` only after a yes in a dialog. The controls, the advice's words and its other warnings, the glides in the year's forecast and saving are only tested. A saved game is checked against its types' rules when it's loaded, but one that was edited by hand may hold what no play could reach.
+**Where the proofs stop.** They cover the rules in rules/, and one thing about the page: it calls `keeper.start_molt`, `Game.start_molt`, `keeper.release`, `nest.release` or `keeper.start_over` only after a yes in a dialog. The controls, the advice's words and its other warnings, the glides in the year's forecast and saving are only tested. A saved game is checked against its types' rules when it's loaded, but one that was edited by hand may hold what no play could reach.
 
 The proofs say nothing of a call that panics, and assume that working out a glide, a journey and a week's forecast all return. That they do is tested by playing generated games.
 
@@ -103,6 +106,7 @@ The proofs say nothing of a call that panics, and assume that working out a glid
 - Lift is the sum of the vanes' areas, with no allowance for overlap. Balance comes from how that area is spread from left to right, and between the arms and the legs.
 - Any two adults can breed, and nothing dies.
 - The goals for a week and a season aloft count the weeks in which somebody flew and nobody touched the ground. A chick in the nest counts neither way, and releasing an animal doesn't undo its weeks on the ground.
+- A molt is over for "Molt now" once its last feathers have fallen, even if their new ones are still growing.
 - A chick with no feathers has no balance to show, and no feather that falls next. As for any animal, a socket that's picked in the molt order stays picked, with its own caption, when the pointer leaves.
 - Storm riders can be met before the win, since 8 gale weeks can come in 16. The panel then stays on the earlier goals until the win.
 - The forest is drawn as the flock goes round it, from left to right, so a headwind always blows to the left. Under the bars, an east wind's mark points left and a west wind's points right.

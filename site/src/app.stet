@@ -3,6 +3,7 @@ import widgets/dialog
 import widgets/toasts
 import widgets/tooltips
 import ./keeper
+import ./rules/game { Game }
 import ./rules/nest
 import ./views/desk { Desk }
 import ./views/guide { GameButtons }
@@ -12,7 +13,9 @@ import ./views/unread { UnreadSave }
 import ./views/week { Almanac, FlightBar }
 import ./views/woods { Woods }
 
-// An animal is released, or a game thrown away, only once the player has agreed to it.
+// The player has to agree before a molt is started, an animal released or a game thrown away.
+claim before keeper.start_molt(_) { dialog.confirm returned true }
+claim before Game.start_molt(_, _) { dialog.confirm returned true }
 claim before keeper.release(_) { dialog.confirm returned true }
 claim before nest.release(_, _) { dialog.confirm returned true }
 claim before keeper.start_over() { dialog.confirm returned true }

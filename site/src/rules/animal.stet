@@ -157,6 +157,9 @@ pub fn Animal.live_week(
 
   claim @has_molted_from(old self, week)
 
+  // No week leaves it unable to start a molt, unless it's in the nest or in the middle of one.
+  claim @can_start_molt() == (@age >= 3 and @plumage.turn == 0)
+
   // Every feather that it keeps has grown on this meal.
   claim @is_hungry == (meal == :lean)
   claim every socket, before in old @plumage.feathers {
@@ -202,9 +205,25 @@ pub fn Animal.can_start_molt(self) -> Bool {
   not @is_nestling() and not @is_molting() and has_first_feathers
 }
 
+// Whether the first week's worth in its order have fallen from sockets that held them, and nothing
+// else about it has changed.
+pub spec fn Animal.has_started_molt_from(self, before: Animal) -> Bool {
+  first_to_fall = before.genes.order.sockets[..before.genes.pace]
+  identical(self, Animal { ..before, plumage: @plumage })
+    and @plumage.turn == before.genes.pace
+    and every socket, held in before.plumage.feathers {
+      if first_to_fall.has(socket) {
+        held is not none and @plumage.feathers[socket] is none
+      } else {
+        @plumage.feathers[socket] == held
+      }
+    }
+}
+
 // The first feathers fall now, and `live_week` sheds the rest.
 pub fn Animal.start_molt(edit self) {
   require @can_start_molt()
+  claim @has_started_molt_from(old self)
 
   @shed_due_feathers()
 }

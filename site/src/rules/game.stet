@@ -74,11 +74,36 @@ pub fn Game.plan_meal(edit self, id: Int, plan: Meal) {
 }
 
 pub fn Game.can_start_molt(self, id: Int) -> Bool {
+  claim result == (@larder >= 6 and @member(id) is some(found) and found.can_start_molt())
+  claim if result and @member(id) is some(found) { found.age >= 3 and found.plumage.turn == 0 }
+
   @larder >= molt_cost and @member(id)?.can_start_molt() == true
+}
+
+spec fn has_feather_fallen(before: [Animal], after: [Animal]) -> Bool {
+  any i, member in before {
+    any socket, held in member.plumage.feathers {
+      held is not none and after[i].plumage.feathers[socket] is none
+    }
+  }
 }
 
 // Does nothing unless the molt can be started.
 pub fn Game.start_molt(edit self, id: Int) {
+  claim if old @can_start_molt(id) {
+    any i, before in old @flock { before.id == id and @flock[i].has_started_molt_from(before) }
+  } else {
+    identical(self, old self)
+  }
+
+  // No time passes, no goal comes or goes, and the other animals are left alone.
+  claim identical(self, Game { ..old self, larder: @larder, flock: @flock })
+  claim @flock.size == old @flock.size
+  claim every i, before in old @flock { before.id == id or identical(@flock[i], before) }
+
+  // It costs exactly 6, and nothing is paid unless feathers fall.
+  claim @larder == old @larder - (if has_feather_fallen(old @flock, @flock) { 6 } else { 0 })
+
   at = @flock.find_where(member => member.id == id) else return
   if not @can_start_molt(id) { return }
   @flock[at].start_molt()
