@@ -37,12 +37,12 @@ If the saved game can't be read, a new one starts with a notice, whose button do
 **Each socket holds at most one feather, replaced in that animal's inherited order.** A socket's type has no room for a second feather.
 
 - Proved: an animal molts in the order in its genes, and at its inherited pace. Once it has left the nest, a molt starts in its inherited week unless one is under way, and no other week starts one by itself. No socket is skipped or shed twice while another waits. A grown feather stays as it is until its turn comes.
-- Checked whenever an order is made or loaded: it names each of the 24 sockets once. It's proved that crossing any two orders passes this check.
+- Checked whenever an order is made or loaded: it names each of the 24 sockets once. It's proved that a chick's order always passes this check.
 
-**A molt that you start costs exactly 6 food, and nothing is paid unless feathers fall.** The first week's worth in the animal's order fall at once, and no time passes. From there it goes on like any molt. It can't be started for a chick in the nest or an animal in the middle of a molt, while a week is being flown, or with less than 6 in the larder. It changes no run aloft, gale count or goal, and no other animal.
+**A molt that you start costs exactly 6 food, and nothing is paid unless feathers fall.** The animal's first feathers fall at once, as many as it molts in a week, and no time passes. From there it goes on like any molt. It can't be started for a chick in the nest or an animal in the middle of a molt, while a week is being flown, or with less than 6 in the larder. It changes no run aloft, gale count or goal, and no other animal.
 
-- Proved: the larder loses 6 if a feather falls, and otherwise nothing. Just those first feathers fall, and the rest of the game is as it was. It's refused in the nest, in the middle of a molt and with less than 6, and after any week that's flown, nothing else stands in its way. A refusal changes nothing.
-- Only tested: the button and its question, that it's disabled during a flight, and that the page shows the gaps at once. Molts that are started in generated weeks are compared with a plain queue.
+- Proved: the larder loses 6 if a feather falls, and otherwise nothing. Just those first feathers fall, and the rest of the game is as it was. It's refused in the nest, in the middle of a molt and with less than 6, and a refusal changes nothing. Once an animal has lived through a week of play, its molt is refused for no other reason.
+- Only tested: that a molt can be started in a game's first week. So are the button and its question, that it's disabled during a flight, and that the page shows the gaps at once. Molts that are started in generated weeks are compared with a plain queue.
 
 **Good meals grow long, sound feathers, and a hungry week leaves weak ones.**
 
@@ -56,7 +56,7 @@ If the saved game can't be read, a new one starts with a notice, whose button do
 
 **The wind that's shown for a week is the wind that's flown in it, and no move or reload changes it.** Year 1 is calm. From Year 2, each season has one spell of two weeks in a row, from the east or from the west. They're breezes in Year 2, and gales after that. The weeks and the directions are luck, settled when the game starts.
 
-- Proved: the spells keep to that calendar. A week's wind depends only on the game's seed and the week, and flying, planning a meal, starting a molt, laying, hatching and releasing all keep the seed. Every flier goes round in that wind, and each week of the year ahead has it too. The spell that's foretold comes in just the week that's named, and it's calm until then.
+- Proved: the spells keep to that calendar. A week's wind depends only on the week and on the seed, a number that's drawn when the game starts. Flying, planning a meal, starting a molt, laying, hatching and releasing all keep the seed. Every flier goes round in its week's wind, and the year ahead lists the same winds. The spell that's foretold comes in just the week that's named, and it's calm until then.
 - Only tested: that the luck gives every week and direction, that a reload keeps the seed, and that "Fly the season" stops. So are the words, the marks and the arrows that show the wind, and that each bar is grounded by its own week's wind.
 
 **Wind changes what a gap counts as, and a calm week is flown by the gaps' true lengths.** An east wind is against the flock for the 46 m out to the Redwood, and behind it on the way home. A west wind is the reverse. A meter against them counts as 1.25 m in a breeze and 1.5 m in a gale, and one behind them as 0.75 m and 0.5 m. The estimate and the real glide both use that length, and crossing the ground doesn't.
@@ -76,28 +76,29 @@ If the saved game can't be read, a new one starts with a notice, whose button do
 
 **The advice names a fix for the first gap in which anyone touches the ground.** That's another height for the perch at the gap's far end, if one will do. Otherwise it's a spare perch, if a tree stands in the gap, or else other trees. The roost can't be moved, and chicks in the nest don't count. While anyone is grounded, the larder's warning doesn't say to raise a perch, but it may still say that the larder runs out next week.
 
-- Proved, in that week's wind: the gap is the first in which a flier touches the ground. Moving its perch to the height that's picked gets every flier across that gap. A height is picked whenever one would do that, and no nearer one would. That says nothing of the later gaps, or that a spare perch will be enough.
-- Only tested: the choice between a spare perch and other trees, and the sentence that's made of it all. It's compared with trying every height, on generated flocks, perches and winds.
+- Proved: the gap is the first in which a flier touches the ground, in that week's wind. The advice tries the perch's heights on a copy of the game. If any gets every flier across that gap in the copy, it picks the nearest. That says nothing of the later gaps, or that a spare perch will be enough.
+- Only tested: that the copy is this week's game with just that perch moved, and so that the height works when you try it. So are the choice between a spare perch and other trees, and the advice's words. It's all compared with trying every height, on generated flocks, perches and winds.
 
 **A chick takes after both of its parents.**
 
-- Proved: a pairing is allowed exactly when two different adults aren't hungry, the nest is empty and rested, the roost has room and the larder can pay. Each egg gets its nerve from one of those two, and its feathers' length and its molt's pace and week too, give or take. Its molt order is the start of one parent's, and then the rest as the other has them. The egg that's chosen is the one that hatches, and a release loses no animal but the one with that id. Laying, hatching, releasing and planning a meal each leave the rest of the game as it was.
-- Only tested: the luck, by which each parent passes on traits and most orders mix the two. So are a chick's color, and that no two animals share an id.
+- Proved: a pairing is allowed exactly when two different adults aren't hungry, the nest is empty and rested, the roost has room and the larder can pay. Each egg has one parent's nerve. Its feathers' length, its molt's pace and its molt's week are each close to one parent's. Its molt order starts like one parent's, and has the other sockets in the other's order.
+- Proved: the egg that's chosen is the one that hatches, and a release loses only the animal that's chosen. Laying, hatching, releasing and planning a meal change nothing else in the game, except that hatching may meet goals.
+- Only tested: the luck, by which each parent passes on traits and most orders mix the two. So is a chick's color.
 
 **The game is won by four chicks that have each stayed airborne for 24 weeks.**
 
 - Proved: a week adds to an animal's run exactly when every leg is a glide that ends clear of the ferns. A climb or a crash ends the run, and a chick starts with none. The week that gives four chicks a run of 24 wins, and no week, hatching or release wins without them.
-- Proved: a week that's flown meets the goal for a week or a season aloft exactly when it's the first or the sixth in a row in which nobody touched the ground. A release meets no goal, and none of these takes one away.
-- Only tested: the other goals. The tests also play whole games, to check that a careful keeper can win, that a careless one doesn't, and that a starved flock can recover.
+- Proved: flying meets "Off the ground" in the first week in which nobody touches the ground, and "A season aloft" in the sixth such week in a row, and no sooner. A release meets no goal. No week, hatching or release takes one away.
+- Only tested: that hatching meets neither of those two, and the goals for a perfect feather, a chick, a third generation and a long glide. The tests also play whole games, to check that a careful keeper can win, that a careless one doesn't, and that a starved flock can recover.
 
 **Storm riders is met by four chicks that have each flown 8 gale weeks in their present runs aloft.** Touching the ground in any week sets an animal's count to 0. A game that was saved before there was wind has it too, with every count at 0.
 
 - Proved: a gale week aloft adds 1 to an animal's count, any other week aloft leaves it, and a week that isn't aloft sets it to 0. A chick starts with none. The week that gives four chicks a count of 8 meets the goal, and no week, hatching or release meets it without them.
 - Only tested: the panel and its choice of four chicks, and that an older save opens. Whole games check that a careful keeper can meet the goal, and that one who stops tending the flock at the win doesn't.
 
-**Where the proofs stop.** They cover the rules in rules/, and one thing about the page: it calls `keeper.start_molt`, `Game.start_molt`, `keeper.release`, `nest.release` or `keeper.start_over` only after a yes in a dialog. The controls, the advice's words and its other warnings, the glides in the year's forecast and saving are only tested. A saved game is checked against its types' rules when it's loaded, but one that was edited by hand may hold what no play could reach.
+**Where the proofs stop.** They cover the rules in rules/, and one thing about the page: "Molt now", "Release" and "New game" act only after a yes in a dialog. The rest of the page is only tested. That includes whether a button acts on the animal that it names, the advice's warnings, the glides in the year ahead, and saving. The rules tell animals apart by a number, and it's only tested that no two share one. A saved game is checked against its types' rules when it's loaded, but one that was edited by hand may hold what no play could reach.
 
-The proofs say nothing of a call that panics, and assume that working out a glide, a journey and a week's forecast all return. That they do is tested by playing generated games.
+The proofs say nothing of a call that panics, and assume that working out a glide, a journey, an animal's need for food and a week's forecast always finishes. That's tested by playing generated games.
 
 ## Where the brief was silent
 
