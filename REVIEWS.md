@@ -34,3 +34,43 @@ The first two are README.md's open questions, as a player meets them.
 - **Doing things twice.** Double clicks on laying, hatching, flying and the dialogs, at several window sizes, a double tap on laying, and Enter held down on the buttons that ask first.
 - **Saved games.** A change in another tab during a flight or a question, a reload in flight, storage that fills and is freed, a save without the newer fields, and saves that are cut short or break a rule.
 - **The edges.** Six animals in Year 101 at 390 px, week 1,000,000,000, a drag that leaves the forest or is escaped, sorting the flock, and dark mode.
+
+## 2027-01-08, a second review, at 6caaec2
+
+Three small bugs, all in the page and none in the game's rules. Everything below was seen in the built page, in Chromium, apart from the eggs' luck, which was counted in a scratch test. The code hasn't changed since the review above.
+
+### Bug: at a few narrow widths, a click at 10 m hangs the perch at 17 m
+
+- **Input.** Start a new game in a window of 445 by 900, or on a touch screen that's 470 wide. Click the Ginkgo at 6 m. Then press on it at 10 m, move the pointer 1 px sideways, and let go.
+- **The right answer.** The perch hangs at 10 m, where the pointer was, as it does at 390 and at 1440.
+- **What it did.** The forest jumped down under the held pointer, by 36 px with a mouse and 41 px by touch, as "+9 gathered" became "+12 gathered". The perch was saved at 17 m, which grounds Plum as well as Fern. The advice does say so.
+
+The widths are few, and will depend on the font. Here a change in the larder's figures can move the forest at about 428 to 446 and 548 to 572 px with a mouse, and at 456 to 476 and 570 to 600 px by touch.
+
+### Bug: after the browser's graphics restart, the forest has no trees
+
+- **Input.** Open a new game with canvases drawn by the GPU, and restart Chromium's GPU process, as a driver's reset would. I used DevTools' `Browser.crashGpuProcess`, with SwiftShader as the GPU.
+- **The right answer.** The picture comes back once the browser has restored the canvases.
+- **What it did.** The trees, the perches, the paths and the close-up's animal went blank. Flying a week brought back all but the scenery. So there were no trunks to click, and the trees' names couldn't be read, until Summer 1. Nothing saved was lost.
+
+### Bug: a bar's tip goes on giving last week's figures
+
+- **Input.** In a new game, hang the Larch at 10 m and press "Fly the week". During the flight, point at Soot's second bar, and stay there until they land.
+- **The right answer.** The tip closes, or says "Spring 3: 3.3 to 1", which is what that bar now shows.
+- **What it did.** It still said "Spring 2: 4.0 to 1", even when the pointer moved within the bar.
+
+### For the owner to decide
+
+- **The advice calls a gap too wide when a higher perch at its near end would mend it.** In a new game, hang the Yew at 8 m, the Redwood at 5 m and the Larch at 8 m. It says "Soot will touch the ground. The gap from Yew to Redwood is too wide. Try other trees." Raise the Yew to 13 m and it's "All clear", with 5 more food. That follows the rule that you gave, which tries only the far perch, but it sends the player away from spring's richest tree.
+- **It also says "Try other trees" when no trees will do.** Hang the Larch at 10 m in a new game, and fly to Summer 6. Two perches are to be lowered, and then it's "The gap from Larch to Roost is too wide. Try other trees." By a separate model, no three perches at any heights keep the flock up that week.
+- **On a phone held sideways, a swipe to scroll moves a perch.** At 844 by 390, the forest fills the first screen below the masthead, and "Fly the week" is under it. A swipe up that began on the Plum pine didn't scroll, but took the Redwood's perch there, at 18 m, and that was saved. Only swipes that began off the forest scrolled.
+- **The Nest tab forgets the chosen parents.** Choose Soot and Fern, look at the Flock tab, and come back. It has Soot and Plum again, so a player who doesn't look pays 12 food and six weeks for the wrong clutch.
+- **In a high-contrast theme (forced colors), the year ahead has no bars,** and the selected animal's name is white on cream.
+
+### What else was tried
+
+- **Saved games.** Going Back to a page after another tab had played on, a frozen tab, storage that's cleared or refused, and a browser that's killed a second after a move. None lost a move without saying so, except that clearing storage starts a new game, as it should.
+- **The eggs' luck.** In 9,000 eggs of Soot and Fern, each parent passed on about half of each trait, and lengths were spread evenly over their ranges.
+- **The advice.** For each week of one game's Year 1, a separate model tried every three trees at every height. Its glides agreed with the page's.
+- **A long sitting.** 180 weeks without a reload left no extra elements, listeners or animation loops.
+- **Doing things twice, or at once.** Double clicks on "Hang" and "Take down" at six window sizes, a double click on "Skip" in the winning week, and a win that lands while "Start a new game?" is open.
