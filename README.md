@@ -8,13 +8,6 @@ It's a web page written in Stet. Stet's pages are experimental, and this one has
     stet prove          # proves the claims
     stet test           # runs the tests, some of them in Chromium
 
-## Open questions
-
-"Molt now" is meant for any animal that has left the nest, and the yearly molt is meant to come in its usual week. But starting from the first feather in the middle of a molt would shed some sockets twice while others wait, which the first rule below forbids. I kept that rule, in two places. Is each as you want it?
-
-- **"Molt now" is disabled while the animal has feathers still to shed in a molt,** and the close-up says why. An animal that molts one a week, like Fern, takes the whole year over it. So once it has begun, its button works in only one week of each year, which for Fern is Spring 1.
-- **If the yearly week comes while a molt that you started has feathers still to shed, that molt goes on, and stands for the year's.** No second one follows it. The next year's comes in its usual week.
-
 ## Playing
 
 - **Hang perches** by clicking a trunk, and drag them to move them. The Perches tab does the same from a keyboard. Escape puts a held perch back, and flying the week hangs it where it is. A higher perch gathers more food, but is harder to reach.
@@ -40,6 +33,8 @@ If the saved game can't be read, a new one starts with a notice, whose button do
 - Checked whenever an order is made or loaded: it names each of the 24 sockets once. It's proved that a chick's order always passes this check.
 
 **A molt that you start costs exactly 6 food, and nothing is paid unless feathers fall.** The animal's first feathers fall at once, as many as it molts in a week, and no time passes. From there it goes on like any molt. It can't be started for a chick in the nest or an animal in the middle of a molt, while a week is being flown, or with less than 6 in the larder. It changes no run aloft, gale count or goal, and no other animal.
+
+In the middle of a molt, "Molt now" is disabled and the close-up says why. So an animal that molts one a week, like Fern, has just one week a year for it. If the yearly week comes while a molt that you started has feathers still to shed, that molt goes on and stands for the year's. The next year's comes in its usual week.
 
 - Proved: the larder loses 6 if a feather falls, and otherwise nothing. Just those first feathers fall, and the rest of the game is as it was. It's refused in the nest, in the middle of a molt and with less than 6, and a refusal changes nothing. Once an animal has lived through a week of play, its molt is refused for no other reason.
 - Only tested: that a molt can be started in a game's first week. So are the button and its question, that it's disabled during a flight, and that the page shows the gaps at once. Molts that are started in generated weeks are compared with a plain queue.
