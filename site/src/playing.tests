@@ -1,6 +1,6 @@
 // Steps that the page tests share.
 import json
-import test_tabs { BrowserTab, css, open_tab }
+import test_tabs { BrowserTab, css, open_blank_tab, open_tab }
 import ./rules/animal { Animal }
 import ./rules/feather { Meal }
 import ./rules/forest { Perch, Perches, Tree }
@@ -13,6 +13,18 @@ pub fn open_game(game: Game) -> BrowserTab {
   tab = open_tab("/")
   tab.store(:local, "game", json.encode(game))
   tab.set_frame_rate(4)
+  tab
+}
+
+pub type Device = mouse | touch_screen
+
+pub fn open_on(device: Device, width: Int, height: Int, game: Game = Game(1)) -> BrowserTab {
+  tab = open_blank_tab()
+  if device == :touch_screen { tab.add_touch_screen() }
+  tab.resize(width, height)
+  tab.store(:local, "game", json.encode(game))
+  tab.set_frame_rate(4)
+  tab.visit("/")
   tab
 }
 
@@ -39,6 +51,25 @@ pub fn press_at(tab: BrowserTab, across: F64, up: F64) {
   point(tab, across, up)
   tab.pointer_down()
 }
+
+// Puts a finger on a pixel of the forest, slides it by so many pixels and lifts it. Returns how
+// far down that scrolled the page.
+pub fn slide(tab: BrowserTab, from: (F64, F64), right: F64, down: F64) -> F64 {
+  (x, y) = from
+  tab.finger_down(css("#forest"), x, y)
+  top = forest_top(tab)
+  if right != 0.0 or down != 0.0 { tab.finger_move(css("#forest"), x + right, y + down) }
+  tab.finger_up()
+  top - forest_top(tab)
+}
+
+pub fn forest_top(tab: BrowserTab) -> F64 { tab.bounding_box(css("#forest")).y }
+
+pub fn perch_labels(tab: BrowserTab) -> List<Text> {
+  tab.texts(css(".perch-label:not(.faint) span"))
+}
+
+pub const first_labels: List<Text> = ["12 m", "7 food", "10 m", "6 food"]
 
 pub fn fly_weeks(tab: BrowserTab, weeks: Int) {
   for _ in 0..weeks {

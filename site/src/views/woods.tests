@@ -4,7 +4,10 @@ import ../paint/gusts
 import ../paint/motion { Move }
 import ../paint/shapes { Point }
 import ../paint/stage
-import ../playing { east_breeze, fly_weeks, open_game, point, press_at, spring_in, west_gale }
+import ../playing {
+  east_breeze, first_labels, fly_weeks, open_game, open_on, perch_labels, pixel_of, point, press_at,
+  slide, spring_in, west_gale,
+}
 import ../rules/game { Game }
 import ../rules/nest
 
@@ -62,8 +65,30 @@ test "perches can be hung, raised and taken down without a pointer" {
   expect tab.texts(css("[aria-label=Cypress] li span")) == ["7", "4", "6", "9"]
 }
 
+test "a swipe up from a trunk scrolls the page, and hangs no perch" {
+  set_time_limit(120s)
+  (width, height) = each((844, 390), (390, 800))
+  tab = open_on(:touch_screen, width, height)
+  scrolled = slide(tab, pixel_of(tab, 35.0, 9.0), 0.0, -150.0)
+  expect perch_labels(tab) == first_labels and tab.has_text(css(".larder"), "+13 gathered")
+  expect scrolled > 100.0
+  tab.reload()
+  expect perch_labels(tab) == first_labels and tab.has_text(css(".larder"), "+13 gathered")
+}
+
+test "a tap hangs a perch, and a finger on a perch drags it without scrolling" {
+  set_time_limit(120s)
+  tab = open_on(:touch_screen, 844, 390)
+  expect slide(tab, pixel_of(tab, 69.0, 10.0), 0.0, 0.0) == 0.0
+  expect perch_labels(tab) == first_labels + ["10 m", "7 food"]
+
+  (from, to) = (pixel_of(tab, 23.0, 12.0), pixel_of(tab, 23.0, 8.0))
+  expect slide(tab, from, 0.0, to.1 - from.1) == 0.0
+  expect perch_labels(tab) == ["8 m", "5 food", "10 m", "6 food", "10 m", "7 food"]
+}
+
 fn plan_color(tab: BrowserTab, across: F64, up: F64) -> TestColor {
-  (x, y) = playing.pixel_of(tab, across, up)
+  (x, y) = pixel_of(tab, across, up)
   tab.color_at(css("#plans"), x, y)
 }
 
