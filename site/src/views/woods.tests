@@ -8,6 +8,7 @@ import ../playing {
   east_breeze, first_labels, fly_weeks, open_game, open_on, perch_labels, pixel_of, point, press_at,
   slide, spring_in, west_gale,
 }
+import ../rules/forest { Perch, Perches, Tree }
 import ../rules/game { Game }
 import ../rules/nest
 
@@ -85,6 +86,103 @@ test "a tap hangs a perch, and a finger on a perch drags it without scrolling" {
   (from, to) = (pixel_of(tab, 23.0, 12.0), pixel_of(tab, 23.0, 8.0))
   expect slide(tab, from, 0.0, to.1 - from.1) == 0.0
   expect perch_labels(tab) == ["8 m", "5 food", "10 m", "6 food", "10 m", "7 food"]
+}
+
+const screens = [(390, 800), (844, 390), (1024, 600)]
+
+// The perches as they're saved, which is what a reload would show.
+fn saved_perches(tab: BrowserTab) -> List<Perch> {
+  text = tab.stored(:local, "game") else panic("the test saved a game")
+  json.decode<Game>(text).perches.all()
+}
+
+// Every trunk is swiped at its foot, its middle and its top, straight and aslant, a long way and
+// hardly at all. With three perches hung, a stray one would be taken from another tree.
+test "a swipe up or down that begins away from the perches changes nothing" {
+  set_time_limit(300s)
+  (width, height) = screens[each(0..screens.size)]
+  game = each(Game(1), playing.easy_round(17))
+  tab = open_on(:touch_screen, width, height, game: game)
+  swipes = [(0.0, -60.0), (0.0, 60.0), (25.0, -50.0), (-25.0, 50.0), (0.0, -14.0)]
+  var count = 0
+  for tree in Tree.all {
+    for up in [5, 11, tree.top] {
+      if game.perches.on(tree) is some(perch) and (perch.height - up).abs() < 5 { continue }
+      (right, down) = swipes[count % swipes.size]
+      count += 1
+      scrolled = slide(tab, pixel_of(tab, F64(tree.x), F64(up)), right, down)
+      expect saved_perches(tab) == game.perches.all()
+      expect tab.count(css(".perch-label")) == game.perches.all().size
+      if down < -20.0 { expect scrolled > 20.0 }
+      tab.scroll_by(css("#forest"), 0.0, -500.0)
+    }
+  }
+}
+
+test "a finger that begins within 16 px of a perch drags it, and one 24 px above or below doesn't" {
+  set_time_limit(300s)
+  (width, height) = screens[each(0..screens.size)]
+  tab = open_on(:touch_screen, width, height)
+  for (right, down) in [
+    (0.0, 15.0), (0.0, -15.0), (15.0, 0.0), (-10.0, 10.0), (0.0, 24.0), (0.0, -24.0),
+  ] {
+    tab.store(:local, "game", json.encode(Game(1)))
+    ((x, y), (_, goal)) = (pixel_of(tab, 23.0, 12.0), pixel_of(tab, 23.0, 20.0))
+    scrolled = slide(tab, (x + right, y + down), 0.0, goal - y - down)
+    if down.abs() < 16.0 {
+      expect saved_perches(tab)[0] == Perch { tree: :ginkgo, height: 20 } and scrolled == 0.0
+    } else {
+      expect saved_perches(tab) == Game(1).perches.all()
+    }
+  }
+}
+
+test "a tap hangs a perch where it was aimed, even if the finger slips" {
+  set_time_limit(300s)
+  (width, height) = screens[each(0..screens.size)]
+  tab = open_on(:touch_screen, width, height)
+  slips = [(0.0, 0.0), (0.0, 2.0), (0.0, -2.0), (2.0, 0.0), (-1.0, 1.0)]
+  for i, tree in Tree.all {
+    // The second tap is close enough to the first's perch to take hold of it on a phone.
+    for up in [6 + i, 8 + i] {
+      (right, down) = slips[(i + up) % slips.size]
+      _ = slide(tab, pixel_of(tab, F64(tree.x), F64(up)), right, down)
+      expect saved_perches(tab).has(Perch { tree, height: up })
+    }
+  }
+}
+
+test "a finger that slides sideways from a trunk carries a perch, unless it's interrupted" {
+  set_time_limit(120s)
+  tab = open_on(:touch_screen, 390, 800)
+  ((x, y), (goal, _)) = (pixel_of(tab, 58.0, 10.0), pixel_of(tab, 69.0, 10.0))
+  tab.finger_down(css("#forest"), x, y)
+  tab.finger_move(css("#forest"), goal, y)
+  tab.cancel_touch()
+  expect perch_labels(tab) == first_labels
+
+  _ = slide(tab, (x, y), goal - x, 0.0)
+  expect saved_perches(tab) == Game(1).perches.all() + [Perch { tree: :larch, height: 10 }]
+}
+
+test "two fingers on the trunks hang nothing, and a second doesn't disturb a drag" {
+  set_time_limit(120s)
+  tab = open_on(:touch_screen, 390, 800)
+  (forest, yew, larch) = (css("#forest"), pixel_of(tab, 12.0, 10.0), pixel_of(tab, 69.0, 10.0))
+  tab.finger_down(forest, yew.0, yew.1)
+  tab.finger_down(forest, larch.0, larch.1, finger: 2)
+  tab.finger_up()
+  tab.finger_up(finger: 2)
+  expect perch_labels(tab) == first_labels
+
+  (from, to) = (pixel_of(tab, 23.0, 12.0), pixel_of(tab, 23.0, 8.0))
+  tab.finger_down(forest, from.0, from.1)
+  tab.finger_down(forest, larch.0, larch.1, finger: 2)
+  tab.finger_move(forest, larch.0, larch.1 - 40.0, finger: 2)
+  tab.finger_up(finger: 2)
+  tab.finger_move(forest, to.0, to.1)
+  tab.finger_up()
+  expect perch_labels(tab) == ["8 m", "5 food", "10 m", "6 food"]
 }
 
 fn plan_color(tab: BrowserTab, across: F64, up: F64) -> TestColor {
