@@ -11,6 +11,7 @@ It's a web page written in Stet. Stet's pages are experimental, and this one has
 ## Playing
 
 - **Hang perches** by clicking a trunk, and drag them to move them. The Perches tab does the same from a keyboard. Escape puts a held perch back, and flying the week hangs it where it is. A higher perch gathers more food, but is harder to reach.
+- **On a touch screen,** tap a trunk to hang a perch. A finger that begins on a perch, or within 16 px of its tray, drags it. Any other swipe up or down scrolls the page and changes nothing. A finger that sets off sideways from a trunk carries a perch, as a mouse does.
 - **Choose meals** in the Flock tab. Feasts grow long feathers, and one lean week weakens every feather that's growing.
 - **Start a molt early** with "Molt now" in the close-up, for 6 food. It replaces all 24 feathers, weak or sound.
 - **Look ahead** by the bars in the Flock tab. Point at one, or Tab to them and use the arrows, for its week and its glide.
@@ -112,4 +113,4 @@ The proofs say nothing of a call that panics, and assume that working out a glid
 
 In site/src, rules/ has the game, with no vars or views. keeper.stet holds the game that's being played, paint/ draws on the canvases, and views/ has the markup, which includes the forest's labels.
 
-The page uses Stet's look, data table, tabs, dialogs, toasts, tooltips, list keys and icons. It leaves out extra/zoomable and extra/gestures, since the whole forest stays in view and a drag moves a perch, and widgets/shortcuts, since its only shortcut is Escape, to put a held perch back. The notice of an unreadable save is the look's alert and not a toast, since a toast goes away when its button is pressed.
+The page uses Stet's look, data table, tabs, dialogs, toasts, tooltips, list keys and icons, and extra/gestures to tell a tap from a swipe. It leaves out extra/zoomable, since the whole forest stays in view and a drag moves a perch, and widgets/shortcuts, since its only shortcut is Escape, to put a held perch back. The notice of an unreadable save is the look's alert and not a toast, since a toast goes away when its button is pressed.

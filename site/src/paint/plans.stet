@@ -40,10 +40,10 @@ pub fn paint_perch(pen: Pen, perch: Perch, season: Season) {
     Point(x + 22.0, y + 4.0),
   ])
   tray = [
-    Point(x - 33.0, y - 3.0),
+    Point(x - stage.tray_half_width, y - 3.0),
     Point(x - 26.0, y + 3.0),
     Point(x + 26.0, y + 3.0),
-    Point(x + 33.0, y - 3.0),
+    Point(x + stage.tray_half_width, y - 3.0),
   ]
   line(pen, "#4d351d", 8.0, tray)
   line(pen, "#e2b96f", 4.5, tray)

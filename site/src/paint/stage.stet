@@ -12,11 +12,18 @@ const meter_across = 12.0
 // Heights are drawn a little larger than distances, so that a meter of climbing shows.
 pub const meter_up = 16.0
 
+pub const tray_half_width = 33.0
+
 pub fn at(meters_across: F64, meters_up: F64) -> Point {
   Point(margin + meters_across * meter_across, ground - meters_up * meter_up)
 }
 
 pub fn place_of(perch: Perch) -> Point { at(F64(perch.tree.x), F64(perch.height)) }
+
+pub fn distance_to_tray(perch: Perch, point: Point) -> F64 {
+  Point { x, y } = place_of(perch)
+  point.distance_to(Point(point.x.clamp(x - tray_half_width, x + tray_half_width), y))
+}
 
 // The nearest place to a point where a perch could hang.
 pub fn perch_near(point: Point) -> Perch {

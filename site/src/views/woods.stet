@@ -1,6 +1,7 @@
 // The forest is three canvases, one on top of another, so that only what moves is painted each
 // frame. A windy week has a fourth, for the air, which lies under the paths and the labels.
 import browser
+import extra/gestures
 import ../keeper
 import ../paint/fliers
 import ../paint/gusts
@@ -11,6 +12,14 @@ import ../paint/stage
 import ../paint/weather
 import ../rules/forest { Perch }
 import ./labels { PerchLabel, TreeNames, WindLabels }
+
+// A finger takes hold of a perch from this many pixels of the screen away.
+const finger_reach = 16.0
+
+var fingers = gestures.Pointers.new()
+
+// Where a finger came down on a trunk, until it's known whether that's a tap or a swipe.
+var touched: Perch? = none
 
 // Where a click would hang a perch.
 var aimed: Perch? = none
@@ -79,14 +88,48 @@ fn point_of(event: PointerEvent) -> Point {
 }
 
 fn press(event: PointerEvent) {
-  if event.button == 0 and stage.perch_under(point_of(event)) is some(perch) {
-    keeper.start_drag(event.id, perch)
+  if event.button != 0 { return }
+  point = point_of(event)
+  if not event.touch {
+    if stage.perch_under(point) is some(perch) { keeper.start_drag(event.id, perch) }
+    return
   }
+
+  @fingers.press(event)
+  nearest = stage.perch_near(point)
+  is_on_perch = keeper.current.perches.on(nearest.tree) is some(hung)
+    and stage.distance_to_tray(hung, point) <= finger_reach * stage.width / event.width
+  @touched = if is_on_perch { none } else { stage.perch_under(point) }
+  if is_on_perch { keeper.start_drag(event.id, nearest) }
 }
 
 fn follow(event: PointerEvent) {
-  @aimed = stage.perch_under(point_of(event))
+  if not event.touch { @aimed = stage.perch_under(point_of(event)) }
+
+  // A finger that sets off sideways from a trunk carries a perch. Up or down, it's scrolling.
+  if @fingers.move(event) is some(motion) and @touched is some(perch) {
+    @touched = none
+    is_sideways = motion.pointer_count == 1 and motion.dx.abs() > motion.dy.abs()
+    if is_sideways { keeper.start_drag(event.id, perch) }
+  }
+
   keeper.drag_to(event.id, stage.perch_near(point_of(event)))
+}
+
+fn lift(event: PointerEvent) {
+  is_tap = @fingers.lift(event)
+  if is_tap and @touched is some(perch) { keeper.start_drag(event.id, perch) }
+  keeper.finish_drag(event.id)
+}
+
+fn interrupt(event: PointerEvent) {
+  @fingers.cancel(event)
+  keeper.cancel_drag()
+}
+
+// A touch starts just after its pointerdown, which has picked up any perch that it's on.
+fn scroll_unless_holding(canvas: HTMLCanvasElement) {
+  canvas.on_touchstart(event => if keeper.is_dragging { event.prevent_default() }, passive: false)
 }
 
 pub view Woods() {
@@ -138,10 +181,13 @@ pub view Woods() {
       aria-label="The forest, with the perches and each animal's path"
       on.pointerdown={press(event)}
       on.pointermove={follow(event)}
-      on.pointerup={keeper.finish_drag(event.id)}
-      on.pointercancel={keeper.cancel_drag()}
+      on.pointerup={lift(event)}
+      on.pointercancel={interrupt(event)}
       on.pointerleave={@aimed = none}
-      on.mount={await animate(element, paint_life)}
+      on.mount={
+        scroll_unless_holding(element)
+        await animate(element, paint_life)
+      }
     ></canvas>
   </div>
 }
