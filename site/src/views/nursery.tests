@@ -1,5 +1,5 @@
 import json
-import test_tabs { css }
+import test_tabs { BrowserTab, css }
 import ../playing { easy_round, fly_weeks, open_game }
 import ../rules/game { Game }
 import ../rules/nest
@@ -36,6 +36,43 @@ test "a pair lays, and the chosen egg hatches and fledges" {
   expect tab.is_visible("In the nest") and tab.count(css(".molt .growing")) == 24
   fly_weeks(tab, 1)
   expect not tab.is_visible("In the nest")
+}
+
+fn choose(tab: BrowserTab, one: Str, other: Str) {
+  tab.click("Nest")
+  tab.type("First parent", one)
+  tab.type("Second parent", other)
+}
+
+// The ids of the parents that the Nest tab shows. Soot's is 0, Plum's 1 and Fern's 2.
+fn shown_pair(tab: BrowserTab) -> (Text, Text) {
+  tab.click("Nest")
+  (tab.value("First parent"), tab.value("Second parent"))
+}
+
+test "the pair that was chosen lays, after a look at another tab" {
+  tab = open_game(Game(1))
+  choose(tab, "Soot", "Fern")
+  tab.click("Flock")
+  expect shown_pair(tab) == ("0", "2")
+  tab.click("Lay a clutch for 12 food")
+  expect tab.is_visible("Larder 12 of 40")
+    and tab.has_text(css(".desk"), "Soot and Fern have three eggs.")
+}
+
+test "the pair lasts through a week, and starts over when an animal goes" {
+  set_time_limit(120s)
+  tab = open_game(Game(1))
+  choose(tab, "Soot", "Fern")
+  tab.click("Flock")
+  fly_weeks(tab, 1)
+  expect shown_pair(tab) == ("0", "2")
+
+  tab.click("Flock")
+  tab.click("Look at Fern")
+  tab.click("Release Fern")
+  tab.click("Release")
+  expect shown_pair(tab) == ("0", "1")
 }
 
 test "a release is confirmed first, and the last pair stays" {
