@@ -28,6 +28,11 @@ pub fn open_on(device: Device, width: Int, height: Int, game: Game = Game(1)) ->
   tab
 }
 
+// The game as it's saved, which is what a reload would show.
+pub fn saved_game(tab: BrowserTab) -> Game {
+  json.decode<Game>(tab.stored(:local, "game") else panic("the test saved a game"))
+}
+
 // A new game with perches in the three tall trees.
 pub fn easy_round(height: Int) -> Game {
   Game {

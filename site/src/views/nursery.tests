@@ -1,6 +1,6 @@
 import json
 import test_tabs { BrowserTab, css }
-import ../playing { easy_round, fly_weeks, open_game }
+import ../playing { easy_round, fly_weeks, open_game, saved_game }
 import ../rules/game { Game }
 import ../rules/nest
 
@@ -73,6 +73,61 @@ test "the pair lasts through a week, and starts over when an animal goes" {
   tab.click("Release Fern")
   tab.click("Release")
   expect shown_pair(tab) == ("0", "1")
+}
+
+type Step =
+  | look_around
+  | fly
+  | plan_meal
+  | molt
+  | move_perch
+  | release
+  | hatch_and_release
+  | new_game
+  | new_game_elsewhere
+
+// Each step is taken away from the Nest tab. Returns whether the pair should start over.
+fn take_step(tab: BrowserTab, step: Step) -> Bool {
+  tab.click("Flock")
+  match step {
+    :look_around => for topic in ["Goals", "Nest", "Perches"] { tab.click(topic) }
+    :fly => fly_weeks(tab, 3)
+    :plan_meal => playing.serve(tab, "Plum", :feast)
+    :molt => for button in ["Molt now", "Molt"] { tab.click(button) }
+    :move_perch => for button in ["Perches", "Take down the Larch perch"] { tab.click(button) }
+    :release => for button in ["Release Soot", "Release"] { tab.click(button) }
+    // This and the new games leave a flock with the same ids as before.
+    :hatch_and_release => {
+      var game = saved_game(tab)
+      nest.lay(edit game, 0, 1)
+      nest.hatch(edit game, 0)
+      tab.store(:local, "game", json.encode(game))
+      for button in ["Look at Pip", "Release Pip", "Release"] { tab.click(button) }
+    }
+    :new_game => for button in ["New game", "Start over"] { tab.click(button) }
+    :new_game_elsewhere => tab.store(:local, "game", json.encode(Game(2)))
+  }
+
+  step is :release | :hatch_and_release | :new_game | :new_game_elsewhere
+}
+
+test "a clutch is from the pair last chosen, until an animal comes or goes or a new game starts" {
+  set_time_limit(180s)
+  step = Step.all[each(0..Step.all.size)]
+  tab = open_game(Game { ..easy_round(10), larder: 40 })
+  choose(tab, "Soot", "Fern")
+  choose(tab, "Fern", "Plum")
+  starts_over = take_step(tab, step)
+  flock = saved_game(tab).flock
+  (one, other) = if starts_over { (flock[0], flock[1]) } else { (flock[2], flock[1]) }
+  expect shown_pair(tab) == ("{one.id}", "{other.id}")
+
+  // The nest is resting after the hatching.
+  if step == :hatch_and_release { return }
+  tab.click("Lay a clutch for 12 food")
+  expect saved_game(tab).clutch.map(egg => egg.parents) == [[one.name, other.name]; 3]
+  tab.click("Hatch egg 1")
+  expect shown_pair(tab) == ("{flock[0].id}", "{flock[1].id}")
 }
 
 test "a release is confirmed first, and the last pair stays" {

@@ -90,11 +90,7 @@ test "a tap hangs a perch, and a finger on a perch drags it without scrolling" {
 
 const screens = [(390, 800), (844, 390), (1024, 600)]
 
-// The perches as they're saved, which is what a reload would show.
-fn saved_perches(tab: BrowserTab) -> List<Perch> {
-  text = tab.stored(:local, "game") else panic("the test saved a game")
-  json.decode<Game>(text).perches.all()
-}
+fn saved_perches(tab: BrowserTab) -> List<Perch> { playing.saved_game(tab).perches.all() }
 
 // Every trunk is swiped at its foot, its middle and its top, straight and aslant, a long way and
 // hardly at all. With three perches hung, a stray one would be taken from another tree.
