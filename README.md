@@ -18,7 +18,7 @@ It's a web page written in Stet. Stet's pages are experimental, and this one has
 - **Watch the wind** beside the date, and in the marks under the bars. "Fly the season" stops before each spell. In a windy week, arrows in the forest show the headwind and the tailwind.
 - **Fly the week.** The paths on the forest show just what will happen, and a dashed red one touches the ground.
 - **Follow the advice** under the forest. It speaks of one gap at a time, so mending that one may bring up the next.
-- **Breed** in the Nest tab, and hatch the best of three eggs. Release an animal to make room.
+- **Breed** in the Nest tab, and hatch the best of three eggs. Release an animal to make room. The pair stays as you left it until an animal comes or goes, a new game starts or the page is reloaded.
 
 On a screen that's 390 px wide or more, the whole forest is in view, and its names and labels are in type of at least 10 px, with none over another. Where there's little room, a perch's label takes two lines and the names take two rows. That's tested at 22 widths, in one font.
 
@@ -79,7 +79,7 @@ In the middle of a molt, "Molt now" is disabled and the close-up says why. So an
 
 - Proved: a pairing is allowed exactly when two different adults aren't hungry, the nest is empty and rested, the roost has room and the larder can pay. Each egg has one parent's nerve. Its feathers' length, its molt's pace and its molt's week are each close to one parent's. Its molt order starts like one parent's, and has the other sockets in the other's order.
 - Proved: the egg that's chosen is the one that hatches, and a release loses only the animal that's chosen. Laying, hatching, releasing and planning a meal change nothing else in the game, except that hatching may meet goals.
-- Only tested: the luck, by which each parent passes on traits and most orders mix the two. So is a chick's color.
+- Only tested: the luck, by which each parent passes on traits and most orders mix the two. So are a chick's color, and that the Nest tab keeps the pair that you last chose and lays from it.
 
 **The game is won by four chicks that have each stayed airborne for 24 weeks.**
 

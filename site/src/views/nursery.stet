@@ -5,6 +5,18 @@ import ../rules/nest { Refusal, clutch_cost }
 import ./outlook { Legend, YearAhead }
 import ./specimen { Traits }
 
+// The ids of the chosen parents. They're kept out here, since a view's vars go when its tab does.
+var first_parent = 0
+var second_parent = 1
+
+// The choice starts over when an animal comes or goes, and in a new game, which has a new seed.
+task start_pair_over {
+  restart on keeper.current.flock.map(member => member.id), keeper.current.seed
+
+  @first_parent = keeper.current.flock[0].id
+  @second_parent = keeper.current.flock[1].id
+}
+
 pub view Nursery() {
   clutch = keeper.current.clutch
 
@@ -19,8 +31,7 @@ pub view Nursery() {
       "The bars show a year of its glides as an adult, on feasts, with these perches and in calm air."
     </Legend>
   } else {
-    // The choice starts over whenever an animal comes or goes.
-    <Pairing key={keeper.current.flock.map(member => member.id)}/>
+    <Pairing/>
   }
 }
 
@@ -37,18 +48,16 @@ view Egg(egg: Int, chick: Animal) {
 }
 
 view Pairing() {
-  var one = keeper.current.flock[0].id
-  var other = keeper.current.flock[1].id
-  live refusal = nest.refusal(keeper.current, @one, @other)
+  live refusal = nest.refusal(keeper.current, @first_parent, @second_parent)
 
   <p class="muted">
     "A chick takes each trait from one parent, give or take. Its molt order starts like one's, and goes on like the other's."
   </p>
   <div class="cards">
-    <Parent label="First parent" id={edit @one}/>
-    <Parent label="Second parent" id={edit @other}/>
+    <Parent label="First parent" id={edit @first_parent}/>
+    <Parent label="Second parent" id={edit @second_parent}/>
     <div class="laying">
-      <button disabled={@refusal is not none} on.click={keeper.lay(@one, @other)}>
+      <button disabled={@refusal is not none} on.click={keeper.lay(@first_parent, @second_parent)}>
         "Lay a clutch for {clutch_cost} food"
       </button>
       <p class="muted" role="status">
