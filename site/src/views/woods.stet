@@ -127,9 +127,16 @@ fn interrupt(event: PointerEvent) {
   keeper.cancel_drag()
 }
 
-// A touch starts just after its pointerdown, which has picked up any perch that it's on.
-fn scroll_unless_holding(canvas: HTMLCanvasElement) {
-  canvas.on_touchstart(event => if keeper.is_dragging { event.prevent_default() }, passive: false)
+// This comes just after the finger's pointerdown, which has picked up any perch that it's on.
+fn start_touch(event: Event) {
+  // The page is still coasting from a swipe, so the finger is there to stop it.
+  if not event.cancelable {
+    @touched = none
+    keeper.cancel_drag()
+  }
+
+  // The page mustn't scroll under a held perch.
+  if keeper.is_dragging { event.prevent_default() }
 }
 
 pub view Woods() {
@@ -184,10 +191,8 @@ pub view Woods() {
       on.pointerup={lift(event)}
       on.pointercancel={interrupt(event)}
       on.pointerleave={@aimed = none}
-      on.mount={
-        scroll_unless_holding(element)
-        await animate(element, paint_life)
-      }
+      on.touchstart={start_touch(browser.event_of(event.handle) else return)}
+      on.mount={await animate(element, paint_life)}
     ></canvas>
   </div>
 }
