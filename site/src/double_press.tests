@@ -1,5 +1,8 @@
-import test_tabs { wait }
-import ./playing { first_labels, open_on, perch_labels, press_at }
+import json
+import test_tabs { BrowserTab, css, wait }
+import ./playing { Device, first_labels, open_on, perch_labels, pixel_of, press_at, saved_game }
+import ./rules/game { Game }
+import ./rules/nest
 
 with test_tabs
 
@@ -17,4 +20,101 @@ test "a double click on Wait or Molt hangs no perch, and a click a second later 
   press_at(tab, 69.0, 10.0)
   tab.pointer_up()
   expect perch_labels(tab) == first_labels + ["10 m", "7 food"]
+}
+
+// A second tap comes a little later than the first, and not quite in the same place.
+fn press_twice(tab: BrowserTab, device: Device, target: Str) {
+  if device == :mouse { return tab.double_click(target) }
+  tab.hover(target)
+  (button, page) = (tab.bounding_box(target), tab.bounding_box(css(".page")))
+  tab.tap(target)
+  wait(250ms)
+  tab.finger_down(
+    css(".page"),
+    button.x + button.width / 2.0 - page.x - 8.0,
+    button.y + button.height / 2.0 - page.y + 5.0,
+  )
+  tab.finger_up()
+}
+
+// What a stray press could change, besides the game: the tab, the picked feather and the dialogs.
+fn surroundings(tab: BrowserTab) -> List<Text> {
+  tab.texts(css("[role=tab][aria-selected=true], .molt [aria-pressed=true], dialog"))
+}
+
+// Between them, these put the buttons over the forest, the close-up and the Perches tab.
+const screens = [
+  (Device.mouse, 1536, 730),
+  (:mouse, 1920, 1000),
+  (:touch_screen, 1536, 730),
+  (:touch_screen, 844, 390),
+  (:touch_screen, 390, 800),
+]
+
+test "a double press on any dialog's button does what one press does, and nothing else" {
+  set_time_limit(300s)
+  (device, width, height) = screens[each(0..screens.size)]
+  start = playing.easy_round(12)
+  tab = open_on(device, width, height, game: start)
+  tab.click("Perches")
+  before = surroundings(tab)
+  for (question, answer) in [
+    ("Molt now", "Wait"),
+    ("Molt now", "Molt"),
+    ("Release Soot", "Keep"),
+    ("Release Soot", "Release"),
+    ("New game", "Cancel"),
+    ("New game", "Start over"),
+    ("How to play", "Back to the forest"),
+    ("", "Keep flying"),
+  ] {
+    var game = if question == "" { Game { ..start, goals_met: [:year_aloft] } } else { copy start }
+    tab.store(:local, "game", json.encode(game))
+    if question != "" { tab.click(question) }
+    wait(1s)
+    press_twice(tab, device, answer)
+    match answer {
+      "Molt" => game.start_molt(0)
+      "Release" => nest.release(edit game, 0)
+      "Start over" => game = Game(saved_game(tab).seed)
+      else => {}
+    }
+
+    expect saved_game(tab) == game and surroundings(tab) == before
+    wait(1s)
+  }
+}
+
+test "a double click beside a dialog only closes it" {
+  tab = open_on(:mouse, 1536, 730)
+  (forest, (x, y)) = (tab.bounding_box(css("#forest")), pixel_of(tab, 12.0, 10.0))
+  tab.click("How to play")
+  wait(1s)
+  guide = tab.bounding_box(css(".guide"))
+  tab.point_at(css(".guide"), forest.x + x - guide.x, forest.y + y - guide.y)
+  tab.double_click(css(".guide"))
+  expect tab.count(css("dialog")) == 0 and perch_labels(tab) == first_labels
+}
+
+// The forest moves up into the notice's place.
+test "a double tap that dismisses a notice hangs no perch" {
+  tab = open_on(:touch_screen, 390, 800)
+  tab.store(:local, "game", "spoiled")
+  tab.reload()
+  press_twice(tab, :touch_screen, "Dismiss")
+  expect not tab.is_visible("Dismiss") and perch_labels(tab) == first_labels
+}
+
+test "a click elsewhere works straight after an answer, and one in the same place a second later" {
+  set_time_limit(120s)
+  tab = open_on(:mouse, 1536, 730)
+  for (across, up, pause) in [(69.0, 10.0, 0s), (80.0, 6.0, 1s)] {
+    tab.click("Molt now")
+    wait(1s)
+    tab.click("Wait")
+    wait(pause)
+    press_at(tab, across, up)
+    tab.pointer_up()
+    expect perch_labels(tab)[4] == "{up.to_fixed(0)} m"
+  }
 }
