@@ -22,6 +22,8 @@ It's a web page written in Stet. Stet's pages are experimental, and this one has
 
 On a screen that's 390 px wide or more, the whole forest is in view, and its names and labels are in type of at least 10 px, with none over another. Where there's little room, a perch's label takes two lines and the names take two rows. That's tested at 22 widths, in one font.
 
+A double click or tap that closes a dialog or a notice counts as one press. For three quarters of a second, a press within 48 px of it does nothing to what lay underneath.
+
 The game is saved in the browser after each change. Until a first game's first move, only its seed is kept, under "first_seed". One limit is that a browser that's killed may lose the last minute of play.
 
 If the saved game can't be read, a new one starts with a notice, whose button downloads the old text exactly as it was. The notice stays until it's dismissed or the page is left, and comes back on a reload only if no move has replaced that text. A page that already has a game goes on with it, and shows no notice, if another tab saves something that it can't read.
@@ -111,6 +113,6 @@ The proofs say nothing of a call that panics, and assume that working out a glid
 
 ## The code
 
-In site/src, rules/ has the game, with no vars or views. keeper.stet holds the game that's being played, paint/ draws on the canvases, and views/ has the markup, which includes the forest's labels.
+In site/src, rules/ has the game, with no vars or views. keeper.stet holds the game that's being played, double_press.stet drops stray presses, paint/ draws on the canvases, and views/ has the markup, which includes the forest's labels.
 
 The page uses Stet's look, data table, tabs, dialogs, toasts, tooltips, list keys and icons, and extra/gestures to tell a tap from a swipe. It leaves out extra/zoomable, since the whole forest stays in view and a drag moves a perch, and widgets/shortcuts, since its only shortcut is Escape, to put a held perch back. The notice of an unreadable save is the look's alert and not a toast, since a toast goes away when its button is pressed.

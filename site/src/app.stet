@@ -2,6 +2,7 @@
 import widgets/dialog
 import widgets/toasts
 import widgets/tooltips
+import ./double_press
 import ./keeper
 import ./rules/game { Game }
 import ./rules/nest
@@ -21,7 +22,7 @@ claim before nest.release(_, _) { dialog.confirm returned true }
 claim before keeper.start_over() { dialog.confirm returned true }
 
 view Page() {
-  <div class="page light" on.keydown.escape={keeper.cancel_drag()}>
+  <div class="page light" on.keydown.escape={keeper.cancel_drag()} on.mount={double_press.drop_second_halves()}>
     <header class="masthead">
       <div class="title">
         <h1>"Four Wings to Feather"</h1><p>"Raise microraptors that stay airborne all year."</p>

@@ -1,0 +1,52 @@
+// The first half of a double click or tap can close a dialog or a notice. This keeps the second
+// half from whatever is there instead. Stet does that for controls, but a canvas isn't one.
+import browser
+import ./paint/shapes { Point }
+
+const closable = "dialog, .alert"
+
+// A slow double click takes half a second, and a finger doesn't land twice on the same pixel.
+const longest_pause = 750ms
+const farthest_slip = 48.0
+
+var first_half: Point? = none
+var is_dropping = false
+
+fn point_of(event: MouseEvent) -> Point { Point(event.client_x, event.client_y) }
+
+fn is_on_closable(event: Event) -> Bool {
+  event.target?.as<Element>()?.closest(closable) is not none
+}
+
+fn drop(event: Event) {
+  event.prevent_default()
+  event.stop_propagation()
+}
+
+action await_second_half(point: Point) {
+  restart if running
+
+  @first_half = point
+  await sleep(longest_pause)
+  @first_half = none
+}
+
+fn press(event: MouseEvent) {
+  @is_dropping = @first_half is some(first)
+    and first.distance_to(point_of(event)) <= farthest_slip
+    and not is_on_closable(event)
+  if @is_dropping { drop(event) }
+}
+
+fn click(event: MouseEvent) {
+  is_from_keyboard = event.detail == 0
+  if is_from_keyboard { return }
+  if @is_dropping { drop(event) }
+  if is_on_closable(event) { await_second_half(point_of(event)) }
+}
+
+// These hear each press before anything on the page does.
+pub fn drop_second_halves() {
+  document.on_pointerdown(event => press(event), capture: true)
+  document.on_click(event => click(event), capture: true)
+}
