@@ -1,5 +1,8 @@
-import test_tabs { css }
+import json
+import test_tabs { BoundingBox, css }
 import ./playing { Device, forest_top, open_on, perch_labels, pixel_of }
+import ./rules/forest { Perch, Perches, Tree }
+import ./rules/game { Game }
 
 with test_tabs
 
@@ -30,4 +33,59 @@ test "a press at 10 m hangs the perch at 10 m, as the larder's line gains a digi
 
   expect perch_labels(tab) == ["10 m", "6 food", "10 m", "6 food"]
   expect tab.has_text(css(".larder"), "+12 gathered")
+}
+
+test "at every width, the forest is in the same place with the shortest figures and the longest" {
+  set_time_limit(300s)
+  tab = open_on(each(Device.mouse, :touch_screen), 390, 900)
+  widths = List.filled_by(92, step => 390 + 10 * step)
+  perches = Perches([Tree.yew, :ginkgo, :plum_pine].map(tree => Perch { tree, height: 5 }))
+  var places = List<List<(Int, BoundingBox)>>()
+  for (game, line) in [
+    (Game { ..Game(1), week: 18, larder: 4, perches }, "+3 gathered, −7 eaten, 0 left"),
+    (playing.easy_round(8), "+16 gathered, −14 eaten, 26 left"),
+  ] {
+    tab.store(:local, "game", json.encode(game))
+    expect tab.texts(css(".larder small")) == [line]
+    places.push(widths.map(width => {
+      tab.resize(width, 900)
+      expect not tab.overflows_horizontally(css("html, .larder"))
+      (width, tab.bounding_box(css("#forest")))
+    }))
+  }
+
+  for i, place in places[0] { expect place == places[1][i] }
+}
+
+// A page that's scrolled to its end has to scroll back if it gets shorter, as it would here when
+// the warnings go.
+test "with the page scrolled to its end, the forest stays still as a perch is moved" {
+  set_time_limit(300s)
+  width = each(390, 700, 1200, 1536)
+  is_dragged = each(true, false)
+  var game = Game { ..playing.lopsided_soot(), larder: 0 }
+  game.perches.place(Perch { tree: :ginkgo, height: 5 })
+  tab = open_on(:mouse, width, 900, game: game)
+  if not is_dragged { tab.click("Perches") }
+  tab.resize(width, tab.bounding_box(css(".page")).height.to_int_clamped() - 60)
+  tab.scroll_by(css(".desk"), 0.0, 5000.0)
+  (forest, page) = (tab.bounding_box(css("#forest")), tab.bounding_box(css(".page")))
+  expect page.y < 0.0
+
+  var advice_heights = Set<Int>()
+  for i, up in [9, 14, 21, 5, 12] {
+    if is_dragged {
+      (x, y) = pixel_of(tab, 23.0, F64(up))
+      tab.point_at(css(".page"), forest.x + x - page.x, forest.y + y - page.y)
+      if i == 0 { tab.pointer_down() }
+      if i == 4 { tab.pointer_up() }
+    } else {
+      tab.type("Ginkgo perch height", "{up}")
+    }
+
+    expect tab.bounding_box(css("#forest")) == forest and perch_labels(tab)[0] == "{up} m"
+    advice_heights.add(tab.bounding_box(css(".advice")).height.to_int_clamped())
+  }
+
+  expect advice_heights.size > 1
 }
