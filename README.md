@@ -20,7 +20,7 @@ It's a web page written in Stet. Stet's pages are experimental, and this one has
 - **Follow the advice** under the forest. It speaks of one gap at a time, so mending that one may bring up the next.
 - **Breed** in the Nest tab, and hatch the best of three eggs. Release an animal to make room. The pair stays as you left it until an animal comes or goes, a new game starts or the page is reloaded.
 
-On a screen that's 390 px wide or more, the whole forest is in view, and its names and labels are in type of at least 10 px, with none over another. Where there's little room, a perch's label takes two lines and the names take two rows. That's tested at 22 widths, in one font.
+On a screen that's 390 px wide or more, the whole forest is in view, and its names and labels are in type of at least 10 px, with none over another. Where there's little room, a perch's label takes two lines and the names take two rows. That's tested at 22 widths, in one font. The forest stays still while a perch is held or moved, whatever the larder and the advice say. That's tested at 92 widths, and with the page scrolled to its end.
 
 A double click or tap that closes a dialog or a notice counts as one press. For three quarters of a second, a press within 48 px of it does nothing to what lay underneath.
 
@@ -113,6 +113,6 @@ The proofs say nothing of a call that panics, and assume that working out a glid
 
 ## The code
 
-In site/src, rules/ has the game, with no vars or views. keeper.stet holds the game that's being played, double_press.stet drops stray presses, paint/ draws on the canvases, and views/ has the markup, which includes the forest's labels.
+In site/src, rules/ has the game, with no vars or views. keeper.stet holds the game that's being played, double_press.stet drops stray presses, scrolling.stet holds the page still, paint/ draws on the canvases, and views/ has the markup, which includes the forest's labels.
 
 The page uses Stet's look, data table, tabs, dialogs, toasts, tooltips, list keys and icons, and extra/gestures to tell a tap from a swipe. It leaves out extra/zoomable, since the whole forest stays in view and a drag moves a perch, and widgets/shortcuts, since its only shortcut is Escape, to put a held perch back. The notice of an unreadable save is the look's alert and not a toast, since a toast goes away when its button is pressed.

@@ -17,6 +17,10 @@
 }
 
 html, body, .page { background: var(--desk) }
+
+/* A scroll bar that came and went with the advice would resize the forest. */
+html { overflow-y: scroll }
+
 h1, h2, h3 { font-family: var(--font-heading) }
 h1, h2, h3, p, dl, dd { margin: 0 }
 canvas { display: block; width: 100%; height: auto }
@@ -28,7 +32,7 @@ canvas { display: block; width: 100%; height: auto }
   overflow: hidden;
 }
 
-.page { display: grid; grid-template-columns: minmax(0, 1fr); gap: 10px; max-width: 1600px; margin: auto; padding: 10px 16px 14px }
+.page { display: grid; grid-template-columns: minmax(0, 1fr); align-content: start; gap: 10px; max-width: 1600px; margin: auto; padding: 10px 16px 14px }
 
 .masthead { display: flex; flex-wrap: wrap; align-items: center; gap: 4px 16px }
 .title { margin-right: auto; line-height: 1.15; font-size: 0.82rem }

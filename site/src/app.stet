@@ -6,6 +6,7 @@ import ./double_press
 import ./keeper
 import ./rules/game { Game }
 import ./rules/nest
+import ./scrolling
 import ./views/desk { Desk }
 import ./views/guide { GameButtons }
 import ./views/progress { Cheers, NextGoal }
@@ -22,7 +23,15 @@ claim before nest.release(_, _) { dialog.confirm returned true }
 claim before keeper.start_over() { dialog.confirm returned true }
 
 view Page() {
-  <div class="page light" on.keydown.escape={keeper.cancel_drag()} on.mount={double_press.drop_second_halves()}>
+  <div
+    class="page light"
+    style.min-height="calc(100dvh + {scrolling.room}px)"
+    on.keydown.escape={keeper.cancel_drag()}
+    on.mount={
+      double_press.drop_second_halves()
+      scrolling.watch()
+    }
+  >
     <header class="masthead">
       <div class="title">
         <h1>"Four Wings to Feather"</h1><p>"Raise microraptors that stay airborne all year."</p>

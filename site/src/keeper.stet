@@ -7,6 +7,7 @@ import ./rules/feather { Meal }
 import ./rules/forest { Perch, Perches, Tree }
 import ./rules/game { Game }
 import ./rules/nest
+import ./scrolling
 
 const save_key = "game"
 
@@ -68,6 +69,7 @@ fn Drag.perches(self) -> Perches { Perches(@others.all() + [@held]) }
 
 pub fn start_drag(pointer: Int, held: Perch) {
   if @is_dragging or @is_flying { return }
+  scrolling.hold_still()
   var others = @current.perches
   others.place(held)
   others.remove(held.tree)
@@ -80,6 +82,7 @@ pub fn drag_to(pointer: Int, perch: Perch) {
       and drag.pointer == pointer
       and drag.held != perch
       and drag.others.on(perch.tree) is none {
+    scrolling.hold_still()
     @drag = Drag { ..drag, held: perch }
   }
 }
@@ -102,11 +105,13 @@ pub fn select(id: Int) { @selected_id = id }
 pub fn plan_meal(id: Int, meal: Meal) { @saved.change(it => it.plan_meal(id, meal)) }
 
 pub fn place_perch(perch: Perch) {
+  scrolling.hold_still()
   hang_held_perch()
   @saved.change(it => it.perches.place(perch))
 }
 
 pub fn remove_perch(tree: Tree) {
+  scrolling.hold_still()
   hang_held_perch()
   @saved.change(it => it.perches.remove(tree))
 }

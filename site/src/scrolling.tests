@@ -65,7 +65,7 @@ test "with the page scrolled to its end, the forest stays still as a perch is mo
   is_dragged = each(true, false)
   var game = Game { ..playing.lopsided_soot(), larder: 0 }
   game.perches.place(Perch { tree: :ginkgo, height: 5 })
-  tab = open_on(:mouse, width, 900, game: game)
+  tab = open_on(:mouse, width, 600, game: game)
   if not is_dragged { tab.click("Perches") }
   tab.resize(width, tab.bounding_box(css(".page")).height.to_int_clamped() - 60)
   tab.scroll_by(css(".desk"), 0.0, 5000.0)

@@ -7,6 +7,10 @@
 
 .larder { display: grid; line-height: 1.25; min-width: 13.5rem; padding-left: 16px; border-left: 1px solid #bfb397 }
 
+/* It has room for its longest figures, so that the page doesn't wrap anew as a perch is moved. */
+.larder small { font-variant-numeric: tabular-nums }
+.larder small::after { content: "+00 gathered, −00 eaten, 00 left"; display: block; height: 0; visibility: hidden }
+
 .flight-bar { display: flex; flex-wrap: wrap; align-items: center; gap: 8px; padding: 6px 14px; min-height: 56px }
 .advice { flex: 1 1 18rem; line-height: 1.3; font-size: 0.84rem }
 .trouble { color: var(--trouble) }
