@@ -96,6 +96,23 @@ test "a double click beside a dialog only closes it" {
   expect tab.count(css("dialog")) == 0 and perch_labels(tab) == first_labels
 }
 
+// A slider moves as soon as it's touched, with no click.
+test "a double tap that closes a dialog leaves a slider under it alone" {
+  tab = open_on(:touch_screen, 1900, 1200)
+  tab.click("Perches")
+  (slider, page) = (tab.bounding_box("Ginkgo perch height"), tab.bounding_box(css(".page")))
+  (x, y) = (slider.x + 4.0, slider.y + slider.height / 2.0)
+  tab.click("How to play")
+  wait(1s)
+  guide = tab.bounding_box(css(".guide"))
+  tab.finger_down(css(".guide"), x - guide.x, y - guide.y)
+  tab.finger_up()
+  wait(250ms)
+  tab.finger_down(css(".page"), x - page.x, y - page.y)
+  tab.finger_up()
+  expect tab.count(css("dialog")) == 0 and perch_labels(tab) == first_labels
+}
+
 // The forest moves up into the notice's place.
 test "a double tap that dismisses a notice hangs no perch" {
   tab = open_on(:touch_screen, 390, 800)

@@ -181,6 +181,19 @@ test "two fingers on the trunks hang nothing, and a second doesn't disturb a dra
   expect perch_labels(tab) == ["8 m", "5 food", "10 m", "6 food"]
 }
 
+test "a swipe up from a perch's slider only scrolls, and one along it sets the height" {
+  set_time_limit(120s)
+  tab = open_on(:touch_screen, 390, 800)
+  tab.click("Perches")
+  slider = "Ginkgo perch height"
+  for (x, y, height) in [(4.0, -80.0, 12), (200.0, 10.0, 21), (4.0, -80.0, 21)] {
+    tab.finger_down(slider, 4.0, 10.0)
+    tab.finger_move(slider, x, y)
+    tab.finger_up()
+    expect saved_perches(tab)[0].height == height and tab.value(slider) == "{height}"
+  }
+}
+
 fn plan_color(tab: BrowserTab, across: F64, up: F64) -> TestColor {
   (x, y) = pixel_of(tab, across, up)
   tab.color_at(css("#plans"), x, y)
