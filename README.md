@@ -11,7 +11,7 @@ It's a web page written in Stet. Stet's pages are experimental, and this one has
 ## Playing
 
 - **Hang perches** by clicking a trunk, and drag them to move them. The Perches tab does the same from a keyboard. Escape puts a held perch back, and flying the week hangs it where it is. A higher perch gathers more food, but is harder to reach.
-- **On a touch screen,** tap a trunk to hang a perch. A finger that begins on a perch, or within 16 px of its tray, drags it. Any other swipe up or down scrolls the page and changes nothing. A finger that sets off sideways from a trunk carries a perch, as a mouse does.
+- **On a touch screen,** tap a trunk to hang a perch. A finger that begins on a perch, or within 16 px of its tray, drags it. Any other swipe up or down scrolls the page and changes nothing, even from a slider in the Perches tab. A finger that sets off sideways from a trunk carries a perch, as a mouse does.
 - **Choose meals** in the Flock tab. Feasts grow long feathers, and one lean week weakens every feather that's growing.
 - **Start a molt early** with "Molt now" in the close-up, for 6 food. It replaces all 24 feathers, weak or sound.
 - **Look ahead** by the bars in the Flock tab. Point at one, or Tab to them and use the arrows, for its week and its glide.

@@ -23,10 +23,11 @@ fn drop(event: Event) {
   event.stop_propagation()
 }
 
-action await_second_half(point: Point) {
-  restart if running
+task await_second_half {
+  run while @first_half is not none
 
-  @first_half = point
+  // A slider moves on a touchstart. Listening for one slows scrolling, so it's only for this while.
+  document.on_touchstart(event => if @is_dropping { drop(event) }, capture: true, passive: false)
   await sleep(longest_pause)
   @first_half = none
 }
@@ -35,14 +36,14 @@ fn press(event: MouseEvent) {
   @is_dropping = @first_half is some(first)
     and first.distance_to(point_of(event)) <= farthest_slip
     and not is_on_closable(event)
-  if @is_dropping { drop(event) }
+  if @is_dropping { drop(event) } else { @first_half = none }
 }
 
 fn click(event: MouseEvent) {
   is_from_keyboard = event.detail == 0
   if is_from_keyboard { return }
   if @is_dropping { drop(event) }
-  if is_on_closable(event) { await_second_half(point_of(event)) }
+  if is_on_closable(event) { @first_half = point_of(event) }
 }
 
 // These hear each press before anything on the page does.

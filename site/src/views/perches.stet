@@ -15,6 +15,9 @@ pub view PerchList() {
 }
 
 view TreeCard(tree: Tree) {
+  // A slider jumps to a finger that lands on it, so it's put back if that turns out to be a scroll.
+  var before_press: Perch? = none
+
   sample = Perch { tree, height: usual_height }
 
   <section
@@ -42,6 +45,8 @@ view TreeCard(tree: Tree) {
         max={tree.top}
         value={perch.height}
         on.input={keeper.place_perch(Perch.nearest(tree, value))}
+        on.pointerdown={@before_press = perch}
+        on.pointercancel={if @before_press is some(before) { keeper.place_perch(before) }}
       />
       <small class="yield">"{perch.height} m · {perch.food(keeper.current.season())} food"</small>
       <button
