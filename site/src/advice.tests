@@ -34,11 +34,12 @@ test "weak feathers are warned of when the food runs short of the plan" {
   expect texts(game).has("Soot will go hungry, and grow weak feathers.")
 }
 
-// The first thing that's said in a new game that has only these perches.
-fn first_words(heights: [(Tree, Int)]) -> Text {
-  perches = Perches(heights.map(((tree, height)) => Perch { tree, height }))
-  texts(Game { ..Game(1), perches })[0]
+// A new game that has only these perches.
+fn with_perches(heights: [(Tree, Int)]) -> Game {
+  Game { ..Game(1), perches: Perches(heights.map(((tree, height)) => Perch { tree, height })) }
 }
+
+fn first_words(heights: [(Tree, Int)]) -> Text { texts(with_perches(heights))[0] }
 
 test "a perch that's out of reach is the thing to lower, even with one to spare" {
   expect first_words([(:ginkgo, 21), (:redwood, 10)])
@@ -58,6 +59,29 @@ test "a perch is to be raised only if that grounds nobody else" {
 test "a gap that no height or spare perch can mend is too wide" {
   expect first_words([(:yew, 5), (:ginkgo, 5), (:plum_pine, 5)])
     == "Soot, Plum and Fern will touch the ground. The gap from Plum pine to Roost is too wide. Try other trees."
+}
+
+test "the perch at a gap's near end is raised, if the far one and a spare one won't do" {
+  expect first_words([(:yew, 8), (:redwood, 5), (:larch, 8)])
+    == "Soot will touch the ground. Raise the Yew perch to 13 m."
+  expect first_words([(:yew, 8), (:redwood, 5)])
+    == "Soot and Fern will touch the ground. Click a trunk between Yew and Redwood to hang a perch."
+
+  mended = with_perches([(:yew, 13), (:redwood, 5), (:larch, 8)])
+  expect texts(mended).is_empty() and mended.forecast().gathered == 23
+}
+
+// The ginkgo at 16 m would get Soot to the larch, but nobody could reach it from the yew.
+test "the near perch isn't raised if that grounds anyone in an earlier gap" {
+  expect first_words([(:yew, 6), (:ginkgo, 6), (:larch, 5)])
+    == "Soot will touch the ground. The gap from Ginkgo to Larch is too wide. Try other trees."
+}
+
+test "the near perch is raised even if a later gap is too wide" {
+  expect first_words([(:yew, 10), (:redwood, 5), (:cypress, 13)])
+    == "Soot, Plum and Fern will touch the ground. Raise the Yew perch to 13 m."
+  expect first_words([(:yew, 13), (:redwood, 5), (:cypress, 13)])
+    == "Plum and Fern will touch the ground. The gap from Cypress to Roost is too wide. Try other trees."
 }
 
 // Walking the whole ring costs them 21 of the larder's 24.
