@@ -188,28 +188,38 @@ fn troubles(game: Game) -> List<Bool> {
   )
 }
 
-// What a player would find by trying: it moves the perch a meter further each time, and looks at
-// the week that would then be flown.
-fn remedy_by_trial(game: Game, gap: Int) -> Text {
-  perches = game.perches.all()
-  if perches.get(gap) is some(far) {
-    for step in 1..=18 {
-      for (verb, height) in [("Lower", far.height - step), ("Raise", far.height + step)] {
-        if not (5 <= height <= far.tree.top) { continue }
-        var tried = copy game
-        tried.perches.place(Perch { tree: far.tree, height })
-        if not troubles(tried)[gap] { return "{verb} the {far.tree.label} perch to {height} m." }
+// Moves the perch a meter further each time, until nobody touches the ground in these gaps of the
+// week that would then be flown.
+fn height_by_trial(game: Game, perch: Perch, first_gap: Int, last_gap: Int) -> Text? {
+  for step in 1..=18 {
+    for (verb, height) in [("Lower", perch.height - step), ("Raise", perch.height + step)] {
+      if not (5 <= height <= perch.tree.top) { continue }
+      var tried = copy game
+      tried.perches.place(Perch { tree: perch.tree, height })
+      if not troubles(tried)[first_gap..=last_gap].has(true) {
+        return "{verb} the {perch.tree.label} perch to {height} m."
       }
     }
+  }
+
+  none
+}
+
+// What a player would find by trying the far perch, then a spare one, and then the near one.
+fn remedy_by_trial(game: Game, gap: Int) -> Text {
+  perches = game.perches.all()
+  if perches.get(gap) is some(far) and height_by_trial(game, far, gap, gap) is some(words) {
+    return words
   }
 
   places = [("Roost", 0)] + perches.map(perch => (perch.tree.label, perch.tree.x)) + [("Roost", 92)]
   ((from, start), (to, end)) = (places[gap], places[gap + 1])
   if perches.size < 3 and Tree.all.any(tree => start < tree.x < end) {
-    "Click a trunk between {from} and {to} to hang a perch."
-  } else {
-    "The gap from {from} to {to} is too wide. Try other trees."
+    return "Click a trunk between {from} and {to} to hang a perch."
   }
+
+  if gap > 0 and height_by_trial(game, perches[gap - 1], 0, gap) is some(words) { return words }
+  "The gap from {from} to {to} is too wide. Try other trees."
 }
 
 // Checks the advice for every height of each perch in turn.
@@ -225,6 +235,22 @@ fn expect_advice_that_works(start: Game) {
       }
     }
   }
+}
+
+// Few rounds turn on the near perch, so these have a wide gap to a low perch, which Soot misjudges.
+test "the advice for a wide gap is what trying each height would find, in any wind" {
+  set_time_limit(120s)
+  wind = each(none, some(east_breeze), some(west_breeze), some(east_gale), some(west_gale))
+  expect_advice_that_works(
+    spring_in(
+      wind,
+      each(
+        [(Tree.yew, 8), (:redwood, 5), (:larch, 8)],
+        [(Tree.yew, 6), (:ginkgo, 6), (:larch, 5)],
+        [(Tree.ginkgo, 8), (:plum_pine, 8), (:nutmeg, 5)],
+      ),
+    )
+  )
 }
 
 type Week = Int where 0 <= it <= 30

@@ -17,6 +17,15 @@ spec fn all_reach(game: Game, end: Tree) -> Bool {
   }
 }
 
+// Whether every flier gets across the gap that starts at this tree, and all the earlier ones.
+spec fn all_get_past(game: Game, start: Tree) -> Bool {
+  every member in game.flock {
+    if member.journey(game.perches, game.wind()) is some(trip) {
+      every leg in trip.legs { leg.from.x > start.x * 100 or leg.clears_ferns() }
+    }
+  }
+}
+
 // Whether some flier goes from one of these stops to the other, and touches the ground on the way.
 spec fn grounds_anyone(game: Game, from: Stop, to: Stop) -> Bool {
   any member in game.flock {
@@ -50,6 +59,14 @@ pub fn for_week(game: Game) -> Remedy? {
           and (perch.height * 100 - remedy.to.height).abs()
             <= (other.height * 100 - remedy.to.height).abs()
       }
+    }
+  }
+
+  // A gap is called too wide only if no height of the perch at either end would get them across.
+  claim if result is some(remedy) and remedy.cure is :try_other_trees {
+    every other: Perch {
+      not (other.tree == remedy.to.tree and all_reach(after_placing(game, other), other.tree))
+        and not (other.tree == remedy.from.tree and all_get_past(after_placing(game, other), other.tree))
     }
   }
 
