@@ -72,10 +72,12 @@ In the middle of a molt, "Molt now" is disabled and the close-up says why. So an
 - Proved: the flock never eats more than there is, and what it doesn't eat is stored until the larder is full. Nobody gets more than was planned, or less while there's food left. Nobody gets more than it needs while another that was meant to have enough goes hungry. No animal on Enough or Feast goes hungry if the food given to hungry animals that week would have fed it in full.
 - Only tested: what the perches gather, what a journey costs in food, and that the youngest is served first. The three rounds are compared with a plain model on generated flocks.
 
-**The advice names a fix for the first gap in which anyone touches the ground.** That's another height for the perch at the gap's far end, if one will do. Otherwise it's a spare perch, if a tree stands in the gap, or else other trees. The roost can't be moved, and chicks in the nest don't count. While anyone is grounded, the larder's warning doesn't say to raise a perch, but it may still say that the larder runs out next week.
+**The advice names a fix for the first gap in which anyone touches the ground.** That's another height for the perch at the gap's far end, if one will do. Otherwise it's a spare perch, if a tree stands in the gap. Failing that, it's another height for the perch at the near end, if one gets every flier across that gap and all the earlier ones. Only then does it call the gap too wide, and say to try other trees. The roost can't be moved, and chicks in the nest don't count. While anyone is grounded, the larder's warning doesn't say to raise a perch, but it may still say that the larder runs out next week.
 
-- Proved: the gap is the first in which a flier touches the ground, in that week's wind. The advice tries the perch's heights on a copy of the game. If any gets every flier across that gap in the copy, it picks the nearest. That says nothing of the later gaps, or that a spare perch will be enough.
-- Only tested: that the copy is this week's game with just that perch moved, and so that the height works when you try it. So are the choice between a spare perch and other trees, and the advice's words. It's all compared with trying every height, on generated flocks, perches and winds.
+One limit is that sometimes no trees will do, and the advice doesn't know. It tries one perch at a time, on its own tree. In a new game with a third perch on the Larch at 10 m and the meals left alone, no perches at all keep the whole flock up in Summer 6.
+
+- Proved: the gap is the first in which a flier touches the ground, in that week's wind. The advice tries each perch's heights on a copy of the game. If any height of the far perch gets every flier across that gap in the copy, it picks the nearest. A height that it names for the near perch is the nearest that gets them across that gap and the earlier ones. It calls a gap too wide only if neither perch has such a height. That says nothing of the later gaps, or that a spare perch will be enough.
+- Only tested: that the copy is this week's game with just that perch moved, and so that the height works when you try it. So are when a spare perch is offered, and the advice's words. It's all compared with trying every height, on generated flocks, perches and winds.
 
 **A chick takes after both of its parents.**
 

@@ -51,13 +51,16 @@ fn announce(wind: Wind) -> Text {
 
 fn name_of(stop: Stop) -> Str { stop.tree?.label else "Roost" }
 
+fn explain_move(stop: Stop, meters: Int) -> Text {
+  verb = if meters * 100 < stop.height { "Lower" } else { "Raise" }
+  "{verb} the {name_of(stop)} perch to {meters} m."
+}
+
 fn explain(fix: Remedy) -> Text {
   (from, to) = (name_of(fix.from), name_of(fix.to))
   match fix.cure {
-    :move_perch(perch) => {
-      verb = if perch.height * 100 < fix.to.height { "Lower" } else { "Raise" }
-      "{verb} the {to} perch to {perch.height} m."
-    }
+    :move_far_perch(perch) => explain_move(fix.to, perch.height)
+    :move_near_perch(perch) => explain_move(fix.from, perch.height)
     :hang_perch if fix.from.tree is none and fix.to.tree is none => "Click a trunk to hang a perch."
     :hang_perch => "Click a trunk between {from} and {to} to hang a perch."
     :try_other_trees => "The gap from {from} to {to} is too wide. Try other trees."

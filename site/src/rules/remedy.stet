@@ -3,8 +3,10 @@ import ./forest { Perch, Tree, lowest_perch }
 import ./game { Game }
 import ./journey { Leg, Stop }
 
-// `move_perch` has the perch at the gap's far end, at the height that it should have.
-pub type Cure = move_perch(Perch) | hang_perch | try_other_trees
+// These are tried in order. Each perch is at the height that it should have.
+pub type Cure = move_far_perch(Perch) | hang_perch | move_near_perch(Perch) | try_other_trees
+
+type End = far | near
 
 pub data Remedy { from: Stop, to: Stop, cure: Cure }
 
@@ -46,8 +48,8 @@ pub fn for_week(game: Game) -> Remedy? {
 
   claim if result is some(remedy) { grounds_anyone(game, remedy.from, remedy.to) }
 
-  // Moving the perch as it says gets every flier across that gap.
-  claim if result is some(remedy) and remedy.cure is :move_perch(perch) {
+  // Moving the far perch as it says gets every flier across that gap.
+  claim if result is some(remedy) and remedy.cure is :move_far_perch(perch) {
     remedy.to.tree == perch.tree and all_reach(after_placing(game, perch), perch.tree)
   }
 
@@ -55,9 +57,23 @@ pub fn for_week(game: Game) -> Remedy? {
   claim if result is some(remedy) and remedy.to.tree is some(tree) {
     every other: Perch {
       if other.tree == tree and all_reach(after_placing(game, other), tree) {
-        remedy.cure is :move_perch(perch)
+        remedy.cure is :move_far_perch(perch)
           and (perch.height * 100 - remedy.to.height).abs()
             <= (other.height * 100 - remedy.to.height).abs()
+      }
+    }
+  }
+
+  // Moving the near perch gets them across it and all the earlier ones, and no nearer height would.
+  claim if result is some(remedy) and remedy.cure is :move_near_perch(perch) {
+    remedy.from.tree == perch.tree and all_get_past(after_placing(game, perch), perch.tree)
+  }
+
+  claim if result is some(remedy) and remedy.cure is :move_near_perch(perch) {
+    every other: Perch {
+      if other.tree == perch.tree and all_get_past(after_placing(game, other), other.tree) {
+        (perch.height * 100 - remedy.from.height).abs()
+          <= (other.height * 100 - remedy.from.height).abs()
       }
     }
   }
@@ -71,10 +87,12 @@ pub fn for_week(game: Game) -> Remedy? {
   }
 
   Leg { from, to, .. } = try grounded_legs(game).min_by(leg => leg.from.x)
-  cure: Cure = if nearest_within_reach(game, to) is some(perch) {
-    :move_perch(perch)
+  cure: Cure = if nearest_that_mends(game, to, :far) is some(perch) {
+    :move_far_perch(perch)
   } else if game.perches.spare() > 0 and Tree.all.any(tree => from.x < tree.x * 100 < to.x) {
     :hang_perch
+  } else if nearest_that_mends(game, from, :near) is some(perch) {
+    :move_near_perch(perch)
   } else {
     :try_other_trees
   }
@@ -103,19 +121,25 @@ fn after_placing(game: Game, perch: Perch) -> Game {
   Game { ..game, perches }
 }
 
-fn is_within_reach(game: Game, perch: Perch) -> Bool {
-  claim result == all_reach(after_placing(game, perch), perch.tree)
+// Whether this perch mends the gap that has it at this end.
+fn mends(game: Game, perch: Perch, end: End) -> Bool {
+  claim end != :far or result == all_reach(after_placing(game, perch), perch.tree)
+  claim end != :near or result == all_get_past(after_placing(game, perch), perch.tree)
 
-  grounded_legs(after_placing(game, perch)).all(leg => leg.to.tree != perch.tree)
+  grounded = grounded_legs(after_placing(game, perch))
+  match end {
+    :far => grounded.all(leg => leg.to.tree != perch.tree)
+    :near => grounded.all(leg => leg.from.x > perch.tree.x * 100)
+  }
 }
 
 fn change_from(stop: Stop, perch: Perch) -> Int { (perch.height * 100 - stop.height).abs() }
 
 // It's none for the roost, which can't be moved.
-fn nearest_within_reach(game: Game, stop: Stop) -> Perch? {
-  claim if result is some(perch) { stop.tree == perch.tree and is_within_reach(game, perch) }
+fn nearest_that_mends(game: Game, stop: Stop, end: End) -> Perch? {
+  claim if result is some(perch) { stop.tree == perch.tree and mends(game, perch, end) }
   claim every other: Perch {
-    if stop.tree == other.tree and is_within_reach(game, other) {
+    if stop.tree == other.tree and mends(game, other, end) {
       result is some(perch) and change_from(stop, perch) <= change_from(stop, other)
     }
   }
@@ -127,5 +151,5 @@ fn nearest_within_reach(game: Game, stop: Stop) -> Perch? {
     other.tree != tree or choices[other.height - lowest_perch] == other
   }
 
-  choices.filter(perch => is_within_reach(game, perch)).min_by(perch => change_from(stop, perch))
+  choices.filter(perch => mends(game, perch, end)).min_by(perch => change_from(stop, perch))
 }

@@ -25,6 +25,19 @@ test "the advice follows a perch as it's dragged, and moves on to the next gap" 
     == "Fern will touch the ground. Click a trunk between Redwood and Roost to hang a perch."
 }
 
+test "raising a gap's near perch as the advice says clears the warning" {
+  tab = open_game(Game(1))
+  for (across, up) in [(46.0, 5.0), (69.0, 8.0), (12.0, 8.0)] {
+    press_at(tab, across, up)
+    tab.pointer_up()
+  }
+
+  expect tab.texts(css(".advice p")) == ["Soot will touch the ground. Raise the Yew perch to 13 m."]
+  press_at(tab, 12.0, 13.0)
+  tab.pointer_up()
+  expect tab.has_text(css(".advice"), "All clear") and tab.has_text(css(".larder"), "+23 gathered")
+}
+
 // The trees give 5, 5 and 6. Soot climbs under 24 m and needs 4, and the others climb more and
 // need 5.
 test "a week plays out, and leaves the larder as forecast" {
