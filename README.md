@@ -22,7 +22,7 @@ It's a web page written in Stet. Stet's pages are experimental, and this one has
 
 On a screen that's 390 px wide or more, the whole forest is in view, and its names and labels are in type of at least 10 px, with none over another. Where there's little room, a perch's label takes two lines and the names take two rows. That's tested at 22 widths, in one font. The forest stays still while a perch is held or moved, whatever the larder and the advice say. That's tested at 92 widths, and with the page scrolled to its end.
 
-A double click or tap that closes a dialog or a notice counts as one press. For three quarters of a second, a press within 48 px of it does nothing to what lay underneath.
+A double click or tap that closes a dialog or a notice counts as one press. For three quarters of a second, a click within 10 px of it, or a tap within 40, does nothing to what lay underneath.
 
 The game is saved in the browser after each change. Until a first game's first move, only its seed is kept, under "first_seed". One limit is that a browser that's killed may lose the last minute of play.
 

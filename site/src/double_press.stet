@@ -5,9 +5,12 @@ import ./paint/shapes { Point }
 
 const closable = "dialog, .alert"
 
-// A slow double click takes half a second, and a finger doesn't land twice on the same pixel.
+// A slow double click takes half a second.
 const longest_pause = 750ms
-const farthest_slip = 48.0
+
+// How many pixels apart the two halves can be.
+const mouse_slip = 10.0
+const finger_slip = 40.0
 
 var first_half: Point? = none
 var is_dropping = false
@@ -32,9 +35,10 @@ task await_second_half {
   @first_half = none
 }
 
-fn press(event: MouseEvent) {
+fn press(event: browser.PointerEvent) {
+  slip = if event.pointer_type == "mouse" { mouse_slip } else { finger_slip }
   @is_dropping = @first_half is some(first)
-    and first.distance_to(point_of(event)) <= farthest_slip
+    and first.distance_to(point_of(event)) <= slip
     and not is_on_closable(event)
   if @is_dropping { drop(event) } else { @first_half = none }
 }
