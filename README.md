@@ -20,9 +20,7 @@ It's a web page written in Stet. Stet's pages are experimental, and this one has
 - **Follow the advice** under the forest. It speaks of one gap at a time, so mending that one may bring up the next.
 - **Breed** in the Nest tab, and hatch the best of three eggs. Release an animal to make room. The pair stays as you left it until an animal comes or goes, a new game starts or the page is reloaded.
 
-On a screen that's 390 px wide or more, the whole forest is in view, and its names and labels are in type of at least 10 px, with none over another. Where there's little room, a perch's label takes two lines and the names take two rows. That's tested at 22 widths, in one font. The forest stays still while a perch is held or moved, whatever the larder and the advice say. That's tested at 92 widths, and with the page scrolled to its end.
-
-A double click or tap that closes a dialog or a notice counts as one press. For three quarters of a second, a click within 10 px of it, or a tap within 40, does nothing to what lay underneath.
+On a screen that's 390 px wide or more, the whole forest is in view, and its names and labels are in type of at least 10 px, with none over another. Where there's little room, a perch's label takes two lines and the names take two rows. That's tested at 22 widths, in one font.
 
 The game is saved in the browser after each change. Until a first game's first move, only its seed is kept, under "first_seed". One limit is that a browser that's killed may lose the last minute of play.
 
@@ -71,6 +69,11 @@ In the middle of a molt, "Molt now" is disabled and the close-up says why. So an
 
 - Proved: the flock never eats more than there is, and what it doesn't eat is stored until the larder is full. Nobody gets more than was planned, or less while there's food left. Nobody gets more than it needs while another that was meant to have enough goes hungry. No animal on Enough or Feast goes hungry if the food given to hungry animals that week would have fed it in full.
 - Only tested: what the perches gather, what a journey costs in food, and that the youngest is served first. The three rounds are compared with a plain model on generated flocks.
+
+**A perch moves only when you aim at the forest or use the Perches tab, and it hangs where you aimed.** A swipe to scroll changes nothing, and nor does a touch that stops the page from coasting. From 390 px up, the forest stays still while a perch is held or moved, whatever the larder and the advice say. A double click or tap that closes a dialog or a notice counts as one press. For three quarters of a second, a click within 10 px of it, or a tap within 40, does nothing to what lay underneath.
+
+- Only tested: swipes and taps on every trunk at three screen sizes, double presses on every dialog's buttons, and the forest's place at 92 widths and with the page scrolled to its end.
+- Not in the tests, whose browser has neither: coasting, and the scroll bar, which always shows so that it can't resize the forest.
 
 **The advice names a fix for the first gap in which anyone touches the ground.** That's another height for the perch at the gap's far end, if one will do. Otherwise it's a spare perch, if a tree stands in the gap. Failing that, it's another height for the perch at the near end, if one gets every flier across that gap and all the earlier ones. Only then does it call the gap too wide, and say to try other trees. The roost can't be moved, and chicks in the nest don't count. While anyone is grounded, the larder's warning doesn't say to raise a perch, but it may still say that the larder runs out next week.
 

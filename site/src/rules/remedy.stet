@@ -82,7 +82,8 @@ pub fn for_week(game: Game) -> Remedy? {
   claim if result is some(remedy) and remedy.cure is :try_other_trees {
     every other: Perch {
       not (other.tree == remedy.to.tree and all_reach(after_placing(game, other), other.tree))
-        and not (other.tree == remedy.from.tree and all_get_past(after_placing(game, other), other.tree))
+        and not (other.tree == remedy.from.tree
+          and all_get_past(after_placing(game, other), other.tree))
     }
   }
 
