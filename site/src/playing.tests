@@ -57,6 +57,11 @@ pub fn press_at(tab: BrowserTab, across: F64, up: F64) {
   tab.pointer_down()
 }
 
+pub fn click_trunk(tab: BrowserTab, tree: Tree, height: Int) {
+  press_at(tab, F64(tree.x), F64(height))
+  tab.pointer_up()
+}
+
 // Puts a finger on a pixel of the forest, slides it by so many pixels and lifts it. Returns how
 // far down that scrolled the page.
 pub fn slide(tab: BrowserTab, from: (F64, F64), right: F64, down: F64) -> F64 {
@@ -82,6 +87,12 @@ pub fn fly_weeks(tab: BrowserTab, weeks: Int) {
     tab.click("Skip")
   }
 }
+
+pub fn larder(tab: BrowserTab) -> Text { tab.texts(css(".larder b"))[0] }
+
+pub fn larder_line(tab: BrowserTab) -> Text { tab.texts(css(".larder small"))[0] }
+
+pub fn advice_lines(tab: BrowserTab) -> List<Text> { tab.texts(css(".advice p")) }
 
 pub fn date(tab: BrowserTab) -> Text { tab.texts(css(".date"))[0] }
 

@@ -1,5 +1,7 @@
 import test_tabs { BrowserTab, css, role, wait }
-import ../playing { east_gale, easy_round, fly_weeks, open_game, serve, spring_in }
+import ../playing {
+  east_gale, easy_round, fly_weeks, larder_line, open_game, open_on, serve, spring_in,
+}
 import ../rules/forest { Perch, Perches }
 import ../rules/game { Game }
 
@@ -14,6 +16,28 @@ test "the table gives each animal's week, and counts the weeks that it stays alo
   fly_weeks(tab, 1)
   expect tab.texts(css(".aloft")) == ["1 wk", "1 wk", "0 wk"]
   expect tab.texts(css(".glide")) == ["4.0", "3.6", "2.9"]
+}
+
+test "once the table is sorted, a row's buttons act on the animal that it names" {
+  tab = open_on(:mouse, 1366, 860)
+  tab.click(css("th button", text: "Glide"))
+  expect tab.texts(css(".name b")) == ["Fern", "Plum", "Soot"]
+  tab.click(css("tbody tr:first-child button", text: "Feast 8"))
+  expect larder_line(tab) == "+13 gathered, −17 eaten, 20 left"
+  expect playing.saved_game(tab).flock.map(member => member.plan) == [:enough, :enough, :feast]
+  tab.click(css("tbody tr:first-child .name"))
+  expect tab.texts(css(".specimen h2")) == ["Fern"]
+}
+
+test "on a phone, a press on a name scrolls down to its close-up" {
+  tab = open_on(:mouse, 390, 800)
+  tab.hover("Look at Plum")
+  expect tab.bounding_box(css(".specimen")).y > 800.0
+  tab.click("Look at Plum")
+  wait(1s)
+  name = tab.bounding_box(css(".specimen h2"))
+  expect tab.bounding_box(css(".specimen")).y > -1.0 and name.y + name.height < 800.0
+  expect tab.texts(css(".specimen h2")) == ["Plum"]
 }
 
 test "a lean week is warned of, and marks the feather that grew in it" {

@@ -1,6 +1,8 @@
 import json
 import test_tabs { BrowserTab, css }
-import ../playing { easy_round, fly_weeks, open_game, saved_game }
+import ../playing {
+  click_trunk, easy_round, fly_weeks, larder, larder_line, open_game, saved_game, serve,
+}
 import ../rules/game { Game }
 import ../rules/nest
 
@@ -36,6 +38,22 @@ test "a pair lays, and the chosen egg hatches and fledges" {
   expect tab.is_visible("In the nest") and tab.count(css(".molt .growing")) == 24
   fly_weeks(tab, 1)
   expect not tab.is_visible("In the nest")
+}
+
+test "an animal that went hungry won't nest, and another can take its place" {
+  set_time_limit(120s)
+  tab = open_game(Game(1))
+  click_trunk(tab, :larch, 10)
+  serve(tab, "Soot", :lean)
+  expect tab.texts(css(".name small"))[0] == "Glides, but lands low, hungry"
+  fly_weeks(tab, 1)
+  expect larder(tab) == "Larder 32 of 40" and larder_line(tab) == "+20 gathered, −12 eaten, 40 left"
+
+  tab.click("Nest")
+  expect tab.is_visible("Soot went hungry last week, and won't nest.")
+  expect tab.is_disabled("Lay a clutch for 12 food")
+  tab.type("First parent", "Fern")
+  expect tab.is_enabled("Lay a clutch for 12 food")
 }
 
 fn choose(tab: BrowserTab, one: Str, other: Str) {

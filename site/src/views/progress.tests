@@ -30,6 +30,13 @@ test "a goal is cheered when the flight lands, and the next one is offered" {
   expect tab.texts(css(".met b")) == ["Off the ground"]
 }
 
+test "the panel has four places, and a chick takes the first" {
+  tab = open_game(Game(1))
+  expect tab.texts(css(".family small")) == ["Unhatched"; 4]
+  for button in ["Nest", "Lay a clutch for 12 food", "Hatch egg 1"] { tab.click(button) }
+  expect tab.texts(css(".family small")) == ["Pip 0", "Unhatched", "Unhatched", "Unhatched"]
+}
+
 test "the 24th week aloft wins, and stops a season's flight" {
   set_time_limit(120s)
   tab = open_game(nearly_won())

@@ -1,7 +1,7 @@
 // The wings that are drawn are the ones that are flown on.
 import json
 import test_tabs { BrowserTab, TestColor, css, open_tab }
-import ../playing { date, easy_round, fly_weeks, lopsided_soot, open_game }
+import ../playing { date, easy_round, fly_weeks, larder, lopsided_soot, open_game }
 import ../rules/feather { Meal }
 import ../rules/game { Game }
 import ../rules/nest
@@ -136,8 +136,6 @@ fn sockets(tab: BrowserTab, class: Str) -> List<Text> {
   found
 }
 
-fn larder(tab: BrowserTab) -> Text { tab.texts(css(".larder b"))[0] }
-
 fn start_molt(tab: BrowserTab, name: Str) {
   tab.click("Look at {name}")
   tab.click("Molt now")
@@ -224,6 +222,24 @@ test "Molt now needs 6 in the larder" {
   tab.store(:local, "game", json.encode(Game { ..Game(1), larder: 6 }))
   start_molt(tab, "Plum")
   expect larder(tab) == "Larder 0 of 40" and sockets(tab, "gap").size == 3
+}
+
+test "each close-up has its own caption, and three molts leave too little for a clutch" {
+  set_time_limit(120s)
+  tab = open_game(Game(1))
+  start_molt(tab, "Soot")
+  tab.click("Left arm 1")
+  expect tab.texts(css(".caption")) == ["Left arm 1: empty. A new feather starts this week."]
+  tab.click("Look at Plum")
+  expect tab.texts(css(".caption"))[0].starts_with("Left arm 7 falls next.")
+
+  start_molt(tab, "Plum")
+  tab.click("Nest")
+  expect larder(tab) == "Larder 12 of 40" and tab.is_enabled("Lay a clutch for 12 food")
+  tab.click("Flock")
+  start_molt(tab, "Fern")
+  tab.click("Nest")
+  expect larder(tab) == "Larder 6 of 40" and tab.is_visible("The larder has too little food.")
 }
 
 test "Molt now is disabled for a chick that's 2 weeks old" {

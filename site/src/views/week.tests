@@ -1,5 +1,8 @@
 import test_tabs { BoundingBox, css, open_tab, wait }
-import ../playing { date, easy_round, fly_weeks, open_game, point, press_at, wind_report }
+import ../playing {
+  advice_lines, click_trunk, date, easy_round, fly_weeks, larder, larder_line, open_game, point,
+  press_at, wind_report,
+}
 import ../rules/game { Game }
 
 with test_tabs
@@ -11,6 +14,20 @@ test "the first screen says what to do, and doing it clears the warning" {
   press_at(tab, 69.0, 12.0)
   tab.pointer_up()
   expect tab.has_text(css(".advice"), "All clear")
+}
+
+test "a first week goes as README.md shows it" {
+  set_time_limit(120s)
+  tab = open_tab("/")
+  tab.set_frame_rate(4)
+  click_trunk(tab, :larch, 10)
+  expect advice_lines(tab)[0].starts_with("All clear")
+  expect larder_line(tab) == "+20 gathered, −14 eaten, 30 left"
+
+  fly_weeks(tab, 1)
+  expect date(tab) == "Year 1 · Spring 2" and larder(tab) == "Larder 30 of 40"
+  expect tab.texts(css(".aloft")) == ["1 wk"; 3]
+  expect advice_lines(tab) == ["A molt has begun for Fern. Feasts now grow the longest feathers."]
 }
 
 test "the advice follows a perch as it's dragged, and moves on to the next gap" {

@@ -5,8 +5,8 @@ import ../paint/motion { Move }
 import ../paint/shapes { Point }
 import ../paint/stage
 import ../playing {
-  east_breeze, first_labels, fly_weeks, open_game, open_on, perch_labels, pixel_of, point, press_at,
-  slide, spring_in, west_gale,
+  advice_lines, click_trunk, east_breeze, first_labels, fly_weeks, larder_line, open_game, open_on,
+  perch_labels, pixel_of, point, press_at, slide, spring_in, west_gale,
 }
 import ../rules/forest { Perch, Perches, Tree }
 import ../rules/game { Game }
@@ -56,6 +56,27 @@ test "Escape puts a held perch back" {
   expect perches(tab) == first_perches
 }
 
+test "with none to spare, a press takes the nearest perch, and Escape gives it back" {
+  tab = open_perches()
+  click_trunk(tab, :larch, 10)
+  press_at(tab, 35.0, 10.0)
+  tab.press("escape")
+  tab.pointer_up()
+  expect perches(tab) == first_perches + ["Larch", "10 m · 7 food"]
+
+  click_trunk(tab, :plum_pine, 10)
+  expect tab.texts(css(".hung h3")) == ["Ginkgo", "Plum pine", "Larch"]
+  expect larder_line(tab) == "+21 gathered, −16 eaten, 29 left"
+  expect advice_lines(tab) == ["Plum and Fern will touch the ground. Lower the Larch perch to 6 m."]
+}
+
+test "a right click on a trunk hangs no perch" {
+  tab = open_perches()
+  point(tab, 69.0, 10.0)
+  tab.right_click(css("#forest"))
+  expect perches(tab) == first_perches
+}
+
 test "perches can be hung, raised and taken down without a pointer" {
   tab = open_perches()
   tab.click("Hang a perch on the Cypress")
@@ -86,6 +107,27 @@ test "a tap hangs a perch, and a finger on a perch drags it without scrolling" {
   (from, to) = (pixel_of(tab, 23.0, 12.0), pixel_of(tab, 23.0, 8.0))
   expect slide(tab, from, 0.0, to.1 - from.1) == 0.0
   expect perch_labels(tab) == ["8 m", "5 food", "10 m", "6 food", "10 m", "7 food"]
+}
+
+// The larch is 11 m from both the cypress and the nutmeg. Which of those gives up its perch goes by
+// the order in which they're saved.
+test "a tap saves the same game as a click, so the same perch is nearest in a tie" {
+  set_time_limit(120s)
+  device = each(playing.Device.mouse, :touch_screen)
+  tab = open_on(device, 1024, 600)
+  for (tree, height) in [(Tree.nutmeg, 6), (:cypress, 6), (:larch, 6)] {
+    if device == :mouse {
+      click_trunk(tab, tree, height)
+    } else {
+      _ = slide(tab, pixel_of(tab, F64(tree.x), F64(height)), 0.0, 0.0)
+    }
+  }
+
+  expect playing.saved_game(tab).perches == Perches([
+    Perch { tree: :ginkgo, height: 12 },
+    Perch { tree: :cypress, height: 6 },
+    Perch { tree: :larch, height: 6 },
+  ])
 }
 
 const screens = [(390, 800), (844, 390), (1024, 600)]
