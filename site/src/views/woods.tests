@@ -236,6 +236,11 @@ test "a swipe up from a perch's slider only scrolls, and one along it sets the h
   }
 }
 
+test "the four canvases lie one on top of another" {
+  tab = open_game(spring_in(east_breeze, []))
+  expect tab.bounding_boxes(css(".woods canvas")) == [tab.bounding_box(css(".woods")); 4]
+}
+
 fn plan_color(tab: BrowserTab, across: F64, up: F64) -> TestColor {
   (x, y) = pixel_of(tab, across, up)
   tab.color_at(css("#plans"), x, y)
