@@ -1,12 +1,14 @@
-// A game about raising microraptors. Its rules are in rules/, and keeper.stet has its state.
+// A game about raising microraptors. Its rules are in rules/, and keeper.stet has the saved game.
 import widgets/dialog
 import widgets/toasts
 import widgets/tooltips
 import ./double_press
 import ./keeper
+import ./perching
 import ./rules/game { Game }
 import ./rules/nest
 import ./scrolling
+import ./selection
 import ./views/desk { Desk }
 import ./views/guide { GameButtons }
 import ./views/progress { Cheers, NextGoal }
@@ -26,7 +28,7 @@ view Page() {
   <div
     class="page light"
     style.min-height="calc(100dvh + {scrolling.room}px)"
-    on.keydown.escape={keeper.cancel_drag()}
+    on.keydown.escape={perching.cancel_drag()}
     on.mount={
       double_press.drop_second_halves()
       scrolling.watch()
@@ -44,7 +46,7 @@ view Page() {
       <section class="sheet forest" aria-label="Forest"><Woods/><FlightBar/></section>
       <Desk/>
       <div class="margin" id="close-up">
-        <Specimen key={keeper.selected.animal.id} animal={keeper.selected.animal}/>
+        <Specimen key={selection.outing.animal.id} animal={selection.outing.animal}/>
         <NextGoal/>
       </div>
     </main>

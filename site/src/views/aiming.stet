@@ -1,19 +1,21 @@
 // What a mouse or a finger on the forest means for the perches.
 import browser
 import extra/gestures
-import ../keeper
+import ../flight
 import ../paint/shapes { Point }
 import ../paint/stage
+import ../perching
 import ../rules/forest { Perch }
+import ../shown
 
 // It lies over the rest of the forest, so that it hears every pointer.
 pub view AimedCanvas(...canvas) {
   <canvas
-    class.aimed={@hovered is not none and not keeper.is_flying}
-    class.held={keeper.is_dragging}
+    class.aimed={@hovered is not none and not flight.is_under_way}
+    class.held={perching.is_dragging}
     on.pointerdown={if event.touch { press_finger(event) } else { press_mouse(event) }}
     on.pointermove={if event.touch { move_finger(event) } else { move_mouse(event) }}
-    on.pointerup={if event.touch { lift_finger(event) } else { keeper.finish_drag(event.id) }}
+    on.pointerup={if event.touch { lift_finger(event) } else { perching.finish_drag(event.id) }}
     on.pointercancel={interrupt(event)}
     on.pointerleave={@hovered = none}
     on.touchstart={start_touch(browser.event_of(event.handle) else return)}
@@ -33,9 +35,9 @@ var hovered: Perch? = none
 
 // It's shown faintly there, unless that tree has a perch already.
 pub live previewed: Perch? = if @hovered is some(perch)
-    and not keeper.is_flying
-    and not keeper.is_dragging
-    and keeper.current.perches.on(perch.tree) is none {
+    and not flight.is_under_way
+    and not perching.is_dragging
+    and shown.game.perches.on(perch.tree) is none {
   perch
 } else {
   none
@@ -43,12 +45,12 @@ pub live previewed: Perch? = if @hovered is some(perch)
 
 fn press_mouse(event: PointerEvent) {
   if event.button != 0 { return }
-  if stage.perch_under(point_of(event)) is some(perch) { keeper.start_drag(event.id, perch) }
+  if stage.perch_under(point_of(event)) is some(perch) { perching.start_drag(event.id, perch) }
 }
 
 fn move_mouse(event: PointerEvent) {
   @hovered = stage.perch_under(point_of(event))
-  keeper.drag_to(event.id, stage.perch_near(point_of(event)))
+  perching.drag_to(event.id, stage.perch_near(point_of(event)))
 }
 
 // A finger that lands on a perch picks it up at once too. On a bare trunk, it depends on what comes
@@ -67,32 +69,32 @@ fn press_finger(event: PointerEvent) {
   @fingers.press(event)
   point = point_of(event)
   nearest = stage.perch_near(point)
-  is_on_perch = keeper.current.perches.on(nearest.tree) is some(hung)
+  is_on_perch = shown.game.perches.on(nearest.tree) is some(hung)
     and stage.distance_to_tray(hung, point) <= finger_reach * stage.width / event.width
   @undecided = if is_on_perch { none } else { stage.perch_under(point) }
-  if is_on_perch { keeper.start_drag(event.id, nearest) }
+  if is_on_perch { perching.start_drag(event.id, nearest) }
 }
 
 fn move_finger(event: PointerEvent) {
   if @fingers.move(event) is some(motion) and @undecided is some(perch) {
     @undecided = none
     is_sideways = motion.pointer_count == 1 and motion.dx.abs() > motion.dy.abs()
-    if is_sideways { keeper.start_drag(event.id, perch) }
+    if is_sideways { perching.start_drag(event.id, perch) }
   }
 
-  keeper.drag_to(event.id, stage.perch_near(point_of(event)))
+  perching.drag_to(event.id, stage.perch_near(point_of(event)))
 }
 
 fn lift_finger(event: PointerEvent) {
   is_tap = @fingers.lift(event)
-  if is_tap and @undecided is some(perch) { keeper.start_drag(event.id, perch) }
-  keeper.finish_drag(event.id)
+  if is_tap and @undecided is some(perch) { perching.start_drag(event.id, perch) }
+  perching.finish_drag(event.id)
 }
 
 // The browser has taken the pointer, which is usually to scroll.
 fn interrupt(event: PointerEvent) {
   @fingers.cancel(event)
-  keeper.cancel_drag()
+  perching.cancel_drag()
 }
 
 // A touchstart comes just after `press_finger`, and is the only chance to stop a scroll.
@@ -100,9 +102,9 @@ fn start_touch(event: Event) {
   // The page is still coasting from a swipe, so the finger is there to stop it.
   if not event.cancelable {
     @undecided = none
-    keeper.cancel_drag()
+    perching.cancel_drag()
   }
 
   // The page mustn't scroll under a held perch.
-  if keeper.is_dragging { event.prevent_default() }
+  if perching.is_dragging { event.prevent_default() }
 }

@@ -1,6 +1,6 @@
 // The tabs under the forest.
 import widgets/tabs
-import ../keeper
+import ../flight
 import ./flock { FlockTable }
 import ./nursery { Nursery }
 import ./perches { PerchList }
@@ -29,8 +29,8 @@ pub view Desk() {
     <tabs.Panel id="desk">
       match @topic {
         :flock => <FlockTable/>
-        :perches => <fieldset disabled={keeper.is_flying}><PerchList/></fieldset>
-        :nest => <fieldset disabled={keeper.is_flying}><Nursery/></fieldset>
+        :perches => <fieldset disabled={flight.is_under_way}><PerchList/></fieldset>
+        :nest => <fieldset disabled={flight.is_under_way}><Nursery/></fieldset>
         :goals => <GoalList/>
       }
     </tabs.Panel>

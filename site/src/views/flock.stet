@@ -1,9 +1,12 @@
 // Each animal's week, its meal and its year ahead.
 import fields
 import extra/data_table
+import ../flight
 import ../keeper
 import ../rules/feather { Meal }
 import ../rules/game { Outing }
+import ../selection
+import ../shown
 import ./outlook { Legend, YearAhead }
 import ./words
 
@@ -24,11 +27,11 @@ pub view FlockTable() {
     data_table.column("meal", "Meal, and its cost", sortable: false, has_data: false),
     data_table.column("year", "Year ahead", sortable: false, has_data: false),
   ]
-  live table = data_table.table(keeper.forecast.outings.map(row_for), row => "{row.id}", @columns)
+  live table = data_table.table(shown.forecast.outings.map(row_for), row => "{row.id}", @columns)
 
   <data_table.Table table={@table} label="Flock" class="flock">
     view cell(row, field) {
-      outing = keeper.forecast.outings.first_where(outing => outing.animal.id == row.id) else return
+      outing = shown.forecast.outings.first_where(outing => outing.animal.id == row.id) else return
       match field {
         "name" => <Name outing={outing}/>
         "glide" => <span class="glide">{words.ratio(row.glide)}</span>
@@ -44,7 +47,7 @@ pub view FlockTable() {
 }
 
 fn look_at(id: Int) {
-  keeper.select(id)
+  selection.select(id)
 
   // On a narrow screen, the close-up is below the table and not beside it.
   if Window.matches_media("(max-width: 1100px)") { Window.scroll_into_view("close-up") }
@@ -57,7 +60,7 @@ view Name(outing: Outing) {
     class="plain name"
     aria-label="Look at {animal.name}"
     aria-describedby="doing-{animal.id}"
-    aria-pressed={keeper.selected.animal.id == animal.id}
+    aria-pressed={selection.outing.animal.id == animal.id}
     on.click={look_at(animal.id)}
   >
     <i style.background-color="hsl({animal.genes.hue} 58% 40%)"></i>
@@ -76,7 +79,7 @@ view MealChoice(outing: Outing) {
       <button
         class="small"
         aria-pressed={animal.plan == meal}
-        disabled={keeper.is_flying}
+        disabled={flight.is_under_way}
         on.click={keeper.plan_meal(animal.id, meal)}
       >
         "{meal.label} {outing.appetite.cost(meal)}"

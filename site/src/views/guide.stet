@@ -2,6 +2,7 @@
 import icons { Icon }
 import widgets/dialog
 import ../keeper
+import ../selection
 
 pub view GameButtons() {
   var shows_guide = false
@@ -25,6 +26,7 @@ action ask_to_start_over() {
     is_destructive: true,
   ) {
     keeper.start_over()
+    selection.reset()
   }
 }
 

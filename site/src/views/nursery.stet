@@ -2,6 +2,8 @@
 import ../keeper
 import ../rules/animal { Animal, adult_age }
 import ../rules/nest { Refusal, clutch_cost }
+import ../selection
+import ../shown
 import ./outlook { Legend, YearAhead }
 import ./specimen { Traits }
 
@@ -11,14 +13,14 @@ var second_parent = 1
 
 // The choice starts over when an animal comes or goes, and in a new game, which has a new seed.
 task start_pair_over {
-  restart on keeper.current.flock.map(member => member.id), keeper.current.seed
+  restart on shown.game.flock.map(member => member.id), shown.game.seed
 
-  @first_parent = keeper.current.flock[0].id
-  @second_parent = keeper.current.flock[1].id
+  @first_parent = shown.game.flock[0].id
+  @second_parent = shown.game.flock[1].id
 }
 
 pub view Nursery() {
-  clutch = keeper.current.clutch
+  clutch = shown.game.clutch
 
   if clutch.first() is some(chick) {
     <p>
@@ -35,20 +37,25 @@ pub view Nursery() {
   }
 }
 
+fn hatch(egg: Int) {
+  selection.select(shown.game.clutch.get(egg)?.id else return)
+  keeper.hatch(egg)
+}
+
 view Egg(egg: Int, chick: Animal) {
   <section class="choice" aria-label="Egg {egg + 1}">
     <header>
       <i class="egg" style.background-color="hsl({chick.genes.hue} 42% 72%)"></i>
-      <button on.click={keeper.hatch(egg)}>"Hatch egg {egg + 1}"</button>
+      <button on.click={hatch(egg)}>"Hatch egg {egg + 1}"</button>
     </header>
     <Traits genes={chick.genes}/>
     // Its first molt may be most of a year away, so its first year could flatter it.
-    <YearAhead id="egg-year-{egg}" animal={chick.grown_up(keeper.current.week)} feels_wind={false}/>
+    <YearAhead id="egg-year-{egg}" animal={chick.grown_up(shown.game.week)} feels_wind={false}/>
   </section>
 }
 
 view Pairing() {
-  live refusal = nest.refusal(keeper.current, @first_parent, @second_parent)
+  live refusal = nest.refusal(shown.game, @first_parent, @second_parent)
 
   <p class="muted">
     "A chick takes each trait from one parent, give or take. Its molt order starts like one's, and goes on like the other's."
@@ -74,9 +81,9 @@ view Pairing() {
 view Parent(label: Str, edit id: Int) {
   <div class="choice">
     <select aria-label={label} value={edit @id}>
-      for member in keeper.current.flock { <option value="{member.id}">{member.name}</option> }
+      for member in shown.game.flock { <option value="{member.id}">{member.name}</option> }
     </select>
-    if keeper.current.member(@id) is some(parent) { <Traits genes={parent.genes}/> }
+    if shown.game.member(@id) is some(parent) { <Traits genes={parent.genes}/> }
   </div>
 }
 

@@ -1,8 +1,8 @@
 // A bar for each of an animal's next 24 weeks, as tall as its glide.
 import widgets/list_keys
-import ../keeper
 import ../rules/animal { Animal, Outlook }
 import ../rules/calendar
+import ../shown
 import ./words
 
 // A glide of this ratio fills the chart's height.
@@ -17,8 +17,8 @@ fn tip_for(outlook: Outlook) -> Text {
 // Tab stops at one bar, and the arrows move along the rest. `id` tells the page's charts apart.
 pub view YearAhead(id: HtmlName, animal: Animal, feels_wind: Bool = true) {
   var cursor: Size = 0
-  live seed: u32? = if feels_wind { keeper.current.seed } else { none }
-  live weeks = animal.year_ahead(keeper.current.week, keeper.current.perches, @seed)
+  live seed: u32? = if feels_wind { shown.game.seed } else { none }
+  live weeks = animal.year_ahead(shown.game.week, shown.game.perches, @seed)
   live grounded = @weeks.count(week => week.is_grounded)
 
   fn step(event: KeyEvent) {

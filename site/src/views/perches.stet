@@ -1,13 +1,14 @@
 // What each tree offers, and a way to hang perches without a pointer.
-import ../keeper
+import ../perching
 import ../rules/calendar { Season }
 import ../rules/forest { Perch, Tree, lowest_perch }
+import ../shown
 
 const usual_height = 8
 
 pub view PerchList() {
   <p class="muted">
-    "You have {keeper.current.perches.spare().with_noun("perch", "perches")} to spare. Each tree shows what a perch at {usual_height} m gathers in a week. A higher one gathers more, but is harder to glide to."
+    "You have {shown.game.perches.spare().with_noun("perch", "perches")} to spare. Each tree shows what a perch at {usual_height} m gathers in a week. A higher one gathers more, but is harder to glide to."
   </p>
   <div class="trees">
     for tree in Tree.all { <TreeCard tree={tree}/> }
@@ -22,7 +23,7 @@ view TreeCard(tree: Tree) {
 
   <section
     class="tree"
-    class.hung={keeper.current.perches.on(tree) is not none}
+    class.hung={shown.game.perches.on(tree) is not none}
     aria-label={tree.label}
   >
     <h3>{tree.label}</h3>
@@ -30,29 +31,29 @@ view TreeCard(tree: Tree) {
     <ul>
       for season in Season.all {
         <li
-          class.now={season == keeper.current.season()}
+          class.now={season == shown.game.season()}
           style.background-size="{sample.food(season) * 9}% 100%"
         >
           "{season.label} " <span>"{sample.food(season)}"</span>
         </li>
       }
     </ul>
-    if keeper.current.perches.on(tree) is some(perch) {
+    if shown.game.perches.on(tree) is some(perch) {
       <input
         type="range"
         aria-label="{tree.label} perch height"
         min={lowest_perch}
         max={tree.top}
         value={perch.height}
-        on.input={keeper.place_perch(Perch.nearest(tree, value))}
+        on.input={perching.place(Perch.nearest(tree, value))}
         on.pointerdown={@before_press = perch}
-        on.pointercancel={if @before_press is some(before) { keeper.place_perch(before) }}
+        on.pointercancel={if @before_press is some(before) { perching.place(before) }}
       />
-      <small class="yield">"{perch.height} m · {perch.food(keeper.current.season())} food"</small>
+      <small class="yield">"{perch.height} m · {perch.food(shown.game.season())} food"</small>
       <button
         class="small"
         aria-label="Take down the {tree.label} perch"
-        on.click={keeper.remove_perch(tree)}
+        on.click={perching.take_down(tree)}
       >
         "Take down"
       </button>
@@ -60,8 +61,8 @@ view TreeCard(tree: Tree) {
       <button
         class="small"
         aria-label="Hang a perch on the {tree.label}"
-        disabled={keeper.current.perches.spare() == 0}
-        on.click={keeper.place_perch(sample)}
+        disabled={shown.game.perches.spare() == 0}
+        on.click={perching.place(sample)}
       >
         "Hang"
       </button>

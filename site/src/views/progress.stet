@@ -2,14 +2,14 @@
 import icons { Icon }
 import widgets/dialog
 import widgets/toasts
-import ../keeper
 import ../rules/calendar { weeks_in_year }
 import ../rules/goals { Goal, family_size, gale_weeks_to_ride }
+import ../shown
 
 pub view GoalList() {
   <ul class="goals">
     for goal in Goal.all {
-      is_met = keeper.current.goals_met.has(goal)
+      is_met = shown.game.goals_met.has(goal)
       <li class.met={is_met}>
         <Icon name={if is_met { icons.circle_check } else { icons.circle }}/>
         <b>{goal.title}</b>
@@ -22,7 +22,7 @@ pub view GoalList() {
 }
 
 pub view NextGoal() {
-  met = keeper.current.goals_met
+  met = shown.game.goals_met
   has_won = met.has(:year_aloft)
   next = Goal.all.first_where(goal => not met.has(goal) and (goal == :storm_riders or not has_won))
 
@@ -38,7 +38,7 @@ pub view NextGoal() {
 }
 
 view Family() {
-  family = goals.family(keeper.current.flock)
+  family = goals.family(shown.game.flock)
 
   <small>"A family is {family_size} of your chicks, each {weeks_in_year} weeks aloft."</small>
   <Counts
@@ -48,7 +48,7 @@ view Family() {
 }
 
 view Riders() {
-  riders = goals.riders(keeper.current.flock)
+  riders = goals.riders(shown.game.flock)
 
   <small>"Each chick's gale weeks since it last touched the ground."</small>
   <Counts
@@ -74,13 +74,13 @@ view Counts(counts: [Count], target: Int) {
 }
 
 pub view Cheers() {
-  var announced = keeper.current.goals_met
+  var announced = shown.game.goals_met
   var shows_victory = false
 
   task announce {
-    restart on keeper.current.goals_met
+    restart on shown.game.goals_met
 
-    for goal in keeper.current.goals_met {
+    for goal in shown.game.goals_met {
       if @announced.has(goal) { continue }
       if goal == :year_aloft {
         @shows_victory = true
@@ -89,7 +89,7 @@ pub view Cheers() {
       }
     }
 
-    @announced = keeper.current.goals_met
+    @announced = shown.game.goals_met
   }
 
   if @shows_victory {
@@ -97,7 +97,7 @@ pub view Cheers() {
       <Icon name={icons.feather}/>
       <h2>"Airborne all year"</h2>
       <p>
-        "Four seasons went by, and not one of them set foot on the ground. It took you {keeper.current.week} weeks."
+        "Four seasons went by, and not one of them set foot on the ground. It took you {shown.game.week} weeks."
       </p>
       <Family/>
       <button class="primary" on.click={@shows_victory = false}>"Keep flying"</button>

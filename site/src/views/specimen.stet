@@ -1,6 +1,7 @@
 // The selected animal, close up.
 import browser
 import widgets/dialog
+import ../flight
 import ../keeper
 import ../paint/plate
 import ../paint/shapes { Point }
@@ -11,6 +12,7 @@ import ../rules/genes { Genes, Pace }
 import ../rules/journey
 import ../rules/nest
 import ../rules/plumage { Plumage }
+import ../shown
 import ./words
 
 pub view Specimen(animal: Animal) {
@@ -46,14 +48,14 @@ pub view Specimen(animal: Animal) {
     <div class="choices">
       <button
         class="small ghost"
-        disabled={keeper.is_flying or not keeper.current.can_start_molt(animal.id)}
+        disabled={flight.is_under_way or not shown.game.can_start_molt(animal.id)}
         on.click={ask_to_molt(animal.id, animal.name, animal.genes.pace)}
       >
         "Molt now"
       </button>
       <button
         class="small ghost"
-        disabled={keeper.is_flying or not nest.can_release(keeper.current)}
+        disabled={flight.is_under_way or not nest.can_release(shown.game)}
         on.click={ask_to_release(animal.id, animal.name)}
       >
         "Release {animal.name}"

@@ -2,8 +2,17 @@
 import browser
 import ../keeper
 
+// The page keeps the text itself, since the next move replaces it in storage.
+var unread_text: Text? = none
+
+task keep_unread_text {
+  run while keeper.is_stand_in
+
+  @unread_text = Storage.get(:local, keeper.save_key)
+}
+
 pub view UnreadSave() {
-  text = keeper.unread_save else return
+  text = @unread_text else return
 
   <div class="alert warning row" role="alert">
     <p>"Your saved game couldn't be read, so this is a new one."</p>
@@ -11,7 +20,7 @@ pub view UnreadSave() {
       <button class="small" on.click={Files.download(File([text], "four-wings-old-save.txt"))}>
         "Download the old save"
       </button>
-      <button class="small ghost" on.click={keeper.dismiss_unread_save()}>"Dismiss"</button>
+      <button class="small ghost" on.click={@unread_text = none}>"Dismiss"</button>
     </div>
   </div>
 }

@@ -1,21 +1,22 @@
 // The date, the wind, the larder and the buttons that move time on.
 import icons { Icon }
-import ../keeper
+import ../flight
 import ../rules/calendar
 import ../rules/game { larder_size }
+import ../shown
 import ./words
 
 pub view Almanac() {
   <div class="today">
     <p class="date">
-      "Year {calendar.year_of(keeper.current.week)} · {calendar.name_of(keeper.current.week)}"
+      "Year {calendar.year_of(shown.game.week)} · {calendar.name_of(shown.game.week)}"
     </p>
-    <p class="wind" class.blowing={keeper.wind is not none}>{words.wind_report(keeper.current)}</p>
+    <p class="wind" class.blowing={shown.wind is not none}>{words.wind_report(shown.game)}</p>
   </div>
   <p class="larder">
-    <b>"Larder {keeper.current.larder} of {larder_size}"</b>
+    <b>"Larder {shown.game.larder} of {larder_size}"</b>
     <small>
-      "+{keeper.forecast.gathered} gathered, −{keeper.forecast.eaten} eaten, {keeper.forecast.larder} left"
+      "+{shown.forecast.gathered} gathered, −{shown.forecast.eaten} eaten, {shown.forecast.larder} left"
     </small>
   </p>
 }
@@ -23,20 +24,20 @@ pub view Almanac() {
 pub view FlightBar() {
   <div class="flight-bar">
     <div class="advice" role="status">
-      for note in keeper.notes {
+      for note in shown.notes {
         <p class.trouble={note.is_warning}>{note.text}</p>
       }
-      if keeper.notes.is_empty() {
+      if shown.notes.is_empty() {
         <p>"All clear. Drag a perch higher for more food, if their wings allow."</p>
       }
     </div>
     <div class="controls">
       // Skip has a column of its own, so that pressing it a moment too late can't fly another week.
-      if keeper.is_flying {
+      if flight.is_under_way {
         <button
           class="ghost"
           on.click={
-            keeper.settle()
+            flight.stop()
             Window.focus("fly")
           }
         >
@@ -44,8 +45,8 @@ pub view FlightBar() {
         </button>
       }
       <button
-        aria-disabled={keeper.is_flying}
-        on.click={keeper.fly_season()}
+        aria-disabled={flight.is_under_way}
+        on.click={flight.fly_season()}
         data-tip="Stops early if anything needs your attention"
       >
         <Icon name={icons.fast_forward}/>"Fly the season"
@@ -53,8 +54,8 @@ pub view FlightBar() {
       <button
         id="fly"
         class="primary"
-        aria-disabled={keeper.is_flying}
-        on.click={keeper.fly_week()}
+        aria-disabled={flight.is_under_way}
+        on.click={flight.fly_week()}
       >
         <Icon name={icons.feather}/>"Fly the week"
       </button>

@@ -1,7 +1,7 @@
 // The forest is three canvases, one on top of another, so that only what moves is painted each
 // frame. A windy week has a fourth, for the air, which lies under the paths and the labels.
 import browser
-import ../keeper
+import ../flight
 import ../paint/fliers
 import ../paint/gusts
 import ../paint/plans
@@ -9,6 +9,8 @@ import ../paint/scenery
 import ../paint/shapes { Pen }
 import ../paint/stage
 import ../paint/weather
+import ../selection
+import ../shown
 import ./aiming { AimedCanvas }
 import ./labels { PerchLabel, TreeNames, WindLabels }
 
@@ -34,25 +36,25 @@ fn animate(canvas: HTMLCanvasElement, paint_frame: fn(Pen, F64)) {
 }
 
 fn paint_air(pen: Pen, clock: F64) {
-  if keeper.wind is some(wind) { gusts.paint(pen, wind, clock) }
+  if shown.wind is some(wind) { gusts.paint(pen, wind, clock) }
 }
 
 fn paint_life(pen: Pen, clock: F64) {
-  weather.paint(pen, keeper.current.season(), keeper.wind, clock)
-  for rank, outing in keeper.forecast.outings {
-    weather.paint_shed_feathers(pen, outing.animal, keeper.wind, clock)
-    fliers.paint(pen, outing, rank, keeper.flown_seconds, clock)
+  weather.paint(pen, shown.game.season(), shown.wind, clock)
+  for rank, outing in shown.forecast.outings {
+    weather.paint_shed_feathers(pen, outing.animal, shown.wind, clock)
+    fliers.paint(pen, outing, rank, flight.seconds_flown, clock)
   }
 }
 
 fn paint_plans(pen: Pen) {
-  season = keeper.current.season()
-  for outing in keeper.forecast.outings { plans.paint_path(pen, outing, false) }
-  plans.paint_path(pen, keeper.selected, true)
-  for perch in keeper.current.perches.all() { plans.paint_perch(pen, perch, season) }
-  if keeper.is_flying { return }
+  season = shown.game.season()
+  for outing in shown.forecast.outings { plans.paint_path(pen, outing, false) }
+  plans.paint_path(pen, selection.outing, true)
+  for perch in shown.game.perches.all() { plans.paint_perch(pen, perch, season) }
+  if flight.is_under_way { return }
 
-  fliers.paint_preview(pen, keeper.selected)
+  fliers.paint_preview(pen, selection.outing)
   if aiming.previewed is some(perch) {
     pen.global_alpha = 0.6
     plans.paint_perch(pen, perch, season)
@@ -61,7 +63,7 @@ fn paint_plans(pen: Pen) {
 }
 
 pub view Woods() {
-  live season = keeper.current.season()
+  live season = shown.game.season()
 
   task paint_scenery {
     restart on @season
@@ -73,7 +75,7 @@ pub view Woods() {
   }
 
   task repaint_plans {
-    restart on keeper.current, keeper.selected.animal.id, keeper.is_flying, aiming.previewed
+    restart on shown.game, selection.outing.animal.id, flight.is_under_way, aiming.previewed
 
     await next_draw()
     pen = document.element("canvas#plans").get_context("2d") else return
@@ -83,7 +85,7 @@ pub view Woods() {
 
   <div class="woods">
     <canvas id="scenery" width={@pixels_across} height={@pixels_down} aria-hidden="true"></canvas>
-    if keeper.wind is not none {
+    if shown.wind is not none {
       <canvas
         id="air"
         width={@pixels_across}
@@ -94,8 +96,8 @@ pub view Woods() {
     }
     <canvas id="plans" width={@pixels_across} height={@pixels_down} aria-hidden="true"></canvas>
     <TreeNames season={@season}/>
-    if keeper.wind is some(wind) { <WindLabels wind={wind}/> }
-    for perch in keeper.current.perches.all() { <PerchLabel perch={perch} season={@season}/> }
+    if shown.wind is some(wind) { <WindLabels wind={wind}/> }
+    for perch in shown.game.perches.all() { <PerchLabel perch={perch} season={@season}/> }
     if aiming.previewed is some(perch) {
       <PerchLabel perch={perch} season={@season} is_faint={true}/>
     }
