@@ -87,7 +87,7 @@ fn move_finger(event: PointerEvent) {
 
 fn lift_finger(event: PointerEvent) {
   is_tap = @fingers.lift(event)
-  if is_tap and @undecided is some(perch) { perching.start_drag(event.id, perch) }
+  if is_tap and @undecided is some(perch) { perching.tap(perch) }
   perching.finish_drag(event.id)
 }
 
