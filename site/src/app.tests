@@ -1,6 +1,6 @@
 import json
 import test_tabs { BrowserTab, css, open_blank_tab, open_tab }
-import ./playing { date, easy_round, fly_weeks, open_game, serve, wind_report }
+import ./playing { date, easy_round, fly_weeks, open_game, open_saved, serve, wind_report }
 import ./rules/game { Game }
 import ./rules/nest
 
@@ -68,14 +68,6 @@ test "random play doesn't break the page" {
 }
 
 const notice = "Your saved game couldn't be read, so this is a new one."
-
-fn open_saved(text: Str) -> BrowserTab {
-  tab = open_blank_tab()
-  tab.store(:local, "game", text)
-  tab.set_frame_rate(4)
-  tab.visit("/")
-  tab
-}
 
 test "a save that can't be read gets a notice, which lasts through a week but not a reload" {
   set_time_limit(120s)

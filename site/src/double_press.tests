@@ -1,6 +1,9 @@
-import json
 import test_tabs { BrowserTab, css, wait }
-import ./playing { Device, first_labels, open_on, perch_labels, pixel_of, press_at, saved_game }
+import ./playing {
+  Device, Screen, click_trunk, easy_round, first_labels, open_game, perch_labels, pixel_of,
+  save_elsewhere, saved_game,
+}
+import ./rules/forest { Tree }
 import ./rules/game { Game }
 import ./rules/nest
 
@@ -8,7 +11,7 @@ with test_tabs
 
 test "a double click on Wait or Molt hangs no perch, and a click a second later does" {
   set_time_limit(120s)
-  tab = open_on(:mouse, 1536, 730)
+  tab = open_game(Game(1), screen: Screen(:mouse, 1536, 730))
   for (answer, larder) in [("Wait", 24), ("Molt", 18)] {
     tab.click("Molt now")
     wait(1s)
@@ -17,8 +20,7 @@ test "a double click on Wait or Molt hangs no perch, and a click a second later 
   }
 
   wait(1s)
-  press_at(tab, 69.0, 10.0)
-  tab.pointer_up()
+  click_trunk(tab, :larch, 10)
   expect perch_labels(tab) == first_labels + ["10 m", "7 food"]
 }
 
@@ -44,18 +46,18 @@ fn surroundings(tab: BrowserTab) -> List<Text> {
 
 // Between them, these put the buttons over the forest, the close-up and the Perches tab.
 const screens = [
-  (Device.mouse, 1536, 730),
-  (:mouse, 1920, 1000),
-  (:touch_screen, 1536, 730),
-  (:touch_screen, 844, 390),
-  (:touch_screen, 390, 800),
+  Screen(:mouse, 1536, 730),
+  Screen(:mouse, 1920, 1000),
+  Screen(:touch_screen, 1536, 730),
+  Screen(:touch_screen, 844, 390),
+  Screen(:touch_screen, 390, 800),
 ]
 
 test "a double press on any dialog's button does what one press does, and nothing else" {
   set_time_limit(300s)
-  (device, width, height) = screens[each(0..screens.size)]
-  start = playing.easy_round(12)
-  tab = open_on(device, width, height, game: start)
+  screen = screens[each(0..screens.size)]
+  start = easy_round(12)
+  tab = open_game(start, screen: screen)
   tab.click("Perches")
   before = surroundings(tab)
   for (question, answer) in [
@@ -69,10 +71,10 @@ test "a double press on any dialog's button does what one press does, and nothin
     ("", "Keep flying"),
   ] {
     var game = if question == "" { Game { ..start, goals_met: [:year_aloft] } } else { copy start }
-    tab.store(:local, "game", json.encode(game))
+    save_elsewhere(tab, game)
     if question != "" { tab.click(question) }
     wait(1s)
-    press_twice(tab, device, answer)
+    press_twice(tab, screen.device, answer)
     match answer {
       "Molt" => game.start_molt(0)
       "Release" => nest.release(edit game, 0)
@@ -86,7 +88,7 @@ test "a double press on any dialog's button does what one press does, and nothin
 }
 
 test "a double click beside a dialog only closes it" {
-  tab = open_on(:mouse, 1536, 730)
+  tab = open_game(Game(1), screen: Screen(:mouse, 1536, 730))
   (forest, (x, y)) = (tab.bounding_box(css("#forest")), pixel_of(tab, 12.0, 10.0))
   tab.click("How to play")
   wait(1s)
@@ -98,7 +100,7 @@ test "a double click beside a dialog only closes it" {
 
 // A slider moves as soon as it's touched, with no click.
 test "a double tap that closes a dialog leaves a slider under it alone" {
-  tab = open_on(:touch_screen, 1900, 1200)
+  tab = open_game(Game(1), screen: Screen(:touch_screen, 1900, 1200))
   tab.click("Perches")
   (slider, page) = (tab.bounding_box("Ginkgo perch height"), tab.bounding_box(css(".page")))
   (x, y) = (slider.x + 4.0, slider.y + slider.height / 2.0)
@@ -115,7 +117,7 @@ test "a double tap that closes a dialog leaves a slider under it alone" {
 
 // The forest moves up into the notice's place.
 test "a double tap that dismisses a notice hangs no perch" {
-  tab = open_on(:touch_screen, 390, 800)
+  tab = open_game(Game(1), screen: Screen(:touch_screen, 390, 800))
   tab.store(:local, "game", "spoiled")
   tab.reload()
   press_twice(tab, :touch_screen, "Dismiss")
@@ -124,14 +126,13 @@ test "a double tap that dismisses a notice hangs no perch" {
 
 test "a click elsewhere works straight after an answer, and one in the same place a second later" {
   set_time_limit(120s)
-  tab = open_on(:mouse, 1536, 730)
-  for (across, up, pause) in [(69.0, 10.0, 0s), (80.0, 6.0, 1s)] {
+  tab = open_game(Game(1), screen: Screen(:mouse, 1536, 730))
+  for (tree, height, pause) in [(Tree.larch, 10, 0s), (Tree.nutmeg, 6, 1s)] {
     tab.click("Molt now")
     wait(1s)
     tab.click("Wait")
     wait(pause)
-    press_at(tab, across, up)
-    tab.pointer_up()
-    expect perch_labels(tab)[4] == "{up.to_fixed(0)} m"
+    click_trunk(tab, tree, height)
+    expect perch_labels(tab)[4] == "{height} m"
   }
 }

@@ -48,7 +48,9 @@ pub fn tap(perch: Perch) {
 }
 
 pub fn start_drag(pointer: Int, held: Perch) {
-  if @can_pick_up { make(:hold(Drag { pointer, held, others: left_behind(held) })) }
+  if @can_pick_up {
+    make(:hold(Drag { pointer, held, others: left_behind(held) }))
+  }
 }
 
 // A held perch passes over any tree that has one already.

@@ -1,6 +1,6 @@
 // Steps that the page tests share.
 import json
-import test_tabs { BrowserTab, css, open_blank_tab, open_tab }
+import test_tabs { BrowserTab, css, open_blank_tab }
 import ./rules/animal { Animal }
 import ./rules/feather { Meal }
 import ./rules/forest { Perch, Perches, Tree }
@@ -9,24 +9,33 @@ import ./rules/genes { Genes }
 import ./rules/journey { Nerve }
 import ./rules/weather { Wind }
 
-pub fn open_game(game: Game) -> BrowserTab {
-  tab = open_tab("/")
-  tab.store(:local, "game", json.encode(game))
-  tab.set_frame_rate(4)
-  tab
-}
-
 pub type Device = mouse | touch_screen
 
-pub fn open_on(device: Device, width: Int, height: Int, game: Game = Game(1)) -> BrowserTab {
+pub data Screen { device: Device, width: Int, height: Int }
+
+pub fn Screen.new(device: Device, width: Int, height: Int) -> Screen {
+  Screen { device, width, height }
+}
+
+const laptop = Screen(:mouse, 1280, 800)
+
+// Loads the page with this text as its saved game.
+pub fn open_saved(text: Str, screen: Screen = laptop) -> BrowserTab {
   tab = open_blank_tab()
-  if device == :touch_screen { tab.add_touch_screen() }
-  tab.resize(width, height)
-  tab.store(:local, "game", json.encode(game))
+  if screen.device == :touch_screen { tab.add_touch_screen() }
+  tab.resize(screen.width, screen.height)
+  tab.store(:local, "game", text)
   tab.set_frame_rate(4)
   tab.visit("/")
   tab
 }
+
+pub fn open_game(game: Game, screen: Screen = laptop) -> BrowserTab {
+  open_saved(json.encode(game), screen: screen)
+}
+
+// The page hears of this as another tab's move.
+pub fn save_elsewhere(tab: BrowserTab, game: Game) { tab.store(:local, "game", json.encode(game)) }
 
 // The game as it's saved, which is what a reload would show.
 pub fn saved_game(tab: BrowserTab) -> Game {
@@ -75,6 +84,7 @@ pub fn slide(tab: BrowserTab, from: (F64, F64), right: F64, down: F64) -> F64 {
 
 pub fn forest_top(tab: BrowserTab) -> F64 { tab.bounding_box(css("#forest")).y }
 
+// The height and the food of each perch, leaving out the faint one that a mouse is aiming at.
 pub fn perch_labels(tab: BrowserTab) -> List<Text> {
   tab.texts(css(".perch-label:not(.faint) span"))
 }
@@ -100,6 +110,24 @@ pub fn wind_report(tab: BrowserTab) -> Text { tab.texts(css(".wind"))[0] }
 
 pub fn serve(tab: BrowserTab, name: Str, meal: Meal) {
   tab.click(css("[aria-label=\"{name}'s meal\"] button:nth-child({Int(meal) + 1})"))
+}
+
+// Lays a clutch from the pair that the Nest tab shows. Its eggs are numbered from 1.
+pub fn lay_and_hatch(tab: BrowserTab, egg: Int) {
+  tab.click("Nest")
+  tab.click("Lay a clutch for 12 food")
+  tab.click("Hatch egg {egg}")
+}
+
+// An attribute of each that matches in a row of 24, such as a year's bars or a molt's sockets.
+pub fn attributes(tab: BrowserTab, selector: Str, name: Str) -> List<Text> {
+  var found = List<Text>()
+  for place in 1..=24 {
+    item = css("{selector}:nth-child({place})")
+    if tab.count(item) == 1 and tab.attribute(item, name) is some(text) { found.push(text) }
+  }
+
+  found
 }
 
 // Soot's left arm has three weak feathers, three that have just started and a gap at its tip, and

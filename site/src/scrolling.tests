@@ -1,6 +1,8 @@
-import json
 import test_tabs { BoundingBox, css }
-import ./playing { Device, forest_top, open_on, perch_labels, pixel_of }
+import ./playing {
+  Device, Screen, easy_round, forest_top, larder_line, lopsided_soot, open_game, perch_labels,
+  pixel_of, save_elsewhere,
+}
 import ./rules/forest { Perch, Perches, Tree }
 import ./rules/game { Game }
 
@@ -9,7 +11,7 @@ with test_tabs
 test "a press at 10 m hangs the perch at 10 m, as the larder's line gains a digit" {
   set_time_limit(120s)
   (device, width) = each((Device.mouse, 428), (:mouse, 550), (:touch_screen, 470))
-  tab = open_on(device, width, 900)
+  tab = open_game(Game(1), screen: Screen(device, width, 900))
   forest = tab.bounding_box(css("#forest"))
 
   // The pointer is aimed by the page's pixels, so that it can't follow the forest.
@@ -37,16 +39,16 @@ test "a press at 10 m hangs the perch at 10 m, as the larder's line gains a digi
 
 test "at every width, the forest is in the same place with the shortest figures and the longest" {
   set_time_limit(300s)
-  tab = open_on(each(Device.mouse, :touch_screen), 390, 900)
+  tab = open_game(Game(1), screen: Screen(each(Device.mouse, :touch_screen), 390, 900))
   widths = List.filled_by(92, step => 390 + 10 * step)
   perches = Perches([Tree.yew, :ginkgo, :plum_pine].map(tree => Perch { tree, height: 5 }))
   var places = List<List<(Int, BoundingBox)>>()
   for (game, line) in [
     (Game { ..Game(1), week: 18, larder: 4, perches }, "+3 gathered, −7 eaten, 0 left"),
-    (playing.easy_round(8), "+16 gathered, −14 eaten, 26 left"),
+    (easy_round(8), "+16 gathered, −14 eaten, 26 left"),
   ] {
-    tab.store(:local, "game", json.encode(game))
-    expect tab.texts(css(".larder small")) == [line]
+    save_elsewhere(tab, game)
+    expect larder_line(tab) == line
     places.push(widths.map(width => {
       tab.resize(width, 900)
       expect not tab.overflows_horizontally(css("html, .larder"))
@@ -63,9 +65,9 @@ test "with the page scrolled to its end, the forest stays still as a perch is mo
   set_time_limit(300s)
   width = each(390, 700, 1200, 1536)
   is_dragged = each(true, false)
-  var game = Game { ..playing.lopsided_soot(), larder: 0 }
+  var game = Game { ..lopsided_soot(), larder: 0 }
   game.perches.place(Perch { tree: :ginkgo, height: 5 })
-  tab = open_on(:mouse, width, 600, game: game)
+  tab = open_game(game, screen: Screen(:mouse, width, 600))
   if not is_dragged { tab.click("Perches") }
   tab.resize(width, tab.bounding_box(css(".page")).height.to_int_clamped() - 60)
   tab.scroll_by(css(".desk"), 0.0, 5000.0)

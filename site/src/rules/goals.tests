@@ -3,9 +3,9 @@ import ../playing { rider }
 import ./feather { Meal }
 import ./forest { Perch, Perches, Tree }
 import ./game { Game }
+import ./genes
 import ./journey { Journey }
 import ./nest
-import ./genes
 
 // The highest perches in these trees that leave everyone airborne, if there are any.
 fn highest_perches(game: Game, trees: [Tree]) -> Perches? {

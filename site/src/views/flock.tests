@@ -1,6 +1,7 @@
 import test_tabs { BrowserTab, css, role, wait }
 import ../playing {
-  east_gale, easy_round, fly_weeks, larder_line, open_game, open_on, serve, spring_in,
+  Screen, attributes, east_gale, easy_round, fly_weeks, larder_line, open_game, saved_game, serve,
+  spring_in,
 }
 import ../rules/forest { Perch, Perches }
 import ../rules/game { Game }
@@ -19,18 +20,18 @@ test "the table gives each animal's week, and counts the weeks that it stays alo
 }
 
 test "once the table is sorted, a row's buttons act on the animal that it names" {
-  tab = open_on(:mouse, 1366, 860)
+  tab = open_game(Game(1), screen: Screen(:mouse, 1366, 860))
   tab.click(css("th button", text: "Glide"))
   expect tab.texts(css(".name b")) == ["Fern", "Plum", "Soot"]
   tab.click(css("tbody tr:first-child button", text: "Feast 8"))
   expect larder_line(tab) == "+13 gathered, −17 eaten, 20 left"
-  expect playing.saved_game(tab).flock.map(member => member.plan) == [:enough, :enough, :feast]
+  expect saved_game(tab).flock.map(member => member.plan) == [:enough, :enough, :feast]
   tab.click(css("tbody tr:first-child .name"))
   expect tab.texts(css(".specimen h2")) == ["Fern"]
 }
 
 test "on a phone, a press on a name scrolls down to its close-up" {
-  tab = open_on(:mouse, 390, 800)
+  tab = open_game(Game(1), screen: Screen(:mouse, 390, 800))
   tab.hover("Look at Plum")
   expect tab.bounding_box(css(".specimen")).y > 800.0
   tab.click("Look at Plum")
@@ -93,27 +94,16 @@ test "the keyboard can read a week of the year ahead" {
   expect tab.texts(role(:tooltip)) == ["Summer 6: 1.8 to 1"]
 }
 
-// What's said of the bars that match, in the year ahead of the animal in this row.
-fn bars(tab: BrowserTab, row: Int, matching: Str, attribute: Str) -> List<Text> {
-  var found = List<Text>()
-  for place in 1..=24 {
-    bar = css("tbody tr:nth-child({row}) .year {matching}:nth-child({place})")
-    if tab.count(bar) == 1 and tab.attribute(bar, attribute) is some(text) { found.push(text) }
-  }
-
-  found
-}
-
 // Seed 1 has two west breezes, then two east breezes, and then an east gale.
 test "windy weeks are marked by their direction, and their tips end with the wind" {
   set_time_limit(120s)
   tab = open_game(Game { ..easy_round(8), week: 27 })
-  expect bars(tab, 1, ".west", "data-tip") == [
+  expect attributes(tab, "tbody tr:nth-child(1) .year .west", "data-tip") == [
     "Spring 4: 4.0 to 1, west breeze",
     "Summer 5: 4.0 to 1, west breeze",
     "Summer 6: 4.0 to 1, west breeze",
   ]
-  expect bars(tab, 1, ".east", "data-tip") == [
+  expect attributes(tab, "tbody tr:nth-child(1) .year .east", "data-tip") == [
     "Autumn 3: 4.0 to 1, east breeze",
     "Autumn 4: 4.0 to 1, east breeze",
     "Winter 1: 4.0 to 1, east breeze",
@@ -128,6 +118,6 @@ test "windy weeks are marked by their direction, and their tips end with the win
 test "each bar is grounded by its own week's wind" {
   set_time_limit(120s)
   tab = open_game(spring_in(east_gale, [(:ginkgo, 10), (:redwood, 13), (:larch, 10)]))
-  expect bars(tab, 2, "", "aria-label")[..2]
+  expect attributes(tab, "tbody tr:nth-child(2) .year span", "aria-label")[..2]
     == ["Spring 3: 3.6 to 1, east gale, grounded", "Spring 4: 3.6 to 1"]
 }

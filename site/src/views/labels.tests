@@ -1,23 +1,23 @@
 import test_tabs { BoundingBox, BrowserTab, css }
 import ../playing {
-  east_breeze, east_gale, fly_weeks, open_game, point, spring_in, west_breeze, west_gale,
+  east_breeze, east_gale, first_labels, fly_weeks, open_game, perch_labels, point, spring_in,
+  west_breeze, west_gale,
 }
 import ../rules/forest { Perch, Perches, Tree }
 import ../rules/game { Game }
 
 with test_tabs
 
-fn perch_labels(tab: BrowserTab) -> List<Text> { tab.texts(css(".perch-label span")) }
-
 test "every tree is named, and each perch has a label, as does one that's aimed at" {
   tab = open_game(Game(1))
   expect tab.texts(css(".names span"))
     == ["Roost", "Yew", "Ginkgo", "Plum pine", "Redwood", "Cypress", "Larch", "Nutmeg", "Roost"]
-  expect perch_labels(tab) == ["12 m", "7 food", "10 m", "6 food"]
+  faint = css(".perch-label.faint span")
+  expect perch_labels(tab) == first_labels and tab.count(faint) == 0
   point(tab, 69.0, 12.0)
-  expect perch_labels(tab) == ["12 m", "7 food", "10 m", "6 food", "12 m", "9 food"]
+  expect perch_labels(tab) == first_labels and tab.texts(faint) == ["12 m", "9 food"]
   point(tab, 23.0, 16.0)
-  expect perch_labels(tab) == ["12 m", "7 food", "10 m", "6 food"]
+  expect perch_labels(tab) == first_labels and tab.count(faint) == 0
 }
 
 fn hung_at(height: Int, trees: [Tree], week: Size = 0) -> Game {

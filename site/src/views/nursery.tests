@@ -1,7 +1,7 @@
-import json
 import test_tabs { BrowserTab, css }
 import ../playing {
-  click_trunk, easy_round, fly_weeks, larder, larder_line, open_game, saved_game, serve,
+  click_trunk, easy_round, fly_weeks, larder, larder_line, open_game, save_elsewhere, saved_game,
+  serve,
 }
 import ../rules/game { Game }
 import ../rules/nest
@@ -110,7 +110,7 @@ fn take_step(tab: BrowserTab, step: Step) -> Bool {
   match step {
     :look_around => for topic in ["Goals", "Nest", "Perches"] { tab.click(topic) }
     :fly => fly_weeks(tab, 3)
-    :plan_meal => playing.serve(tab, "Plum", :feast)
+    :plan_meal => serve(tab, "Plum", :feast)
     :molt => for button in ["Molt now", "Molt"] { tab.click(button) }
     :move_perch => for button in ["Perches", "Take down the Larch perch"] { tab.click(button) }
     :release => for button in ["Release Soot", "Release"] { tab.click(button) }
@@ -119,11 +119,11 @@ fn take_step(tab: BrowserTab, step: Step) -> Bool {
       var game = saved_game(tab)
       nest.lay(edit game, 0, 1)
       nest.hatch(edit game, 0)
-      tab.store(:local, "game", json.encode(game))
+      save_elsewhere(tab, game)
       for button in ["Look at Pip", "Release Pip", "Release"] { tab.click(button) }
     }
     :new_game => for button in ["New game", "Start over"] { tab.click(button) }
-    :new_game_elsewhere => tab.store(:local, "game", json.encode(Game(2)))
+    :new_game_elsewhere => save_elsewhere(tab, Game(2))
   }
 
   step is :release | :hatch_and_release | :new_game | :new_game_elsewhere
@@ -189,7 +189,7 @@ test "however the flock changes, both parents are in it" {
   tab = open_game(whole)
   tab.click("Nest")
   for flock in flocks + flocks.reversed() {
-    tab.store(:local, "game", json.encode(Game { ..whole, flock }))
+    save_elsewhere(tab, Game { ..whole, flock })
     ids = flock.map(member => "{member.id}")
     expect ids.has(tab.value("First parent")) and ids.has(tab.value("Second parent"))
   }

@@ -1,6 +1,9 @@
 import json
-import test_tabs { css, open_blank_tab, wait }
-import ../playing { date, easy_round, fly_weeks, open_game, rider, wind_report }
+import test_tabs { css, wait }
+import ../playing {
+  date, easy_round, fly_weeks, lay_and_hatch, open_game, open_saved, rider, save_elsewhere,
+  wind_report,
+}
 import ../rules/animal { Animal }
 import ../rules/game { Game }
 import ../rules/genes { Genes }
@@ -33,7 +36,7 @@ test "a goal is cheered when the flight lands, and the next one is offered" {
 test "the panel has four places, and a chick takes the first" {
   tab = open_game(Game(1))
   expect tab.texts(css(".family small")) == ["Unhatched"; 4]
-  for button in ["Nest", "Lay a clutch for 12 food", "Hatch egg 1"] { tab.click(button) }
+  lay_and_hatch(tab, 1)
   expect tab.texts(css(".family small")) == ["Pip 0", "Unhatched", "Unhatched", "Unhatched"]
 }
 
@@ -74,9 +77,10 @@ test "the guide opens and closes" {
 test "after the win, the panel has the highest counts, and says when the gales are ridden out" {
   set_time_limit(120s)
   flock = [rider(0, 30, 2), rider(1, 0, 7), rider(2, 0, 9), rider(3, 0, 7), rider(4, 0, 8)]
-  tab = open_game(Game { ..easy_round(8), week: 49, flock, goals_met: [:year_aloft] })
+  tab = open_game(Game(1))
 
-  // The win came as another tab's move, so it's being cheered.
+  // A win that comes as another tab's move is cheered too.
+  save_elsewhere(tab, Game { ..easy_round(8), week: 49, flock, goals_met: [:year_aloft] })
   tab.click("Keep flying")
   expect tab.texts(css(".next-goal :is(h3, p)")) == [
     "Next: Storm riders",
@@ -108,9 +112,7 @@ test "a game that was won before there was wind opens as it was, with every coun
   saved = json.encode(won).replace(`,"gale_weeks":0`, "")
   expect not saved.contains("gale") and json.try_decode<Game>(saved) == won
 
-  tab = open_blank_tab()
-  tab.store(:local, "game", saved)
-  tab.visit("/")
+  tab = open_saved(saved)
   var winds = Set<(Text, Int, Int)>()
   for _ in 0..3 {
     expect date(tab) == "Year 5 · Spring 5" and tab.count(css(".alert, dialog")) == 0

@@ -1,7 +1,9 @@
 // The wings that are drawn are the ones that are flown on.
-import json
 import test_tabs { BrowserTab, TestColor, css, open_tab }
-import ../playing { date, easy_round, fly_weeks, larder, lopsided_soot, open_game }
+import ../playing {
+  advice_lines, attributes, date, easy_round, fly_weeks, larder, lay_and_hatch, lopsided_soot,
+  open_game, save_elsewhere,
+}
 import ../rules/feather { Meal }
 import ../rules/game { Game }
 import ../rules/nest
@@ -84,9 +86,7 @@ test "the close-up follows a molt in the animal's own order" {
 test "a hatchling has no balance and no feather to fall, until its first ones grow" {
   set_time_limit(120s)
   tab = open_game(Game(1))
-  tab.click("Nest")
-  tab.click("Lay a clutch for 12 food")
-  tab.click("Hatch egg 2")
+  lay_and_hatch(tab, 2)
   expect tab.texts(css(".figures > :nth-child(2) dd > *")) == ["—", "no feathers"]
   expect tab.texts(css(".caption")) == ["Its first feathers start this week."]
 
@@ -104,7 +104,7 @@ test "at every age, the close-up speaks only of feathers that the animal has" {
   tab = open_game(game)
   tab.click("Look at {game.flock[3].name}")
   while game.flock[3].plumage.molts_finished == 0 {
-    tab.store(:local, "game", json.encode(game))
+    save_elsewhere(tab, game)
     has_feathers = tab.count(css(".molt .gap")) < 24
     expect has_feathers == (game.flock[3].age > 0)
     expect tab.texts(css(".figures b"))[1].ends_with("%") == has_feathers
@@ -123,18 +123,8 @@ test "at every age, the close-up speaks only of feathers that the animal has" {
   }
 }
 
-// The sockets of the strip that have this class, from left to right.
-fn sockets(tab: BrowserTab, class: Str) -> List<Text> {
-  var found = List<Text>()
-  for place in 1..=24 {
-    socket = css(".molt .{class}:nth-child({place})")
-    if tab.count(socket) == 1 and tab.attribute(socket, "aria-label") is some(name) {
-      found.push(name)
-    }
-  }
-
-  found
-}
+// The empty sockets, in the order that they're molted.
+fn gaps(tab: BrowserTab) -> List<Text> { attributes(tab, ".molt .gap", "aria-label") }
 
 fn start_molt(tab: BrowserTab, name: Str) {
   tab.click("Look at {name}")
@@ -157,12 +147,12 @@ test "a molt is asked about first, and then shows at once and after a reload" {
   start_molt(tab, "Plum")
   for _ in 0..2 {
     expect date(tab) == "Year 1 · Spring 1" and larder(tab) == "Larder 18 of 40"
-    expect sockets(tab, "gap") == ["Left arm 7", "Right arm 7", "Left arm 6"]
+    expect gaps(tab) == ["Left arm 7", "Right arm 7", "Left arm 6"]
     expect tab.texts(css(".glide")) == ["4.0", "2.6", "3.3"]
     expect tab.texts(css(".figures b"))[2] == "2.6 : 1"
     expect tab.texts(css(".segmented button:nth-child(2)")) == ["Enough 4", "Enough 7", "Enough 6"]
     expect tab.attribute(css("#year-1-0"), "aria-label") == "Spring 1: 2.6 to 1, grounded"
-    expect tab.texts(css(".advice p")) == [
+    expect advice_lines(tab) == [
       "Plum and Fern will touch the ground. Click a trunk between Redwood and Roost to hang a perch.",
       "A molt has begun for Plum. Feasts now grow the longest feathers.",
     ]
@@ -188,7 +178,7 @@ test "a started molt goes on like any other, and the yearly one still comes" {
   fly_weeks(tab, 1)
   expect date(tab) == "Year 1 · Spring 2" and larder(tab) == "Larder 20 of 40"
   expect tab.texts(css(".glide"))[1] == "2.0"
-  expect sockets(tab, "gap") == ["Right arm 6", "Left arm 5", "Right arm 5"]
+  expect gaps(tab) == ["Right arm 6", "Left arm 5", "Right arm 5"]
   first_three: List<Text> = ["Left arm 7", "Right arm 7", "Left arm 6"]
   for socket in first_three {
     tab.click(socket)
@@ -197,11 +187,11 @@ test "a started molt goes on like any other, and the yearly one still comes" {
 
   fly_weeks(tab, 6)
   expect date(tab) == "Year 1 · Summer 2"
-  expect sockets(tab, "gap") == ["Right leg 2", "Left leg 1", "Right leg 1"]
+  expect gaps(tab) == ["Right leg 2", "Left leg 1", "Right leg 1"]
   fly_weeks(tab, 1)
-  expect sockets(tab, "gap").is_empty()
+  expect gaps(tab).is_empty()
   fly_weeks(tab, 1)
-  expect date(tab) == "Year 1 · Summer 4" and sockets(tab, "gap") == first_three
+  expect date(tab) == "Year 1 · Summer 4" and gaps(tab) == first_three
 }
 
 test "Escape leaves a slow molter its one feather" {
@@ -212,16 +202,16 @@ test "Escape leaves a slow molter its one feather" {
   expect tab.is_visible("1 feather falls now, and it costs 6 food.")
   tab.press("escape")
   expect not tab.is_visible("Start Fern's molt?")
-  expect larder(tab) == "Larder 24 of 40" and sockets(tab, "gap").is_empty()
+  expect larder(tab) == "Larder 24 of 40" and gaps(tab).is_empty()
 }
 
 test "Molt now needs 6 in the larder" {
   tab = open_game(Game { ..Game(1), larder: 5 })
   tab.click("Look at Plum")
   expect tab.is_disabled("Molt now")
-  tab.store(:local, "game", json.encode(Game { ..Game(1), larder: 6 }))
+  save_elsewhere(tab, Game { ..Game(1), larder: 6 })
   start_molt(tab, "Plum")
-  expect larder(tab) == "Larder 0 of 40" and sockets(tab, "gap").size == 3
+  expect larder(tab) == "Larder 0 of 40" and gaps(tab).size == 3
 }
 
 test "each close-up has its own caption, and three molts leave too little for a clutch" {
@@ -279,6 +269,6 @@ test "a molt that two tabs agree to is paid for once" {
   for tab in [one, other] { tab.click("Molt") }
   for tab in [one, other] {
     expect larder(tab) == "Larder 18 of 40"
-    expect sockets(tab, "gap") == ["Left arm 1", "Left arm 2", "Left arm 3"]
+    expect gaps(tab) == ["Left arm 1", "Left arm 2", "Left arm 3"]
   }
 }

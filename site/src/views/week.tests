@@ -3,16 +3,16 @@ import ../playing {
   advice_lines, click_trunk, date, easy_round, fly_weeks, larder, larder_line, open_game, point,
   press_at, wind_report,
 }
+import ../rules/forest { Tree }
 import ../rules/game { Game }
 
 with test_tabs
 
 test "the first screen says what to do, and doing it clears the warning" {
   tab = open_game(Game(1))
-  expect tab.texts(css(".advice p"))
+  expect advice_lines(tab)
     == ["Fern will touch the ground. Click a trunk between Redwood and Roost to hang a perch."]
-  press_at(tab, 69.0, 12.0)
-  tab.pointer_up()
+  click_trunk(tab, :larch, 12)
   expect tab.has_text(css(".advice"), "All clear")
 }
 
@@ -34,24 +34,22 @@ test "the advice follows a perch as it's dragged, and moves on to the next gap" 
   tab = open_game(Game(1))
   press_at(tab, 23.0, 12.0)
   point(tab, 23.0, 21.0)
-  expect tab.texts(css(".advice p"))[0]
+  expect advice_lines(tab)[0]
     == "Soot, Plum and Fern will touch the ground. Lower the Ginkgo perch to 14 m."
   point(tab, 23.0, 14.0)
   tab.pointer_up()
-  expect tab.texts(css(".advice p"))[0]
+  expect advice_lines(tab)[0]
     == "Fern will touch the ground. Click a trunk between Redwood and Roost to hang a perch."
 }
 
 test "raising a gap's near perch as the advice says clears the warning" {
   tab = open_game(Game(1))
-  for (across, up) in [(46.0, 5.0), (69.0, 8.0), (12.0, 8.0)] {
-    press_at(tab, across, up)
-    tab.pointer_up()
+  for (tree, height) in [(Tree.redwood, 5), (:larch, 8), (:yew, 8)] {
+    click_trunk(tab, tree, height)
   }
 
-  expect tab.texts(css(".advice p")) == ["Soot will touch the ground. Raise the Yew perch to 13 m."]
-  press_at(tab, 12.0, 13.0)
-  tab.pointer_up()
+  expect advice_lines(tab) == ["Soot will touch the ground. Raise the Yew perch to 13 m."]
+  click_trunk(tab, :yew, 13)
   expect tab.has_text(css(".advice"), "All clear") and tab.has_text(css(".larder"), "+23 gathered")
 }
 
@@ -78,8 +76,7 @@ test "a reload in mid-flight counts the week once" {
 test "perches can't be moved in mid-flight" {
   tab = open_game(easy_round(8))
   tab.click("Fly the week")
-  press_at(tab, 46.0, 20.0)
-  tab.pointer_up()
+  click_trunk(tab, :redwood, 20)
   tab.click("Skip")
   expect tab.has_text(css(".larder"), "+16 gathered")
 }
@@ -183,7 +180,7 @@ test "flying the season stops before a spell, and flies it only when pressed aga
   wait(15s)
   expect date(tab) == "Year 2 · Autumn 3" and not tab.is_visible("Skip")
   expect wind_report(tab) == "East breeze"
-  expect tab.texts(css(".advice p")) == ["An east breeze is against them on the way out."]
+  expect advice_lines(tab) == ["An east breeze is against them on the way out."]
 
   tab.click("Fly the season")
   wait(20s)

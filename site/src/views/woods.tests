@@ -5,8 +5,9 @@ import ../paint/motion { Move }
 import ../paint/shapes { Point }
 import ../paint/stage
 import ../playing {
-  advice_lines, click_trunk, east_breeze, first_labels, fly_weeks, larder_line, open_game, open_on,
-  perch_labels, pixel_of, point, press_at, slide, spring_in, west_gale,
+  Device, Screen, advice_lines, click_trunk, east_breeze, easy_round, first_labels, fly_weeks,
+  larder_line, lopsided_soot, open_game, perch_labels, pixel_of, point, press_at, save_elsewhere,
+  saved_game, slide, spring_in, west_gale,
 }
 import ../rules/forest { Perch, Perches, Tree }
 import ../rules/game { Game }
@@ -31,8 +32,7 @@ test "a click on a trunk hangs the spare perch, and one on the sky doesn't" {
   tab.pointer_up()
   expect perches(tab) == first_perches
 
-  press_at(tab, 69.0, 12.0)
-  tab.pointer_up()
+  click_trunk(tab, :larch, 12)
   expect perches(tab) == first_perches + ["Larch", "12 m · 9 food"]
 }
 
@@ -90,7 +90,7 @@ test "perches can be hung, raised and taken down without a pointer" {
 test "a swipe up from a trunk scrolls the page, and hangs no perch" {
   set_time_limit(120s)
   (width, height) = each((844, 390), (390, 800))
-  tab = open_on(:touch_screen, width, height)
+  tab = open_game(Game(1), screen: Screen(:touch_screen, width, height))
   scrolled = slide(tab, pixel_of(tab, 35.0, 9.0), 0.0, -150.0)
   expect perch_labels(tab) == first_labels and tab.has_text(css(".larder"), "+13 gathered")
   expect scrolled > 100.0
@@ -100,7 +100,7 @@ test "a swipe up from a trunk scrolls the page, and hangs no perch" {
 
 test "a tap hangs a perch, and a finger on a perch drags it without scrolling" {
   set_time_limit(120s)
-  tab = open_on(:touch_screen, 844, 390)
+  tab = open_game(Game(1), screen: Screen(:touch_screen, 844, 390))
   expect slide(tab, pixel_of(tab, 69.0, 10.0), 0.0, 0.0) == 0.0
   expect perch_labels(tab) == first_labels + ["10 m", "7 food"]
 
@@ -113,8 +113,8 @@ test "a tap hangs a perch, and a finger on a perch drags it without scrolling" {
 // the order in which they're saved.
 test "a tap saves the same game as a click, so the same perch is nearest in a tie" {
   set_time_limit(120s)
-  device = each(playing.Device.mouse, :touch_screen)
-  tab = open_on(device, 1024, 600)
+  device = each(Device.mouse, :touch_screen)
+  tab = open_game(Game(1), screen: Screen(device, 1024, 600))
   for (tree, height) in [(Tree.nutmeg, 6), (:cypress, 6), (:larch, 6)] {
     if device == :mouse {
       click_trunk(tab, tree, height)
@@ -123,24 +123,28 @@ test "a tap saves the same game as a click, so the same perch is nearest in a ti
     }
   }
 
-  expect playing.saved_game(tab).perches == Perches([
+  expect saved_game(tab).perches == Perches([
     Perch { tree: :ginkgo, height: 12 },
     Perch { tree: :cypress, height: 6 },
     Perch { tree: :larch, height: 6 },
   ])
 }
 
-const screens = [(390, 800), (844, 390), (1024, 600)]
+const touch_screens = [
+  Screen(:touch_screen, 390, 800),
+  Screen(:touch_screen, 844, 390),
+  Screen(:touch_screen, 1024, 600),
+]
 
-fn saved_perches(tab: BrowserTab) -> List<Perch> { playing.saved_game(tab).perches.all() }
+fn saved_perches(tab: BrowserTab) -> List<Perch> { saved_game(tab).perches.all() }
 
 // Every trunk is swiped at its foot, its middle and its top, straight and aslant, a long way and
 // hardly at all. With three perches hung, a stray one would be taken from another tree.
 test "a swipe up or down that begins away from the perches changes nothing" {
   set_time_limit(300s)
-  (width, height) = screens[each(0..screens.size)]
-  game = each(Game(1), playing.easy_round(17))
-  tab = open_on(:touch_screen, width, height, game: game)
+  screen = touch_screens[each(0..touch_screens.size)]
+  game = each(Game(1), easy_round(17))
+  tab = open_game(game, screen: screen)
   swipes = [(0.0, -60.0), (0.0, 60.0), (25.0, -50.0), (-25.0, 50.0), (0.0, -14.0)]
   var count = 0
   for tree in Tree.all {
@@ -159,12 +163,12 @@ test "a swipe up or down that begins away from the perches changes nothing" {
 
 test "a finger that begins within 16 px of a perch drags it, and one 24 px above or below doesn't" {
   set_time_limit(300s)
-  (width, height) = screens[each(0..screens.size)]
-  tab = open_on(:touch_screen, width, height)
+  screen = touch_screens[each(0..touch_screens.size)]
+  tab = open_game(Game(1), screen: screen)
   for (right, down) in [
     (0.0, 15.0), (0.0, -15.0), (15.0, 0.0), (-10.0, 10.0), (0.0, 24.0), (0.0, -24.0),
   ] {
-    tab.store(:local, "game", json.encode(Game(1)))
+    save_elsewhere(tab, Game(1))
     ((x, y), (_, goal)) = (pixel_of(tab, 23.0, 12.0), pixel_of(tab, 23.0, 20.0))
     scrolled = slide(tab, (x + right, y + down), 0.0, goal - y - down)
     if down.abs() < 16.0 {
@@ -177,8 +181,8 @@ test "a finger that begins within 16 px of a perch drags it, and one 24 px above
 
 test "a tap hangs a perch where it was aimed, even if the finger slips" {
   set_time_limit(300s)
-  (width, height) = screens[each(0..screens.size)]
-  tab = open_on(:touch_screen, width, height)
+  screen = touch_screens[each(0..touch_screens.size)]
+  tab = open_game(Game(1), screen: screen)
   slips = [(0.0, 0.0), (0.0, 2.0), (0.0, -2.0), (2.0, 0.0), (-1.0, 1.0)]
   for i, tree in Tree.all {
     // The second tap is close enough to the first's perch to take hold of it on a phone.
@@ -192,7 +196,7 @@ test "a tap hangs a perch where it was aimed, even if the finger slips" {
 
 test "a finger that slides sideways from a trunk carries a perch, unless it's interrupted" {
   set_time_limit(120s)
-  tab = open_on(:touch_screen, 390, 800)
+  tab = open_game(Game(1), screen: Screen(:touch_screen, 390, 800))
   ((x, y), (goal, _)) = (pixel_of(tab, 58.0, 10.0), pixel_of(tab, 69.0, 10.0))
   tab.finger_down(css("#forest"), x, y)
   tab.finger_move(css("#forest"), goal, y)
@@ -205,7 +209,7 @@ test "a finger that slides sideways from a trunk carries a perch, unless it's in
 
 test "two fingers on the trunks hang nothing, and a second doesn't disturb a drag" {
   set_time_limit(120s)
-  tab = open_on(:touch_screen, 390, 800)
+  tab = open_game(Game(1), screen: Screen(:touch_screen, 390, 800))
   (forest, yew, larch) = (css("#forest"), pixel_of(tab, 12.0, 10.0), pixel_of(tab, 69.0, 10.0))
   tab.finger_down(forest, yew.0, yew.1)
   tab.finger_down(forest, larch.0, larch.1, finger: 2)
@@ -225,7 +229,7 @@ test "two fingers on the trunks hang nothing, and a second doesn't disturb a dra
 
 test "a swipe up from a perch's slider only scrolls, and one along it sets the height" {
   set_time_limit(120s)
-  tab = open_on(:touch_screen, 390, 800)
+  tab = open_game(Game(1), screen: Screen(:touch_screen, 390, 800))
   tab.click("Perches")
   slider = "Ginkgo perch height"
   for (x, y, height) in [(4.0, -80.0, 12), (200.0, 10.0, 21), (4.0, -80.0, 21)] {
@@ -282,7 +286,7 @@ fn wingtips(tab: BrowserTab, canvas: Str, move: Move, share: F64, reach: F64) ->
 test "an animal in the air has the same gaps as its close-up" {
   set_time_limit(120s)
   (rank, seconds, painted) = each((0, 3.25, [false, true]), (1, 2.75, [true, true]))
-  game = playing.lopsided_soot()
+  game = lopsided_soot()
   tab = open_game(game)
   tab.click("Fly the week")
   wait(3250ms)
@@ -295,7 +299,7 @@ test "an animal in the air has the same gaps as its close-up" {
 
 test "the faint likeness on a path has the gaps of the animal that's selected" {
   set_time_limit(120s)
-  game = playing.lopsided_soot()
+  game = lopsided_soot()
   tab = open_game(game)
   for rank, painted in [[false, true], [true, true]] {
     tab.click("Look at {game.flock[rank].name}")
@@ -317,7 +321,7 @@ fn folded_wingtips(tab: BrowserTab, at: Point, reach: F64) -> List<Bool> {
 
 test "animals at the roost have their own gaps, and a hatchling has no feathers" {
   set_time_limit(120s)
-  var game = playing.lopsided_soot()
+  var game = lopsided_soot()
   nest.lay(edit game, 0, 1)
   nest.hatch(edit game, 0)
   tab = open_game(game)
