@@ -1,9 +1,11 @@
-import ./playing { east_breeze, east_gale, easy_round, spring_in, west_breeze, west_gale }
 import ./rules/animal { Animal }
 import ./rules/feather { Meal }
 import ./rules/forest { Perch, Perches, Tree }
 import ./rules/genes { Genes }
-import ./rules/nest
+import ./samples {
+  add_chick, all_at, east_breeze, east_gale, easy_round, spring_in, west_breeze, west_gale,
+  with_perches,
+}
 
 fn texts(game: Game) -> List<Text> { about(game, game.forecast()).map(note => note.text) }
 
@@ -21,8 +23,7 @@ test "perches that are too high are the thing to lower" {
 
 // Over the 35 m to the cypress, Soot drops 1.1 m more than it expects to.
 test "a crash in the ferns is warned of, and a higher perch is the remedy" {
-  perches = Perches([Tree.ginkgo, :cypress, :nutmeg].map(tree => Perch { tree, height: 5 }))
-  game = Game { ..Game(1), perches }
+  game = with_perches(all_at(5, [:ginkgo, :cypress, :nutmeg]))
   expect texts(game) == ["Soot will touch the ground. Raise the Cypress perch to 6 m."]
 }
 
@@ -32,11 +33,6 @@ test "weak feathers are warned of when the food runs short of the plan" {
   for _ in 0..2 { game.fly_week() }
   game.larder = 2
   expect texts(game).has("Soot will go hungry, and grow weak feathers.")
-}
-
-// A new game that has only these perches.
-fn with_perches(heights: [(Tree, Int)]) -> Game {
-  Game { ..Game(1), perches: Perches(heights.map(((tree, height)) => Perch { tree, height })) }
 }
 
 fn first_words(heights: [(Tree, Int)]) -> Text { texts(with_perches(heights))[0] }
@@ -86,7 +82,7 @@ test "the near perch is raised even if a later gap is too wide" {
 
 // Walking the whole ring costs them 21 of the larder's 24.
 test "with no perches, any trunk will do" {
-  expect texts(Game { ..Game(1), perches: Perches([]) }) == [
+  expect texts(with_perches([])) == [
     "Soot, Plum and Fern will touch the ground. Click a trunk to hang a perch.",
     "At this rate, the larder runs out next week.",
   ]
@@ -112,11 +108,7 @@ test "the larder's warning says to raise a perch only if nobody is grounded" {
 // Lean feathers in mid-molt glide 0.98 to 1. A wary animal trusts them for the 12 m from the
 // roost, where it has 17 m to fall, but not for the next 11 m, where it has 12.
 test "a spare perch isn't offered for a gap that has no tree in it" {
-  var game = Game {
-    ..Game(1),
-    perches: Perches([Tree.yew, :ginkgo].map(tree => Perch { tree, height: 5 })),
-  }
-
+  var game = with_perches(all_at(5, [:yew, :ginkgo]))
   game.flock[0] = Animal.founder(0, "Soot", Genes { ..game.flock[0].genes, nerve: :wary })
   for week in 0..28 { game.flock[0].live_week(week, :lean, false) }
   expect texts(game)[0].ends_with(" The gap from Yew to Ginkgo is too wide. Try other trees.")
@@ -125,8 +117,7 @@ test "a spare perch isn't offered for a gap that has no tree in it" {
 test "a chick in the nest, which has no feathers to glide on, doesn't change the advice" {
   var game = Game(1)
   game.perches.place(Perch { tree: :ginkgo, height: 21 })
-  nest.lay(edit game, 0, 1)
-  nest.hatch(edit game, 0)
+  add_chick(edit game, 0, 1)
   expect game.flock.size == 4
   expect texts(game)[0]
     == "Soot, Plum and Fern will touch the ground. Lower the Ginkgo perch to 14 m."
@@ -270,10 +261,7 @@ test "the advice is what trying each height would find, for any flock, perches a
   for id in 0..3 { game.plan_meal(id, meal) }
   for week in 0..=weeks {
     game.larder = 40
-    if week == hatching_week {
-      nest.lay(edit game, 0, 1)
-      nest.hatch(edit game, 0)
-    }
+    if week == hatching_week { add_chick(edit game, 0, 1) }
 
     if week < weeks { game.fly_week() }
   }

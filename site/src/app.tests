@@ -1,8 +1,9 @@
 import json
-import test_tabs { BrowserTab, css, open_blank_tab, open_tab }
-import ./playing { date, easy_round, fly_weeks, open_game, open_saved, serve, wind_report }
+import test_tabs { BrowserTab, css, open_tab }
+import ./playing { date, fly_weeks, open_game, open_saved, serve, wind_report }
 import ./rules/game { Game }
 import ./rules/nest
+import ./samples { easy_round }
 
 with test_tabs
 

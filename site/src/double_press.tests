@@ -1,11 +1,12 @@
 import test_tabs { BrowserTab, css, wait }
 import ./playing {
-  Device, Screen, click_trunk, easy_round, first_labels, open_game, perch_labels, pixel_of,
-  save_elsewhere, saved_game,
+  Device, Screen, click_trunk, first_labels, open_game, perch_labels, pixel_of, save_elsewhere,
+  saved_game,
 }
 import ./rules/forest { Tree }
 import ./rules/game { Game }
 import ./rules/nest
+import ./samples { easy_round }
 
 with test_tabs
 

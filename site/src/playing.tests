@@ -1,13 +1,9 @@
-// Steps that the page tests share.
+// Steps that the page tests share. The games that they start from are in samples.tests.
 import json
 import test_tabs { BrowserTab, css, open_blank_tab }
-import ./rules/animal { Animal }
 import ./rules/feather { Meal }
-import ./rules/forest { Perch, Perches, Tree }
+import ./rules/forest { Tree }
 import ./rules/game { Game }
-import ./rules/genes { Genes }
-import ./rules/journey { Nerve }
-import ./rules/weather { Wind }
 
 pub type Device = mouse | touch_screen
 
@@ -40,14 +36,6 @@ pub fn save_elsewhere(tab: BrowserTab, game: Game) { tab.store(:local, "game", j
 // The game as it's saved, which is what a reload would show.
 pub fn saved_game(tab: BrowserTab) -> Game {
   json.decode<Game>(tab.stored(:local, "game") else panic("the test saved a game"))
-}
-
-// A new game with perches in the three tall trees.
-pub fn easy_round(height: Int) -> Game {
-  Game {
-    ..Game(1),
-    perches: Perches([Tree.ginkgo, :redwood, :larch].map(tree => Perch { tree, height })),
-  }
 }
 
 // The canvas's pixel for a place in the forest, which is given in meters.
@@ -128,52 +116,4 @@ pub fn attributes(tab: BrowserTab, selector: Str, name: Str) -> List<Text> {
   }
 
   found
-}
-
-// Soot's left arm has three weak feathers, three that have just started and a gap at its tip, and
-// its left leg has two gaps. Its right side is whole.
-pub fn lopsided_soot() -> Game {
-  var game = easy_round(8)
-  for meal in [Meal.enough, :enough, :lean, :enough] {
-    game.plan_meal(0, meal)
-    game.fly_week()
-  }
-
-  game
-}
-
-pub const east_breeze = Wind { from: :east, strength: :breeze }
-pub const west_breeze = Wind { from: :west, strength: :breeze }
-pub const east_gale = Wind { from: :east, strength: :gale }
-pub const west_gale = Wind { from: :west, strength: :gale }
-
-// A new game's flock and larder, in Spring 3 with this wind. That's its spell's second week.
-pub fn spring_in(wind: Wind?, heights: [(Tree, Int)]) -> Game {
-  perches = Perches(heights.map(((tree, height)) => Perch { tree, height }))
-  week = match wind?.strength {
-    none => 2
-    some(:breeze) => 26
-    some(:gale) => 50
-  }
-
-  for seed in u32(0)..1000 {
-    if weather.wind_in(seed, week - 1) == wind and weather.wind_in(seed, week) == wind {
-      return Game { ..Game(seed), week, perches }
-    }
-  }
-
-  panic("one seed in ten has that spell")
-}
-
-// A well-bred chick, whose present run has this many calm weeks and then this many of gale.
-pub fn rider(id: Int, calm_weeks: Int, gale_weeks: Int, nerve: Nerve = :sure) -> Animal {
-  founder = Animal.founder(0, "Soot", genes.long_winged)
-  fine = Genes { ..genes.slow_molter, reach: 120, nerve }
-  name = ["Pip", "Wisp", "Flint", "Moss", "Ember"][id]
-  var chick = Animal.hatchling(id, name, fine, founder, founder).grown_up(0)
-  for week in 0..calm_weeks + gale_weeks {
-    chick.live_week(week, :feast, true, is_gale: week >= calm_weeks)
-  }
-
-  chick
 }

@@ -1,10 +1,10 @@
 import test_tabs { BoundingBox, css }
 import ./playing {
-  Device, Screen, easy_round, forest_top, larder_line, lopsided_soot, open_game, perch_labels,
-  pixel_of, save_elsewhere,
+  Device, Screen, forest_top, larder_line, open_game, perch_labels, pixel_of, save_elsewhere,
 }
-import ./rules/forest { Perch, Perches, Tree }
+import ./rules/forest { Perch, Perches }
 import ./rules/game { Game }
+import ./samples { all_at, easy_round, lopsided_soot, perches_at }
 
 with test_tabs
 
@@ -41,7 +41,7 @@ test "at every width, the forest is in the same place with the shortest figures 
   set_time_limit(300s)
   tab = open_game(Game(1), screen: Screen(each(Device.mouse, :touch_screen), 390, 900))
   widths = List.filled_by(92, step => 390 + 10 * step)
-  perches = Perches([Tree.yew, :ginkgo, :plum_pine].map(tree => Perch { tree, height: 5 }))
+  perches = perches_at(all_at(5, [:yew, :ginkgo, :plum_pine]))
   var places = List<List<(Int, BoundingBox)>>()
   for (game, line) in [
     (Game { ..Game(1), week: 18, larder: 4, perches }, "+3 gathered, −7 eaten, 0 left"),

@@ -1,4 +1,4 @@
-import ../playing { east_breeze, east_gale, west_breeze, west_gale }
+import ../samples { east_breeze, east_gale, west_breeze, west_gale }
 
 // How far the air moves in half a second, over the way out and over the way home.
 fn drifts(wind: Wind) -> List<F64> { [300.0, 900.0].map(x => carried(wind, x, 0.5) - x) }

@@ -1,9 +1,7 @@
-import random
+import ../samples { easy_round, perches_at, shuffled_order }
 import ./calendar { WeekOfYear }
-import ./forest { Perch, Tree }
 import ./genes { Pace }
 import ./journey { Nerve }
-import ./molt_order { MoltOrder }
 
 fn gaps(animal: Animal) -> List<Int> {
   var found = List<Int>()
@@ -36,7 +34,7 @@ test "a slow molter always has one gap" {
 
 // From the top of the ginkgo, these perches take a glide of 23 m in a drop of 9.
 test "the year ahead dips during the molt" {
-  perches = Perches([Tree.ginkgo, :redwood, :larch].map(tree => Perch { tree, height: 12 }))
+  perches = easy_round(12).perches
   year = Animal.founder(1, "Soot", genes.long_winged).year_ahead(0, perches, none)
   expect year.filter(week => week.is_growing).map(week => week.week)
     == [2, 3, 4, 5, 6, 7, 8, 9, 10, 11]
@@ -54,7 +52,7 @@ test "a chick that has just missed its molting week shows a whole molt once it's
 // With one perch in the redwood, the way home takes 46 m in a drop of 13, which is 3.54 to 1. These
 // wings glide 3.65 to 1, and a wary animal takes that for 3.28.
 test "of three animals with the same wings, only the wary one refuses a narrow glide" {
-  perches = Perches([Perch { tree: :redwood, height: 7 }])
+  perches = perches_at([(:redwood, 7)])
   ways_home = Nerve.all.map(nerve => {
     animal = Animal.founder(1, "Plum", Genes { ..genes.even_molter, nerve })
     animal.journey(perches, none)?.legs[1].outcome()
@@ -70,10 +68,9 @@ test "any animal sheds each feather once a year, in its own order, whatever it e
   pace: Pace,
   seed: u32,
 ) {
-  var sockets = copy molt_order.in_pairs.sockets, rng = random.new(seed)
-  rng.shuffle(edit sockets)
+  order = shuffled_order(seed)
   parent = Animal.founder(1, "Soot", genes.long_winged)
-  inherited = Genes { ..parent.genes, order: MoltOrder { sockets }, pace, molt_week }
+  inherited = Genes { ..parent.genes, order, pace, molt_week }
   var chick = Animal.hatchling(2, "Pip", inherited, parent, parent), shed = List<List<Int>>()
   for age in 0..80 {
     week = Int(hatched) + age
@@ -86,6 +83,6 @@ test "any animal sheds each feather once a year, in its own order, whatever it e
   for weeks, fallen in shed {
     first = weeks % 24 * pace
     expect fallen
-      == sockets[min(first, 24)..min(first + pace, 24)].map(socket => Int(socket)).sorted()
+      == order.sockets[min(first, 24)..min(first + pace, 24)].map(socket => Int(socket)).sorted()
   }
 }

@@ -1,4 +1,6 @@
-import ../playing { east_breeze, east_gale, easy_round, spring_in, west_gale }
+import ../samples {
+  east_breeze, east_gale, easy_round, perches_at, spring_in, west_gale, with_perches,
+}
 import ./feather { Feather }
 import ./forest { Tree }
 import ./journey { Leg, Outcome }
@@ -53,7 +55,7 @@ test "landing low keeps a run of weeks aloft, and a crash in the ferns ends it" 
     (6, :fell_short, 2),
     (5, :crashed, 0),
   ] {
-    game.perches = Perches([Perch { tree: :redwood, height }])
+    game.perches = perches_at([(:redwood, height)])
     outing = game.forecast().outings[0]
     expect outing.journey?.legs.map(leg => leg.outcome()) == [outcome, :fell_short]
     expect outing.is_grounded() == (run == 0)
@@ -66,7 +68,7 @@ test "landing low keeps a run of weeks aloft, and a crash in the ferns ends it" 
 // first gap is in socket 13.
 test "a feather grows on the meal that was served, and not on the feast that was planned" {
   (larder, served) = each((23, Meal.feast), (22, :enough), (13, :enough), (7, :enough), (6, :lean))
-  var game = Game { ..Game(1), perches: Perches([]) }
+  var game = with_perches([])
   game.fly_week()
   game.larder = larder
   game.plan_meal(2, :feast)
@@ -181,14 +183,14 @@ test "the year ahead comes true, if the planned meals are served" (
 }
 
 test "the perches gather by the season of the week that's flown" {
-  perches = Perches([Perch { tree: :yew, height: 16 }, Perch { tree: :cypress, height: 8 }])
+  perches = perches_at([(:yew, 16), (:cypress, 8)])
   gathered = [5, 6, 12, 23, 24].map(week => Game { ..Game(1), week, perches }.forecast().gathered)
   expect gathered == [18 + 7, 10 + 4, 8 + 6, 4 + 9, 18 + 7]
 }
 
 // The first week of a new game, with this larder, these perches, and plans for Soot, Plum and Fern.
-fn first_week(larder: Larder, perches: [Perch], plans: [Meal]) -> Forecast {
-  var game = Game { ..Game(1), larder, perches: Perches(perches) }
+fn first_week(larder: Larder, perches: Perches, plans: [Meal]) -> Forecast {
+  var game = Game { ..Game(1), larder, perches }
   for id, plan in plans { game.plan_meal(id, plan) }
   game.forecast()
 }
@@ -200,7 +202,7 @@ fn hungry_names(week: Forecast) -> List<Text> {
 }
 
 test "putting two animals on lean meals saves the third" {
-  perches = [Perch { tree: :redwood, height: 10 }]
+  perches = perches_at([(:redwood, 10)])
   week = first_week(0, perches, [:lean, :enough, :lean])
   expect week.gathered == 6 and week.outings.map(outing => outing.appetite.need) == [4, 6, 8]
   expect portions(week) == [0, 6, 0] and hungry_names(week) == ["Soot", "Fern"]
@@ -208,7 +210,7 @@ test "putting two animals on lean meals saves the third" {
 }
 
 test "an animal that can't have a whole meal is passed over for an older one that can" {
-  perches = [Tree.ginkgo, :redwood, :larch].map(tree => Perch { tree, height: 5 })
+  perches = easy_round(5).perches
   week = first_week(0, perches, [:enough; 3])
   expect week.gathered == 9 and week.outings.map(outing => outing.appetite.need) == [4, 5, 5]
   expect portions(week) == [4, 0, 5] and hungry_names(week) == ["Plum"]

@@ -1,5 +1,5 @@
 // These play whole games, to check that the last goal can be met, and that it takes some care.
-import ../playing { rider }
+import ../samples { add_chick, easy_round, perches_at, rider }
 import ./feather { Meal }
 import ./forest { Perch, Perches, Tree }
 import ./game { Game }
@@ -91,7 +91,7 @@ test "a flock that has starved for a year can be nursed back into the air" {
   for _ in 0..weeks_in_year { game.fly_week() }
   expect game.flock[0].plumage.weak_count() == 24 and game.goals_met.is_empty()
 
-  game.perches = Perches(routes[0].map(tree => Perch { tree, height: tree.top }))
+  game.perches = perches_at(routes[0].map(tree => (tree, tree.top)))
   for _ in 0..weeks_in_year { game.fly_week() }
   tend(edit game)
   game.fly_week()
@@ -108,16 +108,13 @@ test "a grandchick with long wings meets the goals for breeding and feeding" {
     == [:perfect_feather, :chick, :grandchick, :long_glide]
 }
 
-fn low_round() -> Perches { Perches(routes[0].map(tree => Perch { tree, height: 8 })) }
-
 test "a clear week meets the first goal, even if a chick fledges at its end" {
   var game = Game(1)
-  nest.lay(edit game, 1, 2)
-  nest.hatch(edit game, 0)
+  add_chick(edit game, 1, 2)
   for _ in 0..2 { game.fly_week() }
   expect not game.goals_met.has(:week_aloft)
 
-  game.perches = low_round()
+  game.perches = easy_round(8).perches
   expect not game.forecast().outings.any(outing => outing.is_grounded())
   game.fly_week()
   expect game.goals_met.has(:week_aloft)
@@ -125,13 +122,10 @@ test "a clear week meets the first goal, even if a chick fledges at its end" {
 
 test "six clear weeks are a season aloft, whenever a chick hatches in them" {
   hatching_week = each(0..6)
-  var game = Game { ..Game(1), week: 12, perches: low_round() }
+  var game = Game { ..easy_round(8), week: 12 }
   for week in 0..6 {
     game.larder = 40
-    if week == hatching_week {
-      nest.lay(edit game, 1, 2)
-      nest.hatch(edit game, 0)
-    }
+    if week == hatching_week { add_chick(edit game, 1, 2) }
 
     expect not game.forecast().outings.any(outing => outing.is_grounded())
     game.fly_week()
@@ -168,7 +162,7 @@ test "one animal that touches the ground starts the season aloft over" {
   var game = Game { ..Game(1), week: 13 }
   for week in 0..12 {
     game.larder = 40
-    game.perches = if week == 5 { Game(1).perches } else { low_round() }
+    game.perches = if week == 5 { Game(1).perches } else { easy_round(8).perches }
     game.fly_week()
     expect game.goals_met.has(:season_aloft) == (week == 11)
   }
@@ -188,9 +182,8 @@ test "a glide of just under five to one doesn't meet that goal" {
 
 // The chick grows its feathers on lean meals, and they're too weak for these perches.
 test "a chick that touches the ground in its first week out ends the flock's run" {
-  var game = Game { ..Game(1), week: 12, perches: low_round() }
-  nest.lay(edit game, 1, 2)
-  nest.hatch(edit game, 0)
+  var game = Game { ..easy_round(8), week: 12 }
+  add_chick(edit game, 1, 2)
   game.plan_meal(3, :lean)
   for run in [1, 2, 3, 0] {
     game.fly_week()
@@ -201,7 +194,7 @@ test "a chick that touches the ground in its first week out ends the flock's run
 test "a week in which everyone is in the nest isn't a week aloft" {
   founder = Animal.founder(0, "Soot", genes.long_winged)
   chicks = List.filled_by(2, id => Animal.hatchling(id, "Pip", founder.genes, founder, founder))
-  var game = Game { ..Game(1), flock: chicks, perches: low_round() }
+  var game = Game { ..easy_round(8), flock: chicks }
   for week in 0..4 {
     game.fly_week()
     expect game.goals_met.has(:week_aloft) == (week == 3)
@@ -236,7 +229,7 @@ fn gale_counts(game: Game) -> List<Size> { game.flock.map(member => member.gale_
 
 // Seed 1 is calm in week 48, and has an east gale in weeks 49 and 50.
 fn before_a_gale(take flock: List<Animal>) -> Game {
-  Game { ..Game(1), week: 48, larder: 40, flock, perches: low_round() }
+  Game { ..easy_round(8), week: 48, larder: 40, flock }
 }
 
 test "a calm week aloft keeps the counts, and the eighth gale week meets Storm riders" {
@@ -251,11 +244,11 @@ test "a calm week aloft keeps the counts, and the eighth gale week meets Storm r
 test "a climb in a calm week starts that chick's count over" {
   var game =
     before_a_gale(List.filled_by(3, id => rider(id, 0, 7)) + [rider(3, 0, 7, nerve: :wary)])
-  game.perches = Perches([Perch { tree: :redwood, height: 11 }])
+  game.perches = perches_at([(:redwood, 11)])
   game.fly_week()
   expect gale_counts(game) == [7, 7, 7, 0]
 
-  game.perches = low_round()
+  game.perches = easy_round(8).perches
   game.fly_week()
   expect gale_counts(game) == [8, 8, 8, 1] and not game.goals_met.has(:storm_riders)
 }

@@ -1,6 +1,5 @@
-import ../playing { east_breeze, east_gale, west_breeze, west_gale }
+import ../samples { all_at, east_breeze, east_gale, perches_at, west_breeze, west_gale }
 import ./feather { Feather }
-import ./forest { Perch }
 import ./molt_order
 import ./plumage { Plumage }
 
@@ -38,7 +37,7 @@ test "effort counts the climbs at both ends" {
 
 test "a journey goes from the roost by every perch and back" {
   wings = Wings(Plumage(molt_order.in_pairs, Feather.grown_on(:feast)), 100)
-  perches = Perches([Perch { tree: :larch, height: 8 }, Perch { tree: :ginkgo, height: 12 }])
+  perches = perches_at([(:larch, 8), (:ginkgo, 12)])
   journey = Journey(wings, :sure, perches, none)
   expect journey.legs.map(leg => (leg.from.x, leg.to.x)) == [(0, 2300), (2300, 6900), (6900, 9200)]
   expect journey.is_airborne()
@@ -52,7 +51,7 @@ test "a glide that just brushes the ferns hasn't crashed" {
 }
 
 fn gap_lengths(trees: [Tree], wind: Wind?) -> List<Int> {
-  route = stops(Perches(trees.map(tree => Perch { tree, height: 10 })))
+  route = stops(perches_at(all_at(10, trees)))
   List.filled_by(route.size - 1, gap => glide_length(route[gap], route[gap + 1], wind))
 }
 
@@ -72,6 +71,6 @@ test "a gap that passes the redwood counts each part by its own half" {
 
 test "crossing the ground costs the same in any wind" (wind: Wind?) {
   bare = Wings(Plumage(molt_order.in_pairs, none), 100)
-  journey = Journey(bare, :sure, Perches([Perch { tree: :ginkgo, height: 12 }]), wind)
+  journey = Journey(bare, :sure, perches_at([(:ginkgo, 12)]), wind)
   expect journey.legs.map(leg => leg.effort()) == [1150 + 1200, 3450 + 1000]
 }

@@ -1,4 +1,4 @@
-import ./forest { Perch, Perches }
+import ../samples { perches_at }
 import ./molt_order
 import ./plumage { Plumage }
 import ./wings { Wings }
@@ -71,8 +71,7 @@ test "a portion that's short of the need is a hungry week" {
 // With no feathers, an animal walks the 92 m, which counts for 46, and climbs 10 m to the roost.
 test "an animal needs 2, and one more for each 12 m of climbing that it begins" {
   bare = Wings(Plumage(molt_order.in_pairs, none), 100)
-  needs = [16, 17].map(
-    height => need_for(Journey(bare, :sure, Perches([Perch { tree: :larch, height }]), none))
-  )
+  needs =
+    [16, 17].map(height => need_for(Journey(bare, :sure, perches_at([(:larch, height)]), none)))
   expect needs == [2 + 6, 2 + 7] and need_for(none) == 2
 }

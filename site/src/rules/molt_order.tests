@@ -1,4 +1,4 @@
-import random
+import ../samples { shuffled_order }
 
 test "a chick opens like one parent, and goes on like the other" {
   chick = inherit(in_pairs, wing_by_wing, 4)
@@ -16,10 +16,11 @@ test "a saved order that repeats a socket is refused" {
   expect json.try_decode<MoltOrder>(saved.replace("13", "12")) is none
 }
 
-test "any two orders cross to give every socket one turn" (seed: u32, cut: Socket) {
-  var rng = random.new(seed), one = copy in_pairs.sockets, other = copy in_pairs.sockets
-  rng.shuffle(edit one)
-  rng.shuffle(edit other)
-  chick = inherit(MoltOrder { sockets: one }, MoltOrder { sockets: other }, cut)
+test "any two orders cross to give every socket one turn" (
+  seed: u32,
+  other_seed: u32,
+  cut: Socket,
+) {
+  chick = inherit(shuffled_order(seed), shuffled_order(other_seed), cut)
   expect chick.sockets.sorted() == wing_by_wing.sockets.sorted()
 }

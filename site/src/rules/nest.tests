@@ -1,3 +1,4 @@
+import ../samples { add_chick }
 import ./feather { Feather }
 import ./journey { Nerve }
 
@@ -5,8 +6,7 @@ expect name_for(3) == "Pip" and name_for(23) == "Pip 2"
 
 fn with_chick() -> Game {
   var game = Game(1)
-  lay(edit game, 0, 2)
-  hatch(edit game, 1)
+  add_chick(edit game, 0, 2, egg: 1)
   game
 }
 

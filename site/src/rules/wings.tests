@@ -1,4 +1,4 @@
-import random
+import ../samples { shuffled_order }
 import ./feather { Meal }
 import ./molt_order { MoltOrder }
 
@@ -50,12 +50,6 @@ fn plumage_after(order: MoltOrder, steps: [Step]) -> Plumage {
   }
 
   plumage
-}
-
-fn shuffled_order(seed: u32) -> MoltOrder {
-  var sockets = copy molt_order.in_pairs.sockets, rng = random.new(seed)
-  rng.shuffle(edit sockets)
-  MoltOrder { sockets }
 }
 
 // A plain model of flight, which shares no code or table with the game. Each mount is a distance

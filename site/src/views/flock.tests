@@ -1,10 +1,7 @@
-import test_tabs { BrowserTab, css, role, wait }
-import ../playing {
-  Screen, attributes, east_gale, easy_round, fly_weeks, larder_line, open_game, saved_game, serve,
-  spring_in,
-}
-import ../rules/forest { Perch, Perches }
+import test_tabs { css, role, wait }
+import ../playing { Screen, attributes, fly_weeks, larder_line, open_game, saved_game, serve }
 import ../rules/game { Game }
+import ../samples { east_gale, easy_round, perches_at, spring_in }
 
 with test_tabs
 
@@ -77,7 +74,7 @@ test "an empty larder is warned of" {
 test "a crash is named, and ends the run of weeks aloft" {
   var game = easy_round(8)
   game.fly_week()
-  game.perches = Perches([Perch { tree: :redwood, height: 5 }])
+  game.perches = perches_at([(:redwood, 5)])
   tab = open_game(game)
   expect tab.texts(css(".name small"))
     == ["Crashes in the ferns", "Glides all the way", "Climbs down at 2 gaps"]

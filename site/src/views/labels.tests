@@ -1,10 +1,10 @@
 import test_tabs { BoundingBox, BrowserTab, css }
-import ../playing {
-  east_breeze, east_gale, first_labels, fly_weeks, open_game, perch_labels, point, spring_in,
-  west_breeze, west_gale,
-}
-import ../rules/forest { Perch, Perches, Tree }
+import ../playing { first_labels, fly_weeks, open_game, perch_labels, point }
+import ../rules/forest { Tree }
 import ../rules/game { Game }
+import ../samples {
+  all_at, east_breeze, east_gale, spring_in, west_breeze, west_gale, with_perches,
+}
 
 with test_tabs
 
@@ -18,10 +18,6 @@ test "every tree is named, and each perch has a label, as does one that's aimed 
   expect perch_labels(tab) == first_labels and tab.texts(faint) == ["12 m", "9 food"]
   point(tab, 23.0, 16.0)
   expect perch_labels(tab) == first_labels and tab.count(faint) == 0
-}
-
-fn hung_at(height: Int, trees: [Tree], week: Size = 0) -> Game {
-  Game { ..Game(1), week, perches: Perches(trees.map(tree => Perch { tree, height })) }
 }
 
 fn is_inside(inner: BoundingBox, outer: BoundingBox) -> Bool {
@@ -54,7 +50,7 @@ fn expect_legible(tab: BrowserTab, wind_labels: Int = 0) {
 }
 
 test "on a phone, three low perches side by side can be read, and so can every tree's name" {
-  tab = open_game(hung_at(5, [:yew, :ginkgo, :plum_pine]))
+  tab = open_game(with_perches(all_at(5, [:yew, :ginkgo, :plum_pine])))
   tab.resize(390, 800)
   expect perch_labels(tab) == ["5 m", "5 food", "5 m", "3 food", "5 m", "3 food"]
   expect_legible(tab)
@@ -67,10 +63,10 @@ const widths: List<Int> = List.filled_by(19, step => 390 + 40 * step) + [1200, 1
 test "at every width from a phone's up, each label can be read, and is on its own tree" {
   set_time_limit(180s)
   game = each(
-    hung_at(5, [:cypress, :larch, :nutmeg]),
-    hung_at(17, [:yew, :ginkgo, :plum_pine]),
-    hung_at(18, [:plum_pine, :redwood, :cypress], week: 6),
-    hung_at(17, [:cypress, :larch, :nutmeg], week: 12),
+    with_perches(all_at(5, [:cypress, :larch, :nutmeg])),
+    with_perches(all_at(17, [:yew, :ginkgo, :plum_pine])),
+    Game { ..with_perches(all_at(18, [:plum_pine, :redwood, :cypress])), week: 6 },
+    Game { ..with_perches(all_at(17, [:cypress, :larch, :nutmeg])), week: 12 },
   )
 
   tab = open_game(game)

@@ -1,10 +1,10 @@
 import test_tabs { BrowserTab, css }
 import ../playing {
-  click_trunk, easy_round, fly_weeks, larder, larder_line, open_game, save_elsewhere, saved_game,
-  serve,
+  click_trunk, fly_weeks, larder, larder_line, open_game, save_elsewhere, saved_game, serve,
 }
 import ../rules/game { Game }
 import ../rules/nest
+import ../samples { add_chick, easy_round }
 
 with test_tabs
 
@@ -117,8 +117,7 @@ fn take_step(tab: BrowserTab, step: Step) -> Bool {
     // This and the new games leave a flock with the same ids as before.
     :hatch_and_release => {
       var game = saved_game(tab)
-      nest.lay(edit game, 0, 1)
-      nest.hatch(edit game, 0)
+      add_chick(edit game, 0, 1)
       save_elsewhere(tab, game)
       for button in ["Look at Pip", "Release Pip", "Release"] { tab.click(button) }
     }
@@ -161,8 +160,7 @@ test "a release is confirmed first, and the last pair stays" {
 // Three animals, as in a new game, but they're Plum, Fern and Pip.
 fn without_soot() -> Game {
   var game = easy_round(10)
-  nest.lay(edit game, 0, 1)
-  nest.hatch(edit game, 0)
+  add_chick(edit game, 0, 1)
   nest.release(edit game, 0)
   game
 }
@@ -180,8 +178,7 @@ test "a new game offers two of its own animals as parents" {
 test "however the flock changes, both parents are in it" {
   set_time_limit(180s)
   var whole = easy_round(10)
-  nest.lay(edit whole, 0, 1)
-  nest.hatch(edit whole, 0)
+  add_chick(edit whole, 0, 1)
   flocks = List
     .filled_by(16, kept => whole.flock.filter(member => (kept >> member.id) & 1 == 1))
     .filter(flock => flock.size >= 2)

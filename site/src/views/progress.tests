@@ -1,24 +1,16 @@
 import json
 import test_tabs { css, wait }
 import ../playing {
-  date, easy_round, fly_weeks, lay_and_hatch, open_game, open_saved, rider, save_elsewhere,
-  wind_report,
+  date, fly_weeks, lay_and_hatch, open_game, open_saved, save_elsewhere, wind_report,
 }
-import ../rules/animal { Animal }
 import ../rules/game { Game }
-import ../rules/genes { Genes }
+import ../samples { easy_round, rider, well_bred_chick }
 
 with test_tabs
 
 // Four well-bred chicks, which have had three weeks in the nest and 23 in the air.
 fn nearly_won() -> Game {
-  var game = easy_round(14)
-  founder = copy game.flock[0]
-  fine = Genes { ..genes.slow_molter, reach: 120, nerve: :sure }
-  game.flock = List.filled_by(
-    4,
-    i => Animal.hatchling(i, ["Pip", "Wisp", "Flint", "Moss"][i], fine, founder, founder),
-  )
+  var game = Game { ..easy_round(14), flock: List.filled_by(4, id => well_bred_chick(id)) }
   for _ in 0..26 { game.fly_week() }
   game
 }

@@ -1,13 +1,12 @@
 // The wings that are drawn are the ones that are flown on.
 import test_tabs { BrowserTab, TestColor, css, open_tab }
 import ../playing {
-  advice_lines, attributes, date, easy_round, fly_weeks, larder, lay_and_hatch, lopsided_soot,
-  open_game, save_elsewhere,
+  advice_lines, attributes, date, fly_weeks, larder, lay_and_hatch, open_game, save_elsewhere,
 }
 import ../rules/feather { Meal }
 import ../rules/game { Game }
-import ../rules/nest
 import ../rules/wings { Vane }
+import ../samples { add_chick, easy_round, lopsided_soot }
 
 with test_tabs
 
@@ -99,8 +98,7 @@ test "a hatchling has no balance and no feather to fall, until its first ones gr
 test "at every age, the close-up speaks only of feathers that the animal has" {
   set_time_limit(180s)
   var game = easy_round(8)
-  nest.lay(edit game, 0, 1)
-  nest.hatch(edit game, 0)
+  add_chick(edit game, 0, 1)
   tab = open_game(game)
   tab.click("Look at {game.flock[3].name}")
   while game.flock[3].plumage.molts_finished == 0 {
@@ -234,8 +232,7 @@ test "each close-up has its own caption, and three molts leave too little for a 
 
 test "Molt now is disabled for a chick that's 2 weeks old" {
   var game = easy_round(8)
-  nest.lay(edit game, 0, 1)
-  nest.hatch(edit game, 0)
+  add_chick(edit game, 0, 1)
   for _ in 0..2 { game.fly_week() }
   tab = open_game(Game { ..game, larder: 40 })
   tab.click("Look at Pip")

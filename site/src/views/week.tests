@@ -1,10 +1,11 @@
 import test_tabs { BoundingBox, css, open_tab, wait }
 import ../playing {
-  advice_lines, click_trunk, date, easy_round, fly_weeks, larder, larder_line, open_game, point,
-  press_at, wind_report,
+  advice_lines, click_trunk, date, fly_weeks, larder, larder_line, open_game, point, press_at,
+  wind_report,
 }
 import ../rules/forest { Tree }
 import ../rules/game { Game }
+import ../samples { easy_round }
 
 with test_tabs
 

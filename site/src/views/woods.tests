@@ -5,13 +5,14 @@ import ../paint/motion { Move }
 import ../paint/shapes { Point }
 import ../paint/stage
 import ../playing {
-  Device, Screen, advice_lines, click_trunk, east_breeze, easy_round, first_labels, fly_weeks,
-  larder_line, lopsided_soot, open_game, perch_labels, pixel_of, point, press_at, save_elsewhere,
-  saved_game, slide, spring_in, west_gale,
+  Device, Screen, advice_lines, click_trunk, first_labels, fly_weeks, larder_line, open_game,
+  perch_labels, pixel_of, point, press_at, save_elsewhere, saved_game, slide,
 }
 import ../rules/forest { Perch, Perches, Tree }
 import ../rules/game { Game }
-import ../rules/nest
+import ../samples {
+  add_chick, east_breeze, easy_round, lopsided_soot, perches_at, spring_in, west_gale,
+}
 
 with test_tabs
 
@@ -123,11 +124,7 @@ test "a tap saves the same game as a click, so the same perch is nearest in a ti
     }
   }
 
-  expect saved_game(tab).perches == Perches([
-    Perch { tree: :ginkgo, height: 12 },
-    Perch { tree: :cypress, height: 6 },
-    Perch { tree: :larch, height: 6 },
-  ])
+  expect saved_game(tab).perches == perches_at([(:ginkgo, 12), (:cypress, 6), (:larch, 6)])
 }
 
 const touch_screens = [
@@ -322,8 +319,7 @@ fn folded_wingtips(tab: BrowserTab, at: Point, reach: F64) -> List<Bool> {
 test "animals at the roost have their own gaps, and a hatchling has no feathers" {
   set_time_limit(120s)
   var game = lopsided_soot()
-  nest.lay(edit game, 0, 1)
-  nest.hatch(edit game, 0)
+  add_chick(edit game, 0, 1)
   tab = open_game(game)
   wait(250ms)
   expect folded_wingtips(tab, motion.resting_place(0, 0), 13.0) == [false, true]
