@@ -1,8 +1,6 @@
 import json
 import test_tabs { BrowserTab, css, open_tab }
 import ./playing { date, fly_weeks, open_game, open_saved, serve, wind_report }
-import ./rules/game { Game }
-import ./rules/nest
 import ./samples { easy_round }
 
 with test_tabs

@@ -79,6 +79,18 @@ pub fn perch_labels(tab: BrowserTab) -> List<Text> {
 
 pub const first_labels: List<Text> = ["12 m", "7 food", "10 m", "6 food"]
 
+// A new game, with the Perches tab open.
+pub fn open_perches() -> BrowserTab {
+  tab = open_game(Game(1))
+  tab.click("Perches")
+  tab
+}
+
+// What that tab says of each perch: its tree, and then its height and its food.
+pub fn perch_cards(tab: BrowserTab) -> List<Text> { tab.texts(css(".hung h3, .hung .yield")) }
+
+pub const first_cards: List<Text> = ["Ginkgo", "12 m · 7 food", "Redwood", "10 m · 6 food"]
+
 pub fn fly_weeks(tab: BrowserTab, weeks: Int) {
   for _ in 0..weeks {
     tab.click("Fly the week")

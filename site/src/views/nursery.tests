@@ -3,7 +3,6 @@ import ../playing {
   click_trunk, fly_weeks, larder, larder_line, open_game, save_elsewhere, saved_game, serve,
 }
 import ../rules/game { Game }
-import ../rules/nest
 import ../samples { add_chick, easy_round }
 
 with test_tabs

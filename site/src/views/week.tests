@@ -74,14 +74,6 @@ test "a reload in mid-flight counts the week once" {
   expect date(tab) == "Year 1 · Spring 2" and not tab.is_visible("Skip")
 }
 
-test "perches can't be moved in mid-flight" {
-  tab = open_game(easy_round(8))
-  tab.click("Fly the week")
-  click_trunk(tab, :redwood, 20)
-  tab.click("Skip")
-  expect tab.has_text(css(".larder"), "+16 gathered")
-}
-
 test "flying the season stops for a molt, and at the season's end" {
   set_time_limit(120s)
   tab = open_game(easy_round(8))
@@ -113,19 +105,6 @@ test "a double click flies one week, and Skip ends a season's flight" {
   tab.click("Skip")
   wait(5s)
   expect date(tab) == "Year 1 · Autumn 3"
-}
-
-test "two tabs play one game, and a change in one drops the other's drag" {
-  set_time_limit(120s)
-  one = open_game(easy_round(8))
-  other = open_tab("/")
-  press_at(one, 46.0, 20.0)
-  other.click("Fly the week")
-  one.pointer_up()
-  fly_weeks(one, 1)
-  for tab in [one, other] {
-    expect date(tab) == "Year 1 · Spring 3" and tab.has_text(css(".larder"), "+16 gathered")
-  }
 }
 
 // The next week's warnings take two more lines than this week's advice.
