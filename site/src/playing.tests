@@ -30,6 +30,8 @@ pub fn open_game(game: Game, screen: Screen = laptop) -> BrowserTab {
   open_saved(json.encode(game), screen: screen)
 }
 
+pub const unread_notice = "Your saved game couldn't be read, so this is a new one."
+
 // The page hears of this as another tab's move.
 pub fn save_elsewhere(tab: BrowserTab, game: Game) { tab.store(:local, "game", json.encode(game)) }
 

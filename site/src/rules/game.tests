@@ -1,6 +1,4 @@
-import ../samples {
-  east_breeze, east_gale, easy_round, perches_at, spring_in, west_gale, with_perches,
-}
+import ../samples { east_breeze, east_gale, easy_round, perches_at, spring_in, west_gale, with_perches }
 import ./feather { Feather }
 import ./forest { Tree }
 import ./journey { Leg, Outcome }

@@ -1,7 +1,5 @@
 import test_tabs { BrowserTab, css }
-import ../playing {
-  click_trunk, fly_weeks, larder, larder_line, open_game, save_elsewhere, saved_game, serve,
-}
+import ../playing { click_trunk, fly_weeks, larder, larder_line, open_game, save_elsewhere, saved_game, serve }
 import ../rules/game { Game }
 import ../samples { add_chick, easy_round }
 

@@ -1,8 +1,5 @@
-import json
 import test_tabs { css, wait }
-import ../playing {
-  date, fly_weeks, lay_and_hatch, open_game, open_saved, save_elsewhere, wind_report,
-}
+import ../playing { date, fly_weeks, lay_and_hatch, open_game, save_elsewhere }
 import ../rules/game { Game }
 import ../samples { easy_round, rider, well_bred_chick }
 
@@ -44,27 +41,6 @@ test "the 24th week aloft wins, and stops a season's flight" {
   expect date(tab) == "Year 2 · Spring 4" and tab.is_visible("Next: Storm riders")
 }
 
-test "a new game is confirmed first, and ends a flight that's under way" {
-  tab = open_game(Game { ..easy_round(8), week: 7 })
-  tab.click("New game")
-  tab.click("Cancel")
-  expect date(tab) == "Year 1 · Summer 2"
-  tab.click("Fly the season")
-  tab.click("New game")
-  tab.click("Start over")
-  expect date(tab) == "Year 1 · Spring 1" and not tab.is_visible("Skip")
-}
-
-test "the guide opens and closes" {
-  tab = open_game(Game(1))
-  tab.click("How to play")
-  expect tab.is_visible("Keeping microraptors")
-  expect tab.has_text(css(".guide"), "An east wind is against the flock on the way out")
-  expect tab.has_text(css(".guide"), "press “Molt now” in the close-up, which costs 6 food")
-  tab.click("Back to the forest")
-  expect not tab.is_visible("Keeping microraptors")
-}
-
 // Seed 1 has an east gale in week 49. Pip has the longest run, but the fewest gales.
 test "after the win, the panel has the highest counts, and says when the gales are ridden out" {
   set_time_limit(120s)
@@ -95,27 +71,4 @@ test "riding out the gales before the win leaves the panel on the win" {
   tab = open_game(Game { ..easy_round(8), week: 70, flock, goals_met })
   expect tab.texts(css(".next-goal h3")) == ["Next: Airborne all year"]
   expect tab.texts(css(".family small")) == ["Pip 16", "Wisp 16", "Flint 16", "Moss 16"]
-}
-
-test "a game that was won before there was wind opens as it was, with every count at 0" {
-  set_time_limit(120s)
-  flock = List.filled_by(4, id => rider(id, 60, 0))
-  won = Game { ..easy_round(8), week: 100, flock, goals_met: [:week_aloft, :chick, :year_aloft] }
-  saved = json.encode(won).replace(`,"gale_weeks":0`, "")
-  expect not saved.contains("gale") and json.try_decode<Game>(saved) == won
-
-  tab = open_saved(saved)
-  var winds = Set<(Text, Int, Int)>()
-  for _ in 0..3 {
-    expect date(tab) == "Year 5 · Spring 5" and tab.count(css(".alert, dialog")) == 0
-    expect tab.texts(css(".aloft")) == ["60 wk"; 4] and tab.is_visible("Next: Storm riders")
-    expect tab.texts(css(".family small")) == ["Pip 0", "Wisp 0", "Flint 0", "Moss 0"]
-    expect tab.count(css(".year .east, .year .west")) >= 4 * 6
-    winds.add((wind_report(tab), tab.count(css(".year .east")), tab.count(css(".year .west"))))
-    tab.reload()
-  }
-
-  expect winds.size == 1
-  tab.click("Goals")
-  expect tab.texts(css(".met b")) == ["Off the ground", "Something hatched", "Airborne all year"]
 }

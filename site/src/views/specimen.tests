@@ -1,8 +1,6 @@
 // The wings that are drawn are the ones that are flown on.
 import test_tabs { BrowserTab, TestColor, css, open_tab }
-import ../playing {
-  advice_lines, attributes, date, fly_weeks, larder, lay_and_hatch, open_game, save_elsewhere,
-}
+import ../playing { advice_lines, attributes, date, fly_weeks, larder, lay_and_hatch, open_game, save_elsewhere }
 import ../rules/feather { Meal }
 import ../rules/game { Game }
 import ../rules/wings { Vane }

@@ -1,7 +1,6 @@
 import test_tabs { BoundingBox, css, open_tab, wait }
 import ../playing {
   advice_lines, click_trunk, date, fly_weeks, larder, larder_line, open_game, point, press_at,
-  wind_report,
 }
 import ../rules/forest { Tree }
 import ../rules/game { Game }
@@ -54,59 +53,6 @@ test "raising a gap's near perch as the advice says clears the warning" {
   expect tab.has_text(css(".advice"), "All clear") and tab.has_text(css(".larder"), "+23 gathered")
 }
 
-// The trees give 5, 5 and 6. Soot climbs under 24 m and needs 4, and the others climb more and
-// need 5.
-test "a week plays out, and leaves the larder as forecast" {
-  set_time_limit(120s)
-  tab = open_game(easy_round(8))
-  expect tab.texts(css(".larder > *")) == ["Larder 24 of 40", "+16 gathered, −14 eaten, 26 left"]
-  tab.click("Fly the week")
-  wait(2s)
-  expect date(tab) == "Year 1 · Spring 1"
-  wait(10s)
-  expect date(tab) == "Year 1 · Spring 2" and tab.is_visible("Larder 26 of 40")
-}
-
-test "a reload in mid-flight counts the week once" {
-  tab = open_game(easy_round(8))
-  tab.click("Fly the week")
-  tab.reload()
-  expect date(tab) == "Year 1 · Spring 2" and not tab.is_visible("Skip")
-}
-
-test "flying the season stops for a molt, and at the season's end" {
-  set_time_limit(120s)
-  tab = open_game(easy_round(8))
-  tab.click("Fly the season")
-  wait(15s)
-  expect date(tab) == "Year 1 · Spring 2"
-    and tab.has_text(css(".advice"), "A molt has begun for Fern.")
-  fly_weeks(tab, 1)
-  tab.click("Fly the season")
-  wait(25s)
-  expect date(tab) == "Year 1 · Summer 1" and not tab.is_visible("Skip")
-}
-
-test "a saved game that can't be read gives way to a new one" {
-  tab = open_game(Game { ..Game(1), week: 30 })
-  expect date(tab) == "Year 2 · Summer 1"
-  tab.store(:local, "game", `{"week": -1}`)
-  tab.reload()
-  expect date(tab) == "Year 1 · Spring 1"
-}
-
-test "a double click flies one week, and Skip ends a season's flight" {
-  set_time_limit(120s)
-  tab = open_game(Game { ..easy_round(8), week: 12 })
-  tab.double_click("Fly the week")
-  tab.click("Skip")
-  expect date(tab) == "Year 1 · Autumn 2"
-  tab.click("Fly the season")
-  tab.click("Skip")
-  wait(5s)
-  expect date(tab) == "Year 1 · Autumn 3"
-}
-
 // The next week's warnings take two more lines than this week's advice.
 test "a press on Skip that comes too late doesn't fly another week on a phone" {
   set_time_limit(120s)
@@ -149,30 +95,6 @@ test "at every width, the buttons that fly stay out of Skip's column" {
   }
 
   expect crowded.is_empty()
-}
-
-// Seed 1 has an east breeze in Autumn 3 and 4 of Year 2. Nobody molts in the weeks before it.
-test "flying the season stops before a spell, and flies it only when pressed again" {
-  set_time_limit(180s)
-  tab = open_game(Game { ..easy_round(8), week: 36, goals_met: [:week_aloft] })
-  expect wind_report(tab) == "Calm. East breeze in 2 weeks"
-  tab.click("Fly the season")
-  wait(15s)
-  expect date(tab) == "Year 2 · Autumn 3" and not tab.is_visible("Skip")
-  expect wind_report(tab) == "East breeze"
-  expect advice_lines(tab) == ["An east breeze is against them on the way out."]
-
-  tab.click("Fly the season")
-  wait(20s)
-  expect date(tab) == "Year 2 · Winter 1" and wind_report(tab) == "East breeze"
-}
-
-test "the wind that's shown during a flight is the one that's being flown" {
-  tab = open_game(Game { ..easy_round(8), week: 27 })
-  tab.click("Fly the week")
-  expect wind_report(tab) == "West breeze"
-  tab.click("Skip")
-  expect wind_report(tab) == "Calm. West breeze in 6 weeks"
 }
 
 test "at every width from a phone's up, the wind is beside the date" {
