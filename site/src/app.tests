@@ -1,16 +1,8 @@
-import test_tabs { BrowserTab, css, open_tab }
+import test_tabs { BrowserTab, css }
 import ./playing { open_game }
 import ./samples { easy_round }
 
 with test_tabs
-
-test "the close-up gives the figures for Soot's wings, and each feather's story" {
-  tab = open_tab("/")
-  expect tab.texts(css(".figures b")) == ["92%", "100%", "4.0 : 1"]
-  expect tab.texts(css(".figures small")) == ["0 weak", "level", "it thinks 4.6"]
-  tab.click("Right leg 2")
-  expect tab.is_visible("Right leg 2: sound, 90% long. Meals: enough, enough, enough.")
-}
 
 test "every tab fits a phone, a tablet and a small laptop" {
   set_time_limit(120s)

@@ -114,6 +114,12 @@ pub fn serve(tab: BrowserTab, name: Str, meal: Meal) {
   tab.click(css("[aria-label=\"{name}'s meal\"] button:nth-child({Int(meal) + 1})"))
 }
 
+pub fn start_molt(tab: BrowserTab, name: Str) {
+  tab.click("Look at {name}")
+  tab.click("Molt now")
+  tab.click("Molt")
+}
+
 // Lays a clutch from the pair that the Nest tab shows. Its eggs are numbered from 1.
 pub fn lay_and_hatch(tab: BrowserTab, egg: Int) {
   tab.click("Nest")

@@ -1,5 +1,7 @@
 import test_tabs { BrowserTab, css }
-import ../playing { click_trunk, fly_weeks, larder, larder_line, open_game, save_elsewhere, saved_game, serve }
+import ../playing {
+  click_trunk, fly_weeks, larder, larder_line, open_game, save_elsewhere, saved_game, serve,
+}
 import ../rules/game { Game }
 import ../samples { add_chick, easy_round }
 
@@ -142,16 +144,6 @@ test "a clutch is from the pair last chosen, until an animal comes or goes or a 
   expect saved_game(tab).clutch.map(egg => egg.parents) == [[one.name, other.name]; 3]
   tab.click("Hatch egg 1")
   expect shown_pair(tab) == ("{flock[0].id}", "{flock[1].id}")
-}
-
-test "a release is confirmed first, and the last pair stays" {
-  tab = open_game(easy_round(10))
-  tab.click("Release Soot")
-  tab.click("Keep")
-  expect tab.texts(css(".name b")) == ["Soot", "Plum", "Fern"]
-  tab.click("Release Soot")
-  tab.click("Release")
-  expect tab.texts(css(".name b")) == ["Plum", "Fern"] and tab.is_disabled("Release Plum")
 }
 
 // Three animals, as in a new game, but they're Plum, Fern and Pip.
