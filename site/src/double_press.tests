@@ -1,5 +1,8 @@
 import test_tabs { BrowserTab, css, wait }
-import ./playing { Device, Screen, click_trunk, first_labels, open_game, perch_labels, pixel_of, save_elsewhere, saved_game }
+import ./playing {
+  Device, Screen, click_trunk, first_labels, open_game, perch_labels, pixel_of, save_elsewhere,
+  saved_game,
+}
 import ./rules/forest { Tree }
 import ./rules/game { Game }
 import ./rules/nest

@@ -1,6 +1,9 @@
 import json
 import test_tabs { css, open_tab }
-import ./playing { advice_lines, click_trunk, date, first_cards, fly_weeks, larder_line, open_game, open_perches, perch_cards, point, press_at }
+import ./playing {
+  advice_lines, click_trunk, date, first_cards, fly_weeks, larder_line, open_game, open_perches,
+  perch_cards, point, press_at,
+}
 import ./rules/game { Game }
 import ./samples { easy_round }
 

@@ -1,5 +1,7 @@
 import test_tabs { BoundingBox, css }
-import ./playing { Device, Screen, forest_top, larder_line, open_game, perch_labels, pixel_of, save_elsewhere }
+import ./playing {
+  Device, Screen, forest_top, larder_line, open_game, perch_labels, pixel_of, save_elsewhere,
+}
 import ./rules/forest { Perch, Perches }
 import ./rules/game { Game }
 import ./samples { all_at, easy_round, lopsided_soot, perches_at }

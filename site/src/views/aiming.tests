@@ -1,5 +1,8 @@
 import test_tabs { BrowserTab, css }
-import ../playing { Device, Screen, click_trunk, first_cards, first_labels, open_game, open_perches, perch_cards, perch_labels, pixel_of, point, press_at, save_elsewhere, saved_game, slide }
+import ../playing {
+  Device, Screen, click_trunk, first_cards, first_labels, open_game, open_perches, perch_cards,
+  perch_labels, pixel_of, point, press_at, save_elsewhere, saved_game, slide,
+}
 import ../rules/forest { Tree }
 import ../rules/game { Game }
 import ../samples { easy_round, perches_at }

@@ -1,7 +1,9 @@
 import test_tabs { BoundingBox, BrowserTab, css }
 import ../playing { first_labels, fly_weeks, open_game, perch_labels, point }
 import ../rules/game { Game }
-import ../samples { all_at, east_breeze, east_gale, spring_in, west_breeze, west_gale, with_perches }
+import ../samples {
+  all_at, east_breeze, east_gale, spring_in, west_breeze, west_gale, with_perches,
+}
 
 with test_tabs
 

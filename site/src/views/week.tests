@@ -1,5 +1,7 @@
 import test_tabs { BoundingBox, css, open_tab, wait }
-import ../playing { advice_lines, click_trunk, date, fly_weeks, larder, larder_line, open_game, point, press_at }
+import ../playing {
+  advice_lines, click_trunk, date, fly_weeks, larder, larder_line, open_game, point, press_at,
+}
 import ../rules/forest { Tree }
 import ../rules/game { Game }
 import ../samples { easy_round }
