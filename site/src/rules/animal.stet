@@ -136,7 +136,6 @@ pub fn Animal.live_week(
   is_airborne: Bool,
   is_gale: Bool = false,
 ) {
-  claim @genes == old @genes
   claim identical(self, Animal {
     ..old self,
     age: @age,

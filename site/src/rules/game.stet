@@ -176,14 +176,11 @@ pub fn Game.forecast(self) -> Forecast {
   claim result.outings.size == @flock.size
   claim every i, outing in result.outings { identical(outing.animal, @flock[i]) }
   claim every i, outing in result.outings {
-    if outing.journey is some(trip) { identical(trip.wings, @flock[i].wings()) }
-  }
-
-  claim every i, outing in result.outings {
     identical(outing.journey, @flock[i].journey(@perches, @wind()))
   }
 
-  // That's the wind that was foretold for this week, and nothing else in the game sways it.
+  // The claim above takes `@wind()` on trust. This says that it's the one that was foretold for
+  // this week, and that nothing else in the game sways it.
   claim every outing in result.outings {
     if outing.journey is some(trip) { trip.wind == weather.wind_in(@seed, @week) }
   }

@@ -106,13 +106,8 @@ fn plan_leg(from: Stop, to: Stop, glide: Glide, nerve: Nerve, wind: Wind?) -> Le
   require from.x < to.x
   claim result.from == from and result.to == to
 
-  // An animal attempts only a glide that it estimates it can finish, from a place on its own tree.
-  claim if result.crossing is :glide(launch, _) {
-    from.height <= launch <= from.top and carries(estimate(glide, nerve), launch, from, to, wind)
-  }
-
-  // It climbs exactly when it estimates that even the treetop is too low.
-  claim (result.crossing is :climb) == not carries(estimate(glide, nerve), from.top, from, to, wind)
+  // An animal attempts only a glide that it estimates it can finish, and otherwise climbs.
+  claim result.follows_estimate(estimate(glide, nerve), wind)
 
   // It goes no higher up its tree than it thinks that it has to.
   claim if result.crossing is :glide(launch, _) {
@@ -207,7 +202,6 @@ pub spec fn Journey.goes_round(self, perches: [Perch]) -> Bool {
 
 pub fn Journey.new(wings: Wings, nerve: Nerve, perches: Perches, wind: Wind?) -> Journey {
   claim identical(result.wings, wings) and result.nerve == nerve and result.wind == wind
-  claim result.legs.size == perches.all().size + 1
   claim result.goes_round(perches.all())
   claim every leg in result.legs { leg.follows_estimate(estimate(wings.glide(), nerve), wind) }
   claim nerve == :bold or every leg in result.legs { leg.outcome() is :glided | :climbed }

@@ -111,9 +111,13 @@ fn grounded_legs(game: Game) -> List<Leg> {
 
   claim every leg in result { grounds_anyone(game, leg.from, leg.to) }
 
-  game.flock
-    .flat_map(member => member.journey(game.perches, game.wind())?.legs else [])
-    .filter(leg => leg.touches_ground())
+  var found = List<Leg>()
+  for member in game.flock {
+    trip = member.journey(game.perches, game.wind()) else continue
+    found.extend(trip.legs.filter(leg => leg.touches_ground()))
+  }
+
+  found
 }
 
 fn after_placing(game: Game, perch: Perch) -> Game {

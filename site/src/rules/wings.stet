@@ -73,6 +73,7 @@ fn vane_for(socket: Socket, feather: Feather, reach: Reach) -> Vane {
 pub type Wings { pub readonly vanes: List<Vane> }
   claim @vanes.size <= socket_count
 
+// There's one vane for each feather that's present, and no others.
 pub spec fn Wings.are_made_of(self, feathers: [Feather?], reach: Reach) -> Bool {
   (every vane in @vanes { feathers[vane.socket] == vane.feather and vane.fits(reach) })
     and every socket, held in feathers {
@@ -81,13 +82,7 @@ pub spec fn Wings.are_made_of(self, feathers: [Feather?], reach: Reach) -> Bool 
 }
 
 pub fn Wings.new(plumage: Plumage, reach: Reach) -> Wings {
-  // There's one vane for each feather that's present, and no others.
-  claim every vane in result.vanes { plumage.feathers[vane.socket] == vane.feather }
-  claim every socket, held in plumage.feathers {
-    result.vanes.count(vane => vane.socket == socket) == (if held is none { 0 } else { 1 })
-  }
-
-  claim every vane in result.vanes { vane.fits(reach) }
+  claim result.are_made_of(plumage.feathers, reach)
 
   var vanes = List<Vane>()
   for socket in 0..socket_count {
