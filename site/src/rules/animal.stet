@@ -7,7 +7,7 @@ import ./forest { Perches }
 import ./genes { Genes }
 import ./journey { Journey, estimate }
 import ./plumage { Plumage, has_grown_on }
-import ./weather { Wind }
+import ./weather { Air, Wind }
 import ./wings { Glide, Wings }
 
 pub const adult_age = 8
@@ -237,18 +237,17 @@ pub fn Animal.grown_up(self, from_week: Size) -> Animal {
 pub data Outlook { week: Size, wind: Wind?, glide: Glide, is_grounded: Bool, is_growing: Bool }
 
 // This week and the rest of a year, if the animal always gets its planned meal and no perch moves.
-// It has the winds of the game with this seed, or calm air if there's no seed.
-pub fn Animal.year_ahead(self, from_week: Size, perches: Perches, seed: u32?) -> List<Outlook> {
+pub fn Animal.year_ahead(self, from_week: Size, perches: Perches, air: Air) -> List<Outlook> {
   claim result.size == 24
   claim every ahead, outlook in result {
     outlook.week == from_week + ahead
       and outlook.wind
-        == (if seed is some(known) { weather.wind_in(known, outlook.week) } else { none })
+        == (if air is :winds(seed) { weather.wind_in(seed, outlook.week) } else { none })
   }
 
   var future = copy self, weeks = List<Outlook>()
   for week in from_week..from_week + weeks_in_year {
-    wind = if seed is some(known) { weather.wind_in(known, week) } else { none }
+    wind = air.wind_in(week)
     journey = future.journey(perches, wind)
     is_grounded = journey?.is_airborne() == false
     glide = journey?.wings.glide() else 0

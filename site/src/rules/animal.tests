@@ -35,7 +35,7 @@ test "a slow molter always has one gap" {
 // From the top of the ginkgo, these perches take a glide of 23 m in a drop of 9.
 test "the year ahead dips during the molt" {
   perches = easy_round(12).perches
-  year = Animal.founder(1, "Soot", genes.long_winged).year_ahead(0, perches, none)
+  year = Animal.founder(1, "Soot", genes.long_winged).year_ahead(0, perches, :calm)
   expect year.filter(week => week.is_growing).map(week => week.week)
     == [2, 3, 4, 5, 6, 7, 8, 9, 10, 11]
   expect year[3].is_grounded and not year[0].is_grounded
@@ -45,8 +45,8 @@ test "the year ahead dips during the molt" {
 test "a chick that has just missed its molting week shows a whole molt once it's grown up" {
   parent = Animal.founder(1, "Soot", genes.long_winged)
   chick = Animal.hatchling(2, "Pip", parent.genes, parent, parent)
-  expect chick.year_ahead(1, Perches([]), none).count(week => week.is_growing) == 3
-  expect chick.grown_up(1).year_ahead(1, Perches([]), none).count(week => week.is_growing) == 10
+  expect chick.year_ahead(1, Perches([]), :calm).count(week => week.is_growing) == 3
+  expect chick.grown_up(1).year_ahead(1, Perches([]), :calm).count(week => week.is_growing) == 10
 }
 
 // With one perch in the redwood, the way home takes 46 m in a drop of 13, which is 3.54 to 1. These

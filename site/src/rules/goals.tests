@@ -50,7 +50,7 @@ fn tend(edit game: Game) {
 }
 
 fn worst_glide(member: Animal, week: Size) -> Int {
-  member.year_ahead(week, Perches([]), none)[3..].map(outlook => outlook.glide).min() else 0
+  member.year_ahead(week, Perches([]), :calm)[3..].map(outlook => outlook.glide).min() else 0
 }
 
 fn breed(edit game: Game) {

@@ -98,7 +98,7 @@ test "the year ahead comes true, if the planned meals are served" (
 
   // A full larder feeds any two animals.
   while game.flock.size > 2 { make(edit game, :release(0)) }
-  year = game.flock[1].year_ahead(game.week, game.perches, game.seed)
+  year = game.flock[1].year_ahead(game.week, game.perches, :winds(game.seed))
   expect year.size == 24
   for outlook in year {
     game.larder = 40

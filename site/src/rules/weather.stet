@@ -25,7 +25,7 @@ pub table Half | label: Str {
   way_home     | "the way home"
 }
 
-// Calm air is a `Wind?` that's none.
+// A calm week's `Wind?` is none.
 pub data Wind { from: Direction, strength: Strength }
 
 // The half of the round in which it's against the flock. It's behind them in the other.
@@ -66,6 +66,16 @@ pub fn wind_in(seed: u32, week: Size) -> Wind? {
 
   spell = current_or_next(seed, week)
   if spell.first_week <= week { spell.wind } else { none }
+}
+
+// The air that a look ahead is flown in. A game has the winds of its seed.
+pub type Air = calm | winds(seed: u32)
+
+pub fn Air.wind_in(self, week: Size) -> Wind? {
+  match self {
+    :calm => none
+    :winds(seed) => wind_in(seed, week)
+  }
 }
 
 // From Year 2, each season has one wind for two weeks in a row, and is otherwise calm.

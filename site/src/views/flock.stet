@@ -5,6 +5,7 @@ import ../flight
 import ../keeper
 import ../rules/feather { Meal }
 import ../rules/game { Outing }
+import ../rules/weather { Air }
 import ../selection
 import ../shown
 import ./outlook { Legend, YearAhead }
@@ -28,6 +29,7 @@ pub view FlockTable() {
     data_table.column("year", "Year ahead", sortable: false, has_data: false),
   ]
   live table = data_table.table(shown.forecast.outings.map(row_for), row => "{row.id}", @columns)
+  live air = Air.winds(shown.game.seed)
 
   <data_table.Table table={@table} label="Flock" class="flock">
     view cell(row, field) {
@@ -37,11 +39,11 @@ pub view FlockTable() {
         "glide" => <span class="glide">{words.ratio(row.glide)}</span>
         "aloft" => <span class="aloft">"{row.aloft} wk"</span>
         "meal" => <MealChoice outing={outing}/>
-        else => <YearAhead id="year-{row.id}" animal={outing.animal}/>
+        else => <YearAhead id="year-{row.id}" animal={outing.animal} air={@air}/>
       }
     }
   </data_table.Table>
-  <Legend>
+  <Legend air={@air}>
     "The bars show each week's glide, if these meals are served and the perches stay put."
   </Legend>
 }

@@ -29,7 +29,7 @@ pub view Nursery() {
     <div class="cards">
       for egg, future in clutch key egg { <Egg egg={egg} chick={future}/> }
     </div>
-    <Legend has_wind={false}>
+    <Legend air={:calm}>
       "The bars show a year of its glides as an adult, on feasts, with these perches and in calm air."
     </Legend>
   } else {
@@ -50,7 +50,7 @@ view Egg(egg: Int, chick: Animal) {
     </header>
     <Traits genes={chick.genes}/>
     // Its first molt may be most of a year away, so its first year could flatter it.
-    <YearAhead id="egg-year-{egg}" animal={chick.grown_up(shown.game.week)} feels_wind={false}/>
+    <YearAhead id="egg-year-{egg}" animal={chick.grown_up(shown.game.week)} air={:calm}/>
   </section>
 }
 

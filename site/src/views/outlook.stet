@@ -2,6 +2,7 @@
 import widgets/list_keys
 import ../rules/animal { Animal, Outlook }
 import ../rules/calendar
+import ../rules/weather { Air }
 import ../shown
 import ./words
 
@@ -15,10 +16,9 @@ fn tip_for(outlook: Outlook) -> Text {
 }
 
 // Tab stops at one bar, and the arrows move along the rest. `id` tells the page's charts apart.
-pub view YearAhead(id: HtmlName, animal: Animal, feels_wind: Bool = true) {
+pub view YearAhead(id: HtmlName, animal: Animal, air: Air) {
   var cursor: Size = 0
-  live seed: u32? = if feels_wind { shown.game.seed } else { none }
-  live weeks = animal.year_ahead(shown.game.week, shown.game.perches, @seed)
+  live weeks = animal.year_ahead(shown.game.week, shown.game.perches, air)
   live grounded = @weeks.count(week => week.is_grounded)
 
   fn step(event: KeyEvent) {
@@ -55,13 +55,13 @@ pub view YearAhead(id: HtmlName, animal: Animal, feels_wind: Bool = true) {
   </div>
 }
 
-pub view Legend(children: view(), has_wind: Bool = true) {
+pub view Legend(air: Air, children: view()) {
   <p class="legend">
     children()
     <span><i></i>"Fully feathered"</span>
     <span><i class="growing"></i>"Growing feathers"</span>
     <span><i class="grounded"></i>"Grounded"</span>
-    if has_wind {
+    if air != :calm {
       <span><i class="east"></i>"East wind"</span>
       <span><i class="west"></i>"West wind"</span>
     }
