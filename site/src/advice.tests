@@ -110,7 +110,7 @@ test "the larder's warning says to raise a perch only if nobody is grounded" {
 test "a spare perch isn't offered for a gap that has no tree in it" {
   var game = with_perches(all_at(5, [:yew, :ginkgo]))
   game.flock[0] = Animal.founder(0, "Soot", Genes { ..game.flock[0].genes, nerve: :wary })
-  for week in 0..28 { game.flock[0].live_week(week, :lean, false) }
+  for week in 0..28 { game.flock[0].live_week(week, :lean, :grounded) }
   expect texts(game)[0].ends_with(" The gap from Yew to Ginkgo is too wide. Try other trees.")
 }
 

@@ -75,7 +75,7 @@ pub fn well_bred_chick(id: Int, nerve: Nerve = :sure) -> Animal {
 pub fn rider(id: Int, calm_weeks: Int, gale_weeks: Int, nerve: Nerve = :sure) -> Animal {
   var chick = well_bred_chick(id, nerve: nerve).grown_up(0)
   for week in 0..calm_weeks + gale_weeks {
-    chick.live_week(week, :feast, true, is_gale: week >= calm_weeks)
+    chick.live_week(week, :feast, :aloft(if week < calm_weeks { none } else { east_gale }))
   }
 
   chick

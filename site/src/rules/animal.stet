@@ -128,14 +128,16 @@ pub spec fn Animal.has_molted_from(self, before: Animal, week: Size) -> Bool {
     }
 }
 
+// Where an animal spent a week. One that stayed aloft did so in that week's wind.
+pub type Travel = in_nest | grounded | aloft(Wind?)
+
+pub fn Travel.of(journey: Journey?) -> Travel {
+  trip = journey else return :in_nest
+  if trip.is_airborne() { :aloft(trip.wind) } else { :grounded }
+}
+
 // Feathers fall at the end of a week, so that the next one is planned with its gaps in plain view.
-pub fn Animal.live_week(
-  edit self,
-  week: Size,
-  meal: Meal,
-  is_airborne: Bool,
-  is_gale: Bool = false,
-) {
+pub fn Animal.live_week(edit self, week: Size, meal: Meal, travel: Travel) {
   claim identical(self, Animal {
     ..old self,
     age: @age,
@@ -146,8 +148,9 @@ pub fn Animal.live_week(
   })
 
   claim @age == old @age + 1
-  claim @weeks_aloft == (if is_airborne { old @weeks_aloft + 1 } else { 0 })
-  claim @gale_weeks == (if is_airborne { old @gale_weeks + Int(is_gale) } else { 0 })
+  claim @weeks_aloft == (if travel is :aloft(_) { old @weeks_aloft + 1 } else { 0 })
+  claim @gale_weeks
+    == (if travel is :aloft(wind) { old @gale_weeks + Int(wind?.strength == :gale) } else { 0 })
 
   // It never loses a grown feather, or has one change, unless that feather's turn has come.
   claim every socket, before in old @plumage.feathers {
@@ -167,9 +170,14 @@ pub fn Animal.live_week(
 
   @plumage.grow(meal)
   @is_hungry = meal == :lean
-  @weeks_aloft = if is_airborne { @weeks_aloft + 1 } else { 0 }
-  @gale_weeks = if is_airborne { @gale_weeks + Int(is_gale) } else { 0 }
   @age += 1
+  if travel is :aloft(wind) {
+    @weeks_aloft += 1
+    if wind?.strength == :gale { @gale_weeks += 1 }
+  } else {
+    @weeks_aloft = 0
+    @gale_weeks = 0
+  }
 
   is_molt_due = (week + 1) % weeks_in_year == @genes.molt_week and not @is_nestling()
   if is_molt_due or @is_molting() { @shed_due_feathers() }
@@ -230,7 +238,7 @@ pub fn Animal.start_molt(edit self) {
 // The animal two years on, by which time it has been through a whole molt on its planned meal.
 pub fn Animal.grown_up(self, from_week: Size) -> Animal {
   var future = self
-  for week in from_week..from_week + 2 * weeks_in_year { future.live_week(week, @plan, false) }
+  for week in from_week..from_week + 2 * weeks_in_year { future.live_week(week, @plan, :grounded) }
   future
 }
 
@@ -249,17 +257,17 @@ pub fn Animal.year_ahead(self, from_week: Size, perches: Perches, air: Air) -> L
   for week in from_week..from_week + weeks_in_year {
     wind = air.wind_in(week)
     journey = future.journey(perches, wind)
-    is_grounded = journey?.is_airborne() == false
+    travel = Travel.of(journey)
     glide = journey?.wings.glide() else 0
     weeks.push(Outlook {
       week,
       wind,
       glide,
-      is_grounded,
+      is_grounded: travel == :grounded,
       is_growing: future.plumage.growing_count() > 0,
     })
 
-    future.live_week(week, @plan, not is_grounded)
+    future.live_week(week, @plan, travel)
   }
 
   weeks

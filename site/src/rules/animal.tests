@@ -16,7 +16,7 @@ test "a molt starts in the inherited week, at the inherited pace, and comes back
   var animal = Animal.founder(1, "Soot", genes.long_winged), seen = List<List<Int>>()
   for week in 0..48 {
     seen.push(gaps(animal))
-    animal.live_week(week, :enough, true)
+    animal.live_week(week, :enough, :aloft(none))
   }
 
   expect seen[1].is_empty() and seen[2] == [0, 1, 2] and seen[4] == [6, 14, 15]
@@ -27,7 +27,7 @@ test "a molt starts in the inherited week, at the inherited pace, and comes back
 test "a slow molter always has one gap" {
   var animal = Animal.founder(1, "Fern", genes.slow_molter)
   for week in 0..60 {
-    animal.live_week(week, :enough, true)
+    animal.live_week(week, :enough, :aloft(none))
     expect gaps(animal) == [animal.genes.order.sockets[week % 24]]
   }
 }
@@ -76,7 +76,7 @@ test "any animal sheds each feather once a year, in its own order, whatever it e
     week = Int(hatched) + age
     has_begun = not shed.is_empty() or (age >= 3 and week % 24 == molt_week)
     if has_begun { shed.push(gaps(chick)) } else { expect age == 0 or gaps(chick).is_empty() }
-    chick.live_week(week, meals[age % 5], true)
+    chick.live_week(week, meals[age % 5], :aloft(none))
   }
 
   expect shed.size > 48

@@ -1,6 +1,6 @@
 // The whole game, and the week that moves it on.
 import json { Json }
-import ./animal { Animal }
+import ./animal { Animal, Travel }
 import ./calendar { Season }
 import ./feather { Meal }
 import ./forest { Perch, Perches }
@@ -284,9 +284,8 @@ pub fn Game.fly_week(edit self) {
     == (old @goals_met.has(:storm_riders) or goals.has_ridden_gales(@flock))
 
   forecast = @forecast()
-  is_gale = @wind()?.strength == :gale
   for i, outing in forecast.outings {
-    @flock[i].live_week(@week, outing.meal(), outing.is_airborne(), is_gale: is_gale)
+    @flock[i].live_week(@week, outing.meal(), Travel.of(outing.journey))
   }
 
   if forecast.outings.any(outing => outing.is_grounded()) {

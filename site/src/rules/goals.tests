@@ -1,5 +1,5 @@
 // These play whole games, to check that the last goal can be met, and that it takes some care.
-import ../samples { add_chick, easy_round, perches_at, rider }
+import ../samples { add_chick, east_gale, easy_round, perches_at, rider }
 import ./feather { Meal }
 import ./forest { Perch, Perches, Tree }
 import ./game { Game }
@@ -135,7 +135,7 @@ test "six clear weeks are a season aloft, whenever a chick hatches in them" {
 
 fn aloft_for(take animal: Animal, weeks: Int) -> Animal {
   var flier = animal
-  for week in 0..weeks { flier.live_week(week, :enough, true) }
+  for week in 0..weeks { flier.live_week(week, :enough, :aloft(none)) }
   flier
 }
 
@@ -221,7 +221,7 @@ test "a perfect feather takes a feast in all three weeks" {
   last_meal = each(Meal.enough, :feast)
   founder = Animal.founder(0, "Soot", genes.long_winged)
   var chick = Animal.hatchling(1, "Pip", founder.genes, founder, founder)
-  for week, meal in [:feast, :feast, last_meal] { chick.live_week(week, meal, false) }
+  for week, meal in [:feast, :feast, last_meal] { chick.live_week(week, meal, :in_nest) }
   expect Goal.perfect_feather.is_met([founder, chick], 0) == (last_meal == :feast)
 }
 
@@ -255,7 +255,7 @@ test "a climb in a calm week starts that chick's count over" {
 
 test "a founder can't make up the number of storm riders" {
   var founder = Animal.founder(9, "Soot", genes.long_winged)
-  for week in 0..8 { founder.live_week(week, :enough, true, is_gale: true) }
+  for week in 0..8 { founder.live_week(week, :enough, :aloft(east_gale)) }
   chicks = List.filled_by(3, id => rider(id, 0, 8))
   expect founder.gale_weeks == 8 and not Goal.storm_riders.is_met(chicks + [founder], 0)
   expect Goal.storm_riders.is_met(chicks + [rider(3, 0, 8)], 0)

@@ -15,7 +15,7 @@ fn empty_sockets(animal: Animal) -> List<Int> {
 
 test "a molt that's started in Autumn 1 replaces 24 weak feathers by Winter 5" {
   var soot = Game(1).flock[0]
-  for week in 0..12 { soot.live_week(week, :lean, false) }
+  for week in 0..12 { soot.live_week(week, :lean, :grounded) }
   soot.plan = :feast
   expect soot.plumage.feathers.all(held => held == Feather.grown_on(:lean))
   expect soot.wings().glide() / 10 == 20
@@ -36,7 +36,7 @@ test "starting a molt in a gale leaves the run and the gale count until the week
   var game = Game { ..easy_round(9), week: 57 }
   while game.wind() != east_gale { game.seed += 1 }
   for week in 0..30 {
-    game.flock[0].live_week(12, :enough, true, is_gale: week < 2)
+    game.flock[0].live_week(12, :enough, :aloft(if week < 2 { east_gale } else { none }))
   }
 
   expect game.flock[0].plumage == Game(1).flock[0].plumage
@@ -86,7 +86,7 @@ test "starting a molt meets no goal, and takes none away" {
   met = each<List<Goal>>([], [:perfect_feather])
   var game = Game { ..Game(1), goals_met: met }
   for week in 0..12 {
-    game.flock[0].live_week(week, if 2 <= week <= 4 { :feast } else { :enough }, true)
+    game.flock[0].live_week(week, if 2 <= week <= 4 { :feast } else { :enough }, :aloft(none))
   }
 
   expect Goal.perfect_feather.is_met(game.flock, 0)
