@@ -2,13 +2,13 @@
 // frame. A windy week has a fourth, for the air, which lies under the paths and the labels.
 import browser
 import ../flight
+import ../paint/drift
 import ../paint/fliers
 import ../paint/gusts
 import ../paint/plans
 import ../paint/scenery
 import ../paint/shapes { Pen }
 import ../paint/stage
-import ../paint/weather
 import ../selection
 import ../shown
 import ./aiming { AimedCanvas }
@@ -40,9 +40,9 @@ fn paint_air(pen: Pen, clock: F64) {
 }
 
 fn paint_life(pen: Pen, clock: F64) {
-  weather.paint(pen, shown.game.season(), shown.wind, clock)
+  drift.paint(pen, shown.game.season(), shown.wind, clock)
   for rank, outing in shown.forecast.outings {
-    weather.paint_shed_feathers(pen, outing.animal, shown.wind, clock)
+    drift.paint_shed_feathers(pen, outing.animal, shown.wind, clock)
     fliers.paint(pen, outing, rank, flight.seconds_flown, clock)
   }
 }

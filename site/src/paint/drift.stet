@@ -43,8 +43,8 @@ pub fn paint_shed_feathers(pen: Pen, animal: Animal, wind: Wind?, clock: F64) {
   for _ in 0..animal.plumage.feathers.count(held => held is none) {
     share = (clock / 9.0 + rng.float()).floor_mod(1.0)
     swing = (share * 22.0).sin()
-    drift = if is_blown_back { 1.0 - share } else { share }
-    at = stage.at(2.0 + drift * mix(3.0, 8.0, rng.float()) + swing, mix(19.0, 3.0, share))
+    along = if is_blown_back { 1.0 - share } else { share }
+    at = stage.at(2.0 + along * mix(3.0, 8.0, rng.float()) + swing, mix(19.0, 3.0, share))
     pen.fill_style = "hsl({animal.genes.hue} 50% 30% / {min(share, 1.0 - share) * 8.0})"
     oval(pen, at.x, at.y, 11.0, 2.6, tilt: -swing * 0.6)
   }
