@@ -78,6 +78,9 @@ pub fn Animal.wings(self) -> Wings {
   Wings(@plumage, @genes.reach)
 }
 
+// The founders are wild, and are the first generation.
+pub fn Animal.was_hatched_here(self) -> Bool { @generation >= 2 }
+
 // A chick stays in the nest while it grows its first feathers, all at once.
 pub fn Animal.is_nestling(self) -> Bool {
   claim result == (@age < 3)

@@ -5,7 +5,6 @@ import ./calendar { weeks_in_season, weeks_in_year }
 import ./feather { Feather }
 
 pub const family_size = 4
-pub const gale_weeks_to_ride = 8
 
 pub table Goal    | title: Str          | task: Str {
   week_aloft      | "Off the ground"    | "Fly a week in which nobody touches the ground."
@@ -37,32 +36,43 @@ pub fn Goal.is_met(self, flock: [Animal], clear_weeks: Size) -> Bool {
   match self {
     :week_aloft => clear_weeks >= 1
     :perfect_feather => flock.any(member => member.plumage.feathers.has(Feather.grown_on(:feast)))
-    :chick => flock.any(member => member.generation >= 2)
+    :chick => flock.any(member => member.was_hatched_here())
     :season_aloft => clear_weeks >= weeks_in_season
     :grandchick => flock.any(member => member.generation >= 3)
     :long_glide => flock.any(member => member.wings().glide() >= 500)
-    :year_aloft => flock.count(is_chick_with_a_year_aloft) >= family_size
-    :storm_riders => flock.count(is_storm_rider) >= family_size
+    :year_aloft => Tally.weeks_aloft.is_reached_by_family(flock)
+    :storm_riders => Tally.gale_weeks.is_reached_by_family(flock)
   }
 }
 
-fn is_chick_with_a_year_aloft(animal: Animal) -> Bool {
-  animal.generation >= 2 and animal.weeks_aloft >= weeks_in_year
+// The goal to work toward. Up to the win, that's the first that isn't met. After it, only Storm
+// riders is offered, even if an earlier goal was missed.
+pub fn next(met: [Goal]) -> Goal? {
+  if not met.has(:year_aloft) { return Goal.all.first_where(goal => not met.has(goal)) }
+  if met.has(:storm_riders) { none } else { :storm_riders }
 }
 
-fn is_storm_rider(animal: Animal) -> Bool {
-  animal.generation >= 2 and animal.gale_weeks >= gale_weeks_to_ride
+// What the last two goals count in each chick's present run, and how many it needs.
+pub table Tally | target: Int {
+  weeks_aloft   | weeks_in_year
+  gale_weeks    | 8
 }
 
-// The animals hatched here that have been off the ground for longest.
-pub fn family(flock: [Animal]) -> List<Animal> { leading_chicks(flock, chick => chick.weeks_aloft) }
+pub fn Tally.count_for(self, animal: Animal) -> Size {
+  match self {
+    :weeks_aloft => animal.weeks_aloft
+    :gale_weeks => animal.gale_weeks
+  }
+}
 
-// Those that have flown the most gale weeks since they last touched it.
-pub fn riders(flock: [Animal]) -> List<Animal> { leading_chicks(flock, chick => chick.gale_weeks) }
+fn Tally.is_reached_by_family(self, flock: [Animal]) -> Bool {
+  flock.count(member => member.was_hatched_here() and @count_for(member) >= @target) >= family_size
+}
 
-fn leading_chicks(flock: [Animal], weeks: fn(Animal) -> Size) -> List<Animal> {
-  var hatched = flock.filter(member => member.generation >= 2)
-  hatched.sort_by(member => -Int(weeks(member)))
-  hatched.truncate(family_size)
-  hatched
+// The chicks that have the highest counts, and no more of them than make a family.
+pub fn family(flock: [Animal], tally: Tally) -> List<Animal> {
+  var chicks = flock.filter(member => member.was_hatched_here())
+  chicks.sort_by(chick => -Int(tally.count_for(chick)))
+  chicks.truncate(family_size)
+  chicks
 }

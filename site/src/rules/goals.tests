@@ -64,7 +64,7 @@ fn breed(edit game: Game) {
 fn play(seed: u32, is_careful: Bool) -> Game {
   var game = Game(seed)
   while game.week < 3 * weeks_in_year and not game.goals_met.has(:year_aloft) {
-    if family(game.flock).size < family_size and game.week >= game.next_clutch_week {
+    if family(game.flock, :weeks_aloft).size < family_size and game.week >= game.next_clutch_week {
       breed(edit game)
     }
 
@@ -152,7 +152,7 @@ fn chicks_aloft(runs: [Int]) -> List<Animal> {
 test "the family is the four chicks with the longest runs, and a founder can't make up the number" {
   founder = aloft_for(Animal.founder(0, "Soot", genes.long_winged), 40)
   flock = chicks_aloft([0, 24, 30, 24, 25]) + [founder]
-  expect family(flock).map(member => member.weeks_aloft) == [30, 25, 24, 24]
+  expect family(flock, :weeks_aloft).map(member => member.weeks_aloft) == [30, 25, 24, 24]
   expect Goal.year_aloft.is_met(flock, 0)
   expect not Goal.year_aloft.is_met(chicks_aloft([24, 30, 23, 25]) + [founder], 0)
 }
@@ -225,6 +225,12 @@ test "a perfect feather takes a feast in all three weeks" {
   expect Goal.perfect_feather.is_met([founder, chick], 0) == (last_meal == :feast)
 }
 
+test "the next goal is the first that's left, and after the win it's only Storm riders" {
+  expect next([]) == :week_aloft and next([:week_aloft, :chick]) == :perfect_feather
+  expect next(Goal.all.filter(goal => goal != :year_aloft)) == :year_aloft
+  expect next([:year_aloft]) == :storm_riders and next([:storm_riders, :year_aloft]) is none
+}
+
 fn gale_counts(game: Game) -> List<Size> { game.flock.map(member => member.gale_weeks) }
 
 // Seed 1 is calm in week 48, and has an east gale in weeks 49 and 50.
@@ -259,7 +265,7 @@ test "a founder can't make up the number of storm riders" {
   chicks = List.filled_by(3, id => rider(id, 0, 8))
   expect founder.gale_weeks == 8 and not Goal.storm_riders.is_met(chicks + [founder], 0)
   expect Goal.storm_riders.is_met(chicks + [rider(3, 0, 8)], 0)
-  expect riders([founder] + chicks).map(chick => chick.id) == [0, 1, 2]
+  expect family([founder] + chicks, :gale_weeks).map(chick => chick.id) == [0, 1, 2]
 }
 
 test "a week of breeze, or a gale week in the nest, adds nothing to a count" {

@@ -2,8 +2,8 @@
 import icons { Icon }
 import widgets/dialog
 import widgets/toasts
-import ../rules/calendar { weeks_in_year }
-import ../rules/goals { Goal, family_size, gale_weeks_to_ride }
+import ../rules/animal { Animal }
+import ../rules/goals { Goal, Tally, family_size }
 import ../shown
 
 pub view GoalList() {
@@ -23,50 +23,37 @@ pub view GoalList() {
 
 pub view NextGoal() {
   met = shown.game.goals_met
-  has_won = met.has(:year_aloft)
-  next = Goal.all.first_where(goal => not met.has(goal) and (goal == :storm_riders or not has_won))
 
   <section class="sheet next-goal" aria-label="Next goal">
-    if next is some(goal) {
+    if goals.next(met) is some(goal) {
       <h3>"Next: {goal.title}"</h3>
       <p>{goal.task}</p>
     } else {
       <h3>"Your family rode out the gales"</h3>
     }
-    if has_won { <Riders/> } else { <Family/> }
+    <Family tally={if met.has(:year_aloft) { :gale_weeks } else { :weeks_aloft }}/>
   </section>
 }
 
-view Family() {
-  family = goals.family(shown.game.flock)
-
-  <small>"A family is {family_size} of your chicks, each {weeks_in_year} weeks aloft."</small>
-  <Counts
-    counts={family.map(chick => Count { name: chick.name, weeks: chick.weeks_aloft })}
-    target={weeks_in_year}
-  />
+fn caption(tally: Tally) -> Text {
+  match tally {
+    :weeks_aloft => "A family is {family_size} of your chicks, each {tally.target} weeks aloft."
+    :gale_weeks => "Each chick's gale weeks since it last touched the ground."
+  }
 }
 
-view Riders() {
-  riders = goals.riders(shown.game.flock)
+view Family(tally: Tally) {
+  family = goals.family(shown.game.flock, tally)
 
-  <small>"Each chick's gale weeks since it last touched the ground."</small>
-  <Counts
-    counts={riders.map(chick => Count { name: chick.name, weeks: chick.gale_weeks })}
-    target={gale_weeks_to_ride}
-  />
-}
-
-data Count { name: Text, weeks: Size }
-
-view Counts(counts: [Count], target: Int) {
+  <small>{caption(tally)}</small>
   <div class="family">
     for place in 0..family_size {
-      count: read Count? = counts.get(place)
+      chick: read Animal? = family.get(place)
+      weeks = if chick is some(hatched) { tally.count_for(hatched) } else { 0 }
       <label>
-        <progress max={target} value={min(count?.weeks else 0, target)}></progress>
+        <progress max={tally.target} value={min(weeks, tally.target)}></progress>
         <small>
-          if count is some(chick) { "{chick.name} {chick.weeks}" } else { "Unhatched" }
+          if chick is some(hatched) { "{hatched.name} {weeks}" } else { "Unhatched" }
         </small>
       </label>
     }
@@ -99,7 +86,7 @@ pub view Cheers() {
       <p>
         "Four seasons went by, and not one of them set foot on the ground. It took you {shown.game.week} weeks."
       </p>
-      <Family/>
+      <Family tally={:weeks_aloft}/>
       <button class="primary" on.click={@shows_victory = false}>"Keep flying"</button>
     </dialog.Dialog>
   }

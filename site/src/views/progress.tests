@@ -25,6 +25,7 @@ test "a goal is cheered when the flight lands, and the next one is offered" {
 test "the panel has four places, and a chick takes the first" {
   tab = open_game(Game(1))
   expect tab.texts(css(".family small")) == ["Unhatched"; 4]
+  expect tab.is_visible("A family is 4 of your chicks, each 24 weeks aloft.")
   lay_and_hatch(tab, 1)
   expect tab.texts(css(".family small")) == ["Pip 0", "Unhatched", "Unhatched", "Unhatched"]
 }
@@ -56,6 +57,8 @@ test "after the win, the panel has the highest counts, and says when the gales a
   ]
 
   expect tab.texts(css(".family small")) == ["Flint 9", "Ember 8", "Wisp 7", "Moss 7"]
+  expect tab.is_visible("Each chick's gale weeks since it last touched the ground.")
+  expect tab.count(css("progress[max='8']")) == 4
   fly_weeks(tab, 1)
   expect tab.texts(css(".next-goal h3")) == ["Your family rode out the gales"]
   expect tab.texts(css(".family small")) == ["Flint 10", "Ember 9", "Wisp 8", "Moss 8"]
