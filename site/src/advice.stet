@@ -1,4 +1,5 @@
 // What the player most needs to know before flying a week.
+import ./rules/forest { Perch }
 import ./rules/game { Forecast, Game, Outing }
 import ./rules/journey { Stop }
 import ./rules/remedy { Remedy }
@@ -51,16 +52,16 @@ fn announce(wind: Wind) -> Text {
 
 fn name_of(stop: Stop) -> Str { stop.tree?.label else "Roost" }
 
-fn explain_move(stop: Stop, meters: Int) -> Text {
-  verb = if meters * 100 < stop.height { "Lower" } else { "Raise" }
-  "{verb} the {name_of(stop)} perch to {meters} m."
+fn explain_move(stop: Stop, perch: Perch) -> Text {
+  verb = if stop.rise_to(perch) < 0 { "Lower" } else { "Raise" }
+  "{verb} the {name_of(stop)} perch to {perch.height} m."
 }
 
 fn explain(fix: Remedy) -> Text {
   (from, to) = (name_of(fix.from), name_of(fix.to))
   match fix.cure {
-    :move_far_perch(perch) => explain_move(fix.to, perch.height)
-    :move_near_perch(perch) => explain_move(fix.from, perch.height)
+    :move_far_perch(perch) => explain_move(fix.to, perch)
+    :move_near_perch(perch) => explain_move(fix.from, perch)
     :hang_perch if fix.from.tree is none and fix.to.tree is none => "Click a trunk to hang a perch."
     :hang_perch => "Click a trunk between {from} and {to} to hang a perch."
     :try_other_trees => "The gap from {from} to {to} is too wide. Try other trees."

@@ -1,6 +1,6 @@
 import ./rules/animal { Animal }
 import ./rules/feather { Meal }
-import ./rules/forest { Perch, Perches, Tree }
+import ./rules/forest { Perches, Tree }
 import ./rules/genes { Genes }
 import ./samples {
   add_chick, all_at, east_breeze, east_gale, easy_round, spring_in, west_breeze, west_gale,

@@ -4,8 +4,11 @@ import ./forest { Perch, Perches, Tree }
 import ./weather { Wind }
 import ./wings { Glide, Wings }
 
-const fern_height = forest.fern_height * 100
-const turn_for_home = Tree.redwood.x * 100
+// The forest's trees and perches are in meters.
+pub fn centimeters(meters: Int) -> Int { meters * 100 }
+
+const fern_height = centimeters(forest.fern_height)
+const turn_for_home = centimeters(Tree.redwood.x)
 
 // `belief` is how far an animal thinks that it glides, as a percentage of the truth.
 pub table Nerve | label: Str | belief: Int {
@@ -29,6 +32,9 @@ pub fn estimate(glide: Glide, nerve: Nerve) -> Size {
 
 // A perch, or the roost if `tree` is none.
 pub data Stop { tree: Tree?, x: Int, height: Int, top: Int } where fern_height <= height <= top
+
+// How far above this stop a perch is. It's negative for one that's below.
+pub fn Stop.rise_to(self, perch: Perch) -> Int { centimeters(perch.height) - @height }
 
 // A glide leaves one trunk at the height `launch`, and its line meets the next at `arrival`. To
 // climb is to go down one trunk, across the ground and up the other.
@@ -147,9 +153,18 @@ fn height_lost(distance: Int, ratio: Int) -> Int { (distance * 100).ceil_div(rat
 fn roost_at(meters: Int) -> Stop {
   Stop {
     tree: none,
-    x: meters * 100,
-    height: forest.roost_height * 100,
-    top: forest.roost_top * 100,
+    x: centimeters(meters),
+    height: centimeters(forest.roost_height),
+    top: centimeters(forest.roost_top),
+  }
+}
+
+fn stop_at(perch: Perch) -> Stop {
+  Stop {
+    tree: perch.tree,
+    x: centimeters(perch.tree.x),
+    height: centimeters(perch.height),
+    top: centimeters(perch.tree.top),
   }
 }
 
@@ -159,11 +174,7 @@ fn stops(perches: Perches) -> List<Stop> {
   claim every i, perch in perches.all() { result[i + 1].is_at(perch) }
 
   var found: List<Stop> = [roost_at(0)]
-  for perch in perches.all() {
-    tree = perch.tree
-    found.push(Stop { tree, x: tree.x * 100, height: perch.height * 100, top: tree.top * 100 })
-  }
-
+  for perch in perches.all() { found.push(stop_at(perch)) }
   found.push(roost_at(forest.ring_length))
   found
 }

@@ -1,7 +1,7 @@
 // What to do about the first gap of the round in which anyone touches the ground.
 import ./forest { Perch, Tree, lowest_perch }
 import ./game { Game }
-import ./journey { Leg, Stop }
+import ./journey { Leg, Stop, centimeters }
 
 // These are tried in order. Each perch is at the height that it should have.
 pub type Cure = move_far_perch(Perch) | hang_perch | move_near_perch(Perch) | try_other_trees
@@ -9,6 +9,11 @@ pub type Cure = move_far_perch(Perch) | hang_perch | move_near_perch(Perch) | tr
 type End = far | near
 
 pub data Remedy { from: Stop, to: Stop, cure: Cure }
+
+// A tree or a perch is in meters, and a stop is in centimeters. The claims convert for themselves.
+spec fn is_beyond(stop: Stop, tree: Tree) -> Bool { stop.x > tree.x * 100 }
+
+spec fn height_between(stop: Stop, perch: Perch) -> Int { (perch.height * 100 - stop.height).abs() }
 
 // Whether every flier gets across the gap that ends at this tree.
 spec fn all_reach(game: Game, end: Tree) -> Bool {
@@ -23,7 +28,7 @@ spec fn all_reach(game: Game, end: Tree) -> Bool {
 spec fn all_get_past(game: Game, start: Tree) -> Bool {
   every member in game.flock {
     if member.journey(game.perches, game.wind()) is some(trip) {
-      every leg in trip.legs { leg.from.x > start.x * 100 or leg.clears_ferns() }
+      every leg in trip.legs { is_beyond(leg.from, start) or leg.clears_ferns() }
     }
   }
 }
@@ -58,8 +63,7 @@ pub fn for_week(game: Game) -> Remedy? {
     every other: Perch {
       if other.tree == tree and all_reach(after_placing(game, other), tree) {
         remedy.cure is :move_far_perch(perch)
-          and (perch.height * 100 - remedy.to.height).abs()
-            <= (other.height * 100 - remedy.to.height).abs()
+          and height_between(remedy.to, perch) <= height_between(remedy.to, other)
       }
     }
   }
@@ -72,8 +76,7 @@ pub fn for_week(game: Game) -> Remedy? {
   claim if result is some(remedy) and remedy.cure is :move_near_perch(perch) {
     every other: Perch {
       if other.tree == perch.tree and all_get_past(after_placing(game, other), other.tree) {
-        (perch.height * 100 - remedy.from.height).abs()
-          <= (other.height * 100 - remedy.from.height).abs()
+        height_between(remedy.from, perch) <= height_between(remedy.from, other)
       }
     }
   }
@@ -90,7 +93,7 @@ pub fn for_week(game: Game) -> Remedy? {
   Leg { from, to, .. } = try grounded_legs(game).min_by(leg => leg.from.x)
   cure: Cure = if nearest_that_mends(game, to, :far) is some(perch) {
     :move_far_perch(perch)
-  } else if game.perches.spare() > 0 and Tree.all.any(tree => from.x < tree.x * 100 < to.x) {
+  } else if game.perches.spare() > 0 and Tree.all.any(tree => from.x < centimeters(tree.x) < to.x) {
     :hang_perch
   } else if nearest_that_mends(game, from, :near) is some(perch) {
     :move_near_perch(perch)
@@ -134,18 +137,16 @@ fn mends(game: Game, perch: Perch, end: End) -> Bool {
   grounded = grounded_legs(after_placing(game, perch))
   match end {
     :far => grounded.all(leg => leg.to.tree != perch.tree)
-    :near => grounded.all(leg => leg.from.x > perch.tree.x * 100)
+    :near => grounded.all(leg => leg.from.x > centimeters(perch.tree.x))
   }
 }
-
-fn change_from(stop: Stop, perch: Perch) -> Int { (perch.height * 100 - stop.height).abs() }
 
 // It's none for the roost, which can't be moved.
 fn nearest_that_mends(game: Game, stop: Stop, end: End) -> Perch? {
   claim if result is some(perch) { stop.tree == perch.tree and mends(game, perch, end) }
   claim every other: Perch {
     if stop.tree == other.tree and mends(game, other, end) {
-      result is some(perch) and change_from(stop, perch) <= change_from(stop, other)
+      result is some(perch) and height_between(stop, perch) <= height_between(stop, other)
     }
   }
 
@@ -156,5 +157,5 @@ fn nearest_that_mends(game: Game, stop: Stop, end: End) -> Perch? {
     other.tree != tree or choices[other.height - lowest_perch] == other
   }
 
-  choices.filter(perch => mends(game, perch, end)).min_by(perch => change_from(stop, perch))
+  choices.filter(perch => mends(game, perch, end)).min_by(perch => stop.rise_to(perch).abs())
 }
