@@ -2,7 +2,7 @@
 import ./rules/forest { Perch }
 import ./rules/game { Forecast, Game, Outing }
 import ./rules/journey { Stop }
-import ./rules/remedy { Remedy }
+import ./rules/remedy { Remedy, for_week }
 import ./rules/weather { Wind }
 
 pub data Advice { key text: Text, is_warning: Bool }
@@ -19,8 +19,8 @@ pub fn about(game: Game, forecast: Forecast) -> List<Advice> {
   outings = forecast.outings
   var found = List<Advice>()
   if names(outings.filter(outing => outing.is_grounded())) is some(who) {
-    fix = remedy.for_week(game) else panic("whoever is grounded has a gap to mend")
-    found.push(Advice { text: "{who} will touch the ground. {explain(fix)}", is_warning: true })
+    remedy = for_week(game) else panic("whoever is grounded has a gap to mend")
+    found.push(Advice { text: "{who} will touch the ground. {explain(remedy)}", is_warning: true })
   }
 
   if names(outings.filter(outing => outing.spoils_feathers())) is some(who) {
@@ -57,12 +57,13 @@ fn explain_move(stop: Stop, perch: Perch) -> Text {
   "{verb} the {name_of(stop)} perch to {perch.height} m."
 }
 
-fn explain(fix: Remedy) -> Text {
-  (from, to) = (name_of(fix.from), name_of(fix.to))
-  match fix.cure {
-    :move_far_perch(perch) => explain_move(fix.to, perch)
-    :move_near_perch(perch) => explain_move(fix.from, perch)
-    :hang_perch if fix.from.tree is none and fix.to.tree is none => "Click a trunk to hang a perch."
+fn explain(remedy: Remedy) -> Text {
+  (from, to) = (name_of(remedy.from), name_of(remedy.to))
+  match remedy.step {
+    :move_far_perch(perch) => explain_move(remedy.to, perch)
+    :move_near_perch(perch) => explain_move(remedy.from, perch)
+    :hang_perch if remedy.from.tree is none and remedy.to.tree is none =>
+      "Click a trunk to hang a perch."
     :hang_perch => "Click a trunk between {from} and {to} to hang a perch."
     :try_other_trees => "The gap from {from} to {to} is too wide. Try other trees."
   }
@@ -70,7 +71,7 @@ fn explain(fix: Remedy) -> Text {
 
 fn shortage(game: Game, forecast: Forecast) -> Str? {
   if forecast.outings.any(outing => outing.portion < outing.appetite.wanted()) {
-    // Whoever is grounded has a fix already, which may be to lower a perch.
+    // Whoever is grounded has a remedy already, which may be to lower a perch.
     if forecast.outings.any(outing => outing.is_grounded()) {
       return "The larder can't cover these meals."
     }

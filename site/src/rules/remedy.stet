@@ -4,31 +4,32 @@ import ./game { Game }
 import ./journey { Leg, Stop, centimeters }
 
 // These are tried in order. Each perch is at the height that it should have.
-pub type Cure = move_far_perch(Perch) | hang_perch | move_near_perch(Perch) | try_other_trees
+pub type Step = move_far_perch(Perch) | hang_perch | move_near_perch(Perch) | try_other_trees
 
 type End = far | near
 
-pub data Remedy { from: Stop, to: Stop, cure: Cure }
+// The gap's two ends, and the step to take.
+pub data Remedy { from: Stop, to: Stop, step: Step }
 
 // A tree or a perch is in meters, and a stop is in centimeters. The claims convert for themselves.
 spec fn is_beyond(stop: Stop, tree: Tree) -> Bool { stop.x > tree.x * 100 }
 
 spec fn height_between(stop: Stop, perch: Perch) -> Int { (perch.height * 100 - stop.height).abs() }
 
-// Whether every flier gets across the gap that ends at this tree.
-spec fn all_reach(game: Game, end: Tree) -> Bool {
+// Whether every flier gets across the gap that ends at this tree, whatever happens in the others.
+spec fn all_cross_gap(game: Game, far_end: Tree) -> Bool {
   every member in game.flock {
     if member.journey(game.perches, game.wind()) is some(trip) {
-      every leg in trip.legs { leg.to.tree != end or leg.clears_ferns() }
+      every leg in trip.legs { leg.to.tree != far_end or leg.clears_ferns() }
     }
   }
 }
 
 // Whether every flier gets across the gap that starts at this tree, and all the earlier ones.
-spec fn all_get_past(game: Game, start: Tree) -> Bool {
+spec fn all_cross_gap_and_earlier(game: Game, near_end: Tree) -> Bool {
   every member in game.flock {
     if member.journey(game.perches, game.wind()) is some(trip) {
-      every leg in trip.legs { is_beyond(leg.from, start) or leg.clears_ferns() }
+      every leg in trip.legs { is_beyond(leg.from, near_end) or leg.clears_ferns() }
     }
   }
 }
@@ -54,44 +55,46 @@ pub fn for_week(game: Game) -> Remedy? {
   claim if result is some(remedy) { grounds_anyone(game, remedy.from, remedy.to) }
 
   // Moving the far perch as it says gets every flier across that gap.
-  claim if result is some(remedy) and remedy.cure is :move_far_perch(perch) {
-    remedy.to.tree == perch.tree and all_reach(after_placing(game, perch), perch.tree)
+  claim if result is some(remedy) and remedy.step is :move_far_perch(perch) {
+    remedy.to.tree == perch.tree and all_cross_gap(after_placing(game, perch), perch.tree)
   }
 
   // If any height would do that, it names one, and none that's nearer would do.
   claim if result is some(remedy) and remedy.to.tree is some(tree) {
     every other: Perch {
-      if other.tree == tree and all_reach(after_placing(game, other), tree) {
-        remedy.cure is :move_far_perch(perch)
+      if other.tree == tree and all_cross_gap(after_placing(game, other), tree) {
+        remedy.step is :move_far_perch(perch)
           and height_between(remedy.to, perch) <= height_between(remedy.to, other)
       }
     }
   }
 
   // Moving the near perch gets them across it and all the earlier ones, and no nearer height would.
-  claim if result is some(remedy) and remedy.cure is :move_near_perch(perch) {
-    remedy.from.tree == perch.tree and all_get_past(after_placing(game, perch), perch.tree)
+  claim if result is some(remedy) and remedy.step is :move_near_perch(perch) {
+    remedy.from.tree == perch.tree
+      and all_cross_gap_and_earlier(after_placing(game, perch), perch.tree)
   }
 
-  claim if result is some(remedy) and remedy.cure is :move_near_perch(perch) {
+  claim if result is some(remedy) and remedy.step is :move_near_perch(perch) {
     every other: Perch {
-      if other.tree == perch.tree and all_get_past(after_placing(game, other), other.tree) {
+      if other.tree == perch.tree
+          and all_cross_gap_and_earlier(after_placing(game, other), other.tree) {
         height_between(remedy.from, perch) <= height_between(remedy.from, other)
       }
     }
   }
 
   // A gap is called too wide only if no height of the perch at either end would get them across.
-  claim if result is some(remedy) and remedy.cure is :try_other_trees {
+  claim if result is some(remedy) and remedy.step is :try_other_trees {
     every other: Perch {
-      not (other.tree == remedy.to.tree and all_reach(after_placing(game, other), other.tree))
+      not (other.tree == remedy.to.tree and all_cross_gap(after_placing(game, other), other.tree))
         and not (other.tree == remedy.from.tree
-          and all_get_past(after_placing(game, other), other.tree))
+          and all_cross_gap_and_earlier(after_placing(game, other), other.tree))
     }
   }
 
   Leg { from, to, .. } = try grounded_legs(game).min_by(leg => leg.from.x)
-  cure: Cure = if nearest_that_mends(game, to, :far) is some(perch) {
+  step: Step = if nearest_that_mends(game, to, :far) is some(perch) {
     :move_far_perch(perch)
   } else if game.perches.spare() > 0 and Tree.all.any(tree => from.x < centimeters(tree.x) < to.x) {
     :hang_perch
@@ -101,7 +104,7 @@ pub fn for_week(game: Game) -> Remedy? {
     :try_other_trees
   }
 
-  Remedy { from, to, cure }
+  Remedy { from, to, step }
 }
 
 // A chick in the nest has no journey, and so no legs.
@@ -129,10 +132,11 @@ fn after_placing(game: Game, perch: Perch) -> Game {
   Game { ..game, perches }
 }
 
-// Whether this perch mends the gap that has it at this end.
+// Whether this perch mends the gap that has it at this end. A near perch is the far one of the gap
+// before, so it has to leave the earlier gaps clear too.
 fn mends(game: Game, perch: Perch, end: End) -> Bool {
-  claim end != :far or result == all_reach(after_placing(game, perch), perch.tree)
-  claim end != :near or result == all_get_past(after_placing(game, perch), perch.tree)
+  claim end != :far or result == all_cross_gap(after_placing(game, perch), perch.tree)
+  claim end != :near or result == all_cross_gap_and_earlier(after_placing(game, perch), perch.tree)
 
   grounded = grounded_legs(after_placing(game, perch))
   match end {
@@ -152,7 +156,7 @@ fn nearest_that_mends(game: Game, stop: Stop, end: End) -> Perch? {
 
   tree = try stop.tree
   choices =
-    List.filled_by(tree.top - lowest_perch + 1, step => Perch { tree, height: lowest_perch + step })
+    List.filled_by(tree.top - lowest_perch + 1, up => Perch { tree, height: lowest_perch + up })
   prove every other: Perch {
     other.tree != tree or choices[other.height - lowest_perch] == other
   }
