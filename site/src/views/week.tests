@@ -1,6 +1,7 @@
 import test_tabs { BoundingBox, css, open_tab, wait }
 import ../playing {
-  advice_lines, click_trunk, date, fly_weeks, larder, larder_line, open_game, point, press_at,
+  advice_lines, click_trunk, date, first_labels, fly_weeks, larder, larder_line, open_game,
+  perch_labels, point, press_at,
 }
 import ../rules/forest { Tree }
 import ../rules/game { Game }
@@ -20,6 +21,10 @@ test "a first week goes as README.md shows it" {
   set_time_limit(120s)
   tab = open_tab("/")
   tab.set_frame_rate(4)
+  expect larder(tab) == "Larder 24 of 40" and perch_labels(tab) == first_labels
+  expect advice_lines(tab)
+    == ["Fern will touch the ground. Click a trunk between Redwood and Roost to hang a perch."]
+
   click_trunk(tab, :larch, 10)
   expect advice_lines(tab)[0].starts_with("All clear")
   expect larder_line(tab) == "+20 gathered, −14 eaten, 30 left"
