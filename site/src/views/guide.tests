@@ -25,3 +25,12 @@ test "a new game is confirmed first, and ends a flight that's under way" {
   tab.click("Start over")
   expect date(tab) == "Year 1 · Spring 1" and not tab.is_visible("Skip")
 }
+
+test "a new game's close-up is Soot's, whoever was selected" {
+  tab = open_game(Game(1))
+  tab.click("Look at Fern")
+  expect tab.texts(css(".specimen h2")) == ["Fern"]
+  tab.click("New game")
+  tab.click("Start over")
+  expect tab.texts(css(".specimen h2")) == ["Soot"]
+}
